@@ -1,0 +1,33 @@
+// Helpers for tests that run the real main on a simulated network, disk and clock. Each responder
+// has one connection, which has their name.
+import server/scenarios { write_bytes }
+import ./main
+
+pub fn token(name: Str) -> Text { "token-of-{name}-0123456789" }
+
+pub fn with_server(scenario: fn()) {
+  tokens = ["ann", "bob", "cy"].map(name => "{name}:{token(name)}").join(",")
+  scenarios.run(main.main, settings: ["--listen", "127.0.0.1:8090", "TOKENS={tokens}"], scenario)
+}
+
+// Sends a line, and returns all that arrives.
+pub fn send(connection: Str, line: Str) -> Text {
+  write_bytes(connection, "{line}\n", 10s).bytes().utf8_lossy().trim_end()
+}
+
+// Sends a line, and returns "ok" or the error's code. It's empty if there was no reply.
+pub fn outcome(connection: Str, line: Str) -> Text {
+  for reply in send(connection, line).lines() {
+    if reply.starts_with("ok ") { return "ok" }
+    if reply.strip_prefix("error ") is some(rest) { return rest.cut(':').0 }
+  }
+
+  ""
+}
+
+// Sends lines that all have to succeed.
+pub fn run(connection: Str, lines: [Str]) {
+  for line in lines { expect (line, outcome(connection, line)) == (line, "ok") }
+}
+
+pub fn sign_in(name: Str) { run(name, ["login {token(name)}"]) }

@@ -1,0 +1,78 @@
+// Signing in, the shape of the protocol, and starting and stopping.
+import server/scenarios { checkpoint, power_loss, send_sigterm, start, wait, write_bytes }
+import ./console { outcome, run, send, sign_in, token, with_server }
+
+with scenarios
+
+test "a responder signs in, opens an incident and finds it after a power failure" {
+  with_server(() => {
+    expect send("ann", "login {token("ann")}").ends_with("ok signed in as ann")
+    run("ann", ["open db Orders database is down"])
+    expect outcome("ann", "open db Again") == "incident_exists"
+
+    power_loss()
+    start([])
+    sign_in("bob")
+    expect send("bob", "incidents")
+      == "  db (commander ann): Orders database is down\nok 1 incident"
+  })
+}
+
+test "anything but a good token closes the connection, and the lines after it aren't run" {
+  with_server(() => {
+    for (line, code) in [
+      ("login wrong", "bad_token"),
+      ("login", "bad_token"),
+      ("incidents", "not_signed_in"),
+    ] {
+      reply = write_bytes(line, "{line}\nlogin {token("ann")}\nopen db Down\n", 1s)
+      expect reply.contains("error {code}:") and reply.is_closed()
+    }
+
+    sign_in("ann")
+    expect send("ann", "incidents") == "ok 0 incidents"
+  })
+}
+
+test "a mistyped line is refused, and the console stays open until quit" {
+  with_server(() => {
+    sign_in("ann")
+    for (line, code) in [
+      ("opne db Down", "unknown_command"),
+      ("open db", "bad_arguments"),
+      ("incidents now", "bad_arguments"),
+      ("open d/b Down", "bad_name"),
+      ("open {"d".repeat(33)} Down", "bad_name"),
+      ("open db Down\rok forged", "bad_text"),
+      ("open db \u{1b}[2J", "bad_text"),
+      ("open db {"x".repeat(1_001)}", "bad_text"),
+      ("open db {"x".repeat(5_000)}", "too_long"),
+      ("\n  OPEN  DB  Zürich is down \r", "ok"),
+      ("help", "ok"),
+    ] {
+      expect outcome("ann", line) == code
+    }
+
+    expect send("ann", "incidents").contains("db (commander ann): Zürich is down\n")
+    expect write_bytes("ann", "quit\n", 1s).is_closed()
+  })
+}
+
+test "a quiet responder stays connected, and a shutdown doesn't wait for them" {
+  with_server(() => {
+    sign_in("ann")
+    wait(12h, jumps: 10)
+    run("ann", ["incidents"])
+
+    since = checkpoint()
+    send_sigterm()
+    expect since.exit_codes() == [0]
+    expect checkpoint().at - since.at < 1000
+  })
+}
+
+test "the server won't start with a responder whose name couldn't be typed" {
+  scenarios.run(main, autostart: false, settings: ["TOKENS=Ann Lee:{token("ann")}"], () => {
+    expect scenarios.run_command("--listen 127.0.0.1:8090").exit_code == 2
+  })
+}

@@ -1,0 +1,8 @@
+// Why a command was refused. The client gets "error", the case's name and its message.
+pub table Rejection | message: Str {
+  unknown_command   | "there's no such command; try help"
+  bad_arguments     | "that command takes other arguments; try help"
+  bad_name          | "a name is 1 to 32 of a-z, 0-9, dot, dash and underscore"
+  bad_text          | "text is 1 to 1,000 bytes of UTF-8, with no control characters"
+  incident_exists   | "an incident already has that name"
+}

@@ -1,0 +1,62 @@
+// Handles one connection: it signs the client in, and then passes lines to and from its session.
+import net
+import server/auth_throttle
+import server/config
+import server/listener
+import ./protocol
+import ./session { Session }
+import ./words { Name }
+
+const max_line_size = 4_096
+
+pub const options: listener.Options = listener.Options {
+  files_per_connection: 0,
+  shutdown_timeout: 4s,
+}
+
+pub fn handle_connection(edit connection: listener.Connection, tokens: config.Tokens) {
+  connection.send("* incident console; sign in with: login TOKEN\n")
+  var session = Session(sign_in(edit connection, tokens) else return)
+
+  // A responder may only watch for hours. TCP keepalive drops a dead connection.
+  connection.idle_timeout = forever
+  connection.read_timeout = 5m
+  loop {
+    connection.send(session.take_output())
+    if session.has_quit { return }
+
+    connection.mark_idle()  // A shutdown doesn't wait for a connection that is between requests.
+    line = connection.read_line(max_line_size) catch :too_long {
+      connection.skip_line()
+      connection.send("error too_long: a line is at most {max_line_size.with_commas()} bytes\n")
+      continue
+    }
+
+    if not line.trim().is_empty() { session.respond(line) }
+  }
+}
+
+// A client gets one try, since anything but a good token may be another protocol or a guess.
+fn sign_in(edit connection: listener.Connection, tokens: config.Tokens) -> Name? {
+  connection.mark_idle()
+  token = protocol.parse_login(connection.read_line(max_line_size)) else {
+    connection.send("error not_signed_in: begin with login TOKEN\n")
+    return none
+  }
+
+  match auth_throttle.verify_token_text(connection.socket, token, tokens) {
+    :valid(name) => return Name.of(name) else panic("main has checked the names")
+    :invalid => connection.send("error bad_token: that token isn't known\n")
+    :try_later => connection.send("error try_later: too many wrong tokens\n")
+  }
+
+  none
+}
+
+pub fn send_goodbye(socket: net.Conn, reason: listener.EndReason) {
+  match reason {
+    :full => _ = Net.write(socket, "* the server is full; try again\n")
+    :draining => _ = Net.write(socket, "* the server is shutting down\n")
+    :idle | :too_long | :stopped(_) | :closed | :aborted => {}
+  }
+}
