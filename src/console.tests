@@ -31,3 +31,26 @@ pub fn run(connection: Str, lines: [Str]) {
 }
 
 pub fn sign_in(name: Str) { run(name, ["login {token(name)}"]) }
+
+// Starts the server with an incident, db, in which ann is the commander (#1), and bob and cy have
+// joined (#2 and #3).
+pub fn with_incident(scenario: fn()) {
+  with_server(() => {
+    for name in ["ann", "bob", "cy"] { sign_in(name) }
+    run("ann", ["open db Orders database is down"])
+    for name in ["bob", "cy"] { run(name, ["join db"]) }
+    scenario()
+  })
+}
+
+// Sends a line, and returns its reply without the notices that came with it.
+pub fn ask(connection: Str, line: Str) -> Text {
+  send(connection, line).lines().filter(reply => not reply.starts_with("* ")).join("\n")
+}
+
+// Returns the first page of the record, without each entry's number and time.
+pub fn record(connection: Str) -> List<Text> {
+  entries =
+    send(connection, "log").lines().filter(line => line.starts_with("  #")).map(line => "{line}")
+  entries.map(entry => entry.words().list()[2..].join(" "))
+}

@@ -1,12 +1,27 @@
 // Parses a line into a request.
+import ./change { Change, EntryNumber }
 import ./rejection { Rejection }
 import ./words { Name, Note }
 
-pub type Request = help | quit | incidents | open(incident: Name, title: Note)
+pub type Request =
+  | help
+  | quit
+  | incidents
+  | open(incident: Name, title: Note)
+  | join(incident: Name)
+  | status
+  | log(after: EntryNumber)
+  | change(Change)
 
 pub const help = """
   incidents                 list the incidents
   open INCIDENT TITLE       open one, with you as its commander
+  join INCIDENT             join one, and point this console at it
+  leave                     go off the incident, once you hold nothing
+  status                    show who holds what
+  log [AFTER]               show the record, a page at a time
+  take ROLE                 take a role that nobody holds
+  release ROLE              give up a role that's no longer needed
   help, quit
   """
 
@@ -23,6 +38,12 @@ pub fn parse(line: [u8]) -> Request {
     "quit" => :quit
     "incidents" => :incidents
     "open" => :open(arguments.name(), arguments.note())
+    "join" => :join(arguments.name())
+    "leave" => :change(:leave)
+    "status" => :status
+    "log" => :log(if arguments.rest.is_empty() { 0 } else { arguments.number() })
+    "take" => :change(:take_role(arguments.name()))
+    "release" => :change(:release_role(arguments.name()))
     else => fail Rejection.unknown_command
   }
 
@@ -44,6 +65,12 @@ fn Arguments.word(edit self) -> Text {
 fn Arguments.name(edit self) -> Name {
   if @rest.is_empty() { fail Rejection.bad_arguments }
   Name.of(@word().lower_ascii()) else fail Rejection.bad_name
+}
+
+// The console prints numbers as #7, so it reads them that way too.
+fn Arguments.number(edit self) -> EntryNumber {
+  number = @word().trim_prefix("#").parse_digits(10) else fail Rejection.bad_arguments
+  EntryNumber.of(number) else fail Rejection.bad_arguments
 }
 
 // Takes the rest of the line.

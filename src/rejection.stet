@@ -5,4 +5,12 @@ pub table Rejection | message: Str {
   bad_name          | "a name is 1 to 32 of a-z, 0-9, dot, dash and underscore"
   bad_text          | "text is 1 to 1,000 bytes of UTF-8, with no control characters"
   incident_exists   | "an incident already has that name"
+  no_incident       | "there's no such incident"
+  not_joined        | "join an incident first"
+  already_joined    | "you're on this incident already"
+  holds_role        | "hand over or release your roles first"
+  role_held         | "somebody holds that role"
+  not_holder        | "you don't hold that role"
+  needs_commander   | "command can only be handed over"
+  too_many_roles    | "an incident has at most 100 roles"
 }

@@ -2,15 +2,19 @@
 // A change is confirmed only once it's on disk, and a view shows only what's on disk.
 import error
 import server/rules
+import ./change { Change, EntryNumber }
 import ./protocol { Request }
 import ./rejection { Rejection }
 import ./state { database }
-import ./views
+import ./views { View }
 import ./words { Name }
+
+const entries_per_page = 100
 
 pub type Session {
   name: Name,
-  output: Text = "",  // What has yet to be sent.
+  incident: Name? = none,  // The one that commands apply to.
+  output: Text = "",       // What has yet to be sent.
   pub readonly has_quit: Bool = false,
 }
 
@@ -62,8 +66,52 @@ fn Session.run(edit self, request: Request) -> Text {
       lines.size.with_noun("incident", "incidents")
     }
     :open(incident, title) => {
-      database.change(rules.no_caller(), (state, _) => state.open(incident, title, @name))
-      "opened {incident}"
+      number = @save(incident, :open(title))
+      @incident = incident
+      "#{number} {@view().event(number)}"
     }
+    :join(incident) => @join(incident)
+    :status => {
+      view = @view()
+      @show(view.status())
+      "status as of #{view.incident.latest}"
+    }
+    :log(after) => @show_record(after)
+    :change(change) => @change(change)
   }
+}
+
+fn Session.view(self) -> View {
+  View(database.state(), @incident else fail Rejection.not_joined)
+}
+
+fn Session.save(self, incident: Name, change: Change) -> EntryNumber {
+  database.change(rules.no_caller(), (state, tx) => state.apply(incident, @name, change, tx.now))
+}
+
+fn Session.change(edit self, change: Change) -> Text {
+  number = @save(@incident else fail Rejection.not_joined, change)
+  reply = "#{number} {@view().event(number)}"
+  if change is :leave { @incident = none }
+  reply
+}
+
+// Somebody who reconnects is on the incident already, and gets back in even if nothing can be
+// saved.
+fn Session.join(edit self, incident: Name) -> Text {
+  if not database.state().incident(incident).responders.has(@name) {
+    _ = @save(incident, :join) catch Rejection(:already_joined) {}
+  }
+
+  @incident = incident
+  @show(@view().status())
+  "joined {incident}"
+}
+
+fn Session.show_record(edit self, after: EntryNumber) -> Text {
+  view = @view()
+  last = min(after + entries_per_page, view.incident.latest)
+  for number in after + 1..=last { @show([view.entry(number)]) }
+
+  if last < view.incident.latest { "there's more: log {last}" } else { "end of the record" }
 }

@@ -1,11 +1,15 @@
 // The stored data, and the rules that every change to it has to follow.
 import server/saved_state
 import server/store
+import ./change { Change, Entry, EntryNumber }
 import ./incident { Incident }
 import ./rejection { Rejection }
-import ./words { Name, Note }
+import ./words { Name }
 
-pub type State { pub readonly incidents: store.Table<Name, Incident> = store.Table() }
+pub type State {
+  pub readonly incidents: store.Table<Name, Incident> = store.Table(),
+  record: store.Table<(Name, EntryNumber), Entry> = store.Table(),
+}
 
 pub State is store.Tables
 
@@ -14,12 +18,38 @@ pub const database = saved_state.Database<State>.new()
 pub State is saved_state.Stored {
   // This runs after every change, and nothing is saved if a rule is broken.
   fn rules(before: State, after: State, edit tx: saved_state.Tx) {
-    are_kept = after.incidents.all_changes(before.incidents, (_, _, now) => now is not none)
-    tx.guard_rule("an incident is never removed", are_kept)
+    is_fixed = after.record.all_old_rows(before.record, _ => false)
+    tx.guard_rule("an entry in the record is never changed or removed", is_fixed)
+
+    is_recorded = after.incidents.all_changes(before.incidents, (name, was, now) => {
+      number = (was?.latest else 0) + 1
+      now?.latest == number and after.record.has((name, number))
+    })
+
+    tx.guard_rule("each change to an incident is in its record", is_recorded)
   }
 }
 
-pub fn State.open(edit self, name: Name, title: Note, by: Name) {
-  if @incidents.has(name) { fail Rejection.incident_exists }
-  @incidents.insert(name, Incident(title, by))
+pub fn State.incident(self, name: Name) -> Incident {
+  @incidents.get(name) else fail Rejection.no_incident
+}
+
+// Makes a change and records it. Returns the number of its entry.
+pub fn State.apply(edit self, name: Name, by: Name, change: Change, at: Moment) -> EntryNumber {
+  incident = @incident_after(name, by, change)
+  number = incident.latest
+  @incidents.put(name, incident)
+  @record.insert((name, number), Entry { at, by, change })
+  number
+}
+
+fn State.incident_after(self, name: Name, by: Name, change: Change) -> Incident {
+  if change is :open(title) and not @incidents.has(name) { return Incident(title, by) }
+  var incident = @incident(name)
+  incident.apply(by, change)
+  incident
+}
+
+pub fn State.entry(self, name: Name, number: EntryNumber) -> Entry {
+  @record.get((name, number)) else panic("the record has every entry up to the latest")
 }
