@@ -1,6 +1,6 @@
 // Helpers for tests that run the real main on a simulated network, disk and clock. Each responder
 // has one connection, which has their name.
-import server/scenarios { write_bytes }
+import server/scenarios { write_bytes, write_bytes_until }
 import ./main
 
 pub fn token(name: Str) -> Text { "token-of-{name}-0123456789" }
@@ -10,9 +10,18 @@ pub fn with_server(scenario: fn()) {
   scenarios.run(main.main, settings: ["--listen", "127.0.0.1:8090", "TOKENS={tokens}"], scenario)
 }
 
-// Sends a line, and returns all that arrives.
+// Sends a line, and returns all that arrives until its reply is whole.
 pub fn send(connection: Str, line: Str) -> Text {
-  write_bytes(connection, "{line}\n", 10s).bytes().utf8_lossy().trim_end()
+  reply = write_bytes_until(connection, "{line}\n", 10s, so_far => {
+    so_far.body.lines().any(each => each.starts_with("ok ") or each.starts_with("error "))
+  })
+
+  reply.body.trim_end()
+}
+
+// Returns what has arrived without being asked for.
+pub fn receive(connection: Str) -> Text {
+  write_bytes(connection, "", 1s).bytes().utf8_lossy().trim_end()
 }
 
 // Sends a line, and returns "ok" or the error's code. It's empty if there was no reply.
@@ -39,6 +48,7 @@ pub fn with_incident(scenario: fn()) {
     for name in ["ann", "bob", "cy"] { sign_in(name) }
     run("ann", ["open db Orders database is down"])
     for name in ["bob", "cy"] { run(name, ["join db"]) }
+    for name in ["ann", "bob"] { _ = receive(name) }
     scenario()
   })
 }

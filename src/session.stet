@@ -2,6 +2,7 @@
 // A change is confirmed only once it's on disk, and a view shows only what's on disk.
 import error
 import server/rules
+import server/saved_state
 import ./change { Change, EntryNumber }
 import ./protocol { Request }
 import ./rejection { Rejection }
@@ -13,8 +14,9 @@ const entries_per_page = 100
 
 pub type Session {
   name: Name,
-  incident: Name? = none,  // The one that commands apply to.
-  output: Text = "",       // What has yet to be sent.
+  incident: Name? = none,      // The one that commands apply to.
+  announced: EntryNumber = 0,  // The console has been told of its entries up to this one.
+  output: Text = "",           // What has yet to be sent.
   pub readonly has_quit: Bool = false,
 }
 
@@ -67,7 +69,7 @@ fn Session.run(edit self, request: Request) -> Text {
     }
     :open(incident, title) => {
       number = @save(incident, :open(title))
-      @incident = incident
+      @point_at(incident, number)
       "#{number} {@view().event(number)}"
     }
     :join(incident) => @join(incident)
@@ -85,15 +87,24 @@ fn Session.view(self) -> View {
   View(database.state(), @incident else fail Rejection.not_joined)
 }
 
+fn Session.point_at(edit self, incident: Name, latest: EntryNumber) {
+  @incident = incident
+  @announced = latest
+}
+
 fn Session.save(self, incident: Name, change: Change) -> EntryNumber {
   database.change(rules.no_caller(), (state, tx) => state.apply(incident, @name, change, tx.now))
 }
 
 fn Session.change(edit self, change: Change) -> Text {
   number = @save(@incident else fail Rejection.not_joined, change)
-  reply = "#{number} {@view().event(number)}"
+  view = @view()
+
+  // Others' changes may have been saved first, and the console shows them all in order.
+  @announce_through(view, number - 1)
+  @announced = number
   if change is :leave { @incident = none }
-  reply
+  "#{number} {view.event(number)}"
 }
 
 // Somebody who reconnects is on the incident already, and gets back in even if nothing can be
@@ -103,8 +114,9 @@ fn Session.join(edit self, incident: Name) -> Text {
     _ = @save(incident, :join) catch Rejection(:already_joined) {}
   }
 
-  @incident = incident
-  @show(@view().status())
+  view = View(database.state(), incident)
+  @point_at(incident, view.incident.latest)
+  @show(view.status())
   "joined {incident}"
 }
 
@@ -114,4 +126,22 @@ fn Session.show_record(edit self, after: EntryNumber) -> Text {
   for number in after + 1..=last { @show([view.entry(number)]) }
 
   if last < view.incident.latest { "there's more: log {last}" } else { "end of the record" }
+}
+
+// ## Notices
+
+// Returns a watch that's due once `announce` has something to say.
+pub fn Session.watch(self) -> saved_state.Watch {
+  database.watch(state => @incident is some(incident) and state.has_entry(incident, @announced + 1))
+}
+
+// Notices come from the record and aren't queued, so a slow client holds up nobody and misses none.
+pub fn Session.announce(edit self) {
+  view = @view() catch _ { return }  // The console isn't on an incident.
+  @announce_through(view, min(@announced + entries_per_page, view.incident.latest))
+}
+
+fn Session.announce_through(edit self, view: View, last: EntryNumber) {
+  for number in @announced + 1..=last { @output.add("* {view.entry(number)}\n") }
+  @announced = last
 }

@@ -34,6 +34,10 @@ pub fn State.incident(self, name: Name) -> Incident {
   @incidents.get(name) else fail Rejection.no_incident
 }
 
+pub fn State.has_entry(self, name: Name, number: EntryNumber) -> Bool {
+  @record.has((name, number))
+}
+
 // Makes a change and records it. Returns the number of its entry.
 pub fn State.apply(edit self, name: Name, by: Name, change: Change, at: Moment) -> EntryNumber {
   incident = @incident_after(name, by, change)

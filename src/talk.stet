@@ -3,6 +3,7 @@ import net
 import server/auth_throttle
 import server/config
 import server/listener
+import server/saved_state
 import ./protocol
 import ./session { Session }
 import ./words { Name }
@@ -22,18 +23,27 @@ pub fn handle_connection(edit connection: listener.Connection, tokens: config.To
   connection.idle_timeout = forever
   connection.read_timeout = 5m
   loop {
+    session.announce()
     connection.send(session.take_output())
     if session.has_quit { return }
 
-    connection.mark_idle()  // A shutdown doesn't wait for a connection that is between requests.
-    line = connection.read_line(max_line_size) catch :too_long {
-      connection.skip_line()
-      connection.send("error too_long: a line is at most {max_line_size.with_commas()} bytes\n")
-      continue
-    }
-
-    if not line.trim().is_empty() { session.respond(line) }
+    news = session.watch() catch _ { fail listener.EndReason.aborted }
+    line = read_command(edit connection, news) else continue
+    session.respond(line)
   }
+}
+
+// Returns none if there's news first, or the line is blank or too long.
+fn read_command(edit connection: listener.Connection, news: saved_state.Watch) -> List<u8>? {
+  connection.mark_idle()  // A shutdown doesn't wait for a connection that is between requests.
+  received = connection.read_line_or(max_line_size, news.key, () => news.is_due()) catch :too_long {
+    connection.skip_line()
+    connection.send("error too_long: a line is at most {max_line_size.with_commas()} bytes\n")
+    return none
+  }
+
+  line = try received
+  if line.trim().is_empty() { none } else { line }
 }
 
 // A client gets one try, since anything but a good token may be another protocol or a guess.
