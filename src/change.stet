@@ -4,11 +4,20 @@ import ./words { Name, Note }
 // An entry's place in its incident's record, counting from 1.
 pub type EntryNumber = Size
 
+// An item is known by the number of the entry that recorded it.
+pub type ItemId = EntryNumber
+
 pub type Change =
   | open(title: Note)
   | join
   | leave
   | take_role(role: Name)
   | release_role(role: Name)
+  | add_action(owner: Name, text: Note)
+  | add_fix(text: Note)
+  | assign(item: ItemId, owner: Name)
+  | finish_action(item: ItemId, note: Note?)
+  | remove_fix(item: ItemId, note: Note?)
+  | adopt_fix(item: ItemId, note: Note)
 
 pub data Entry { at: Moment, by: Name, change: Change }

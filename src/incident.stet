@@ -1,21 +1,31 @@
 // One incident, and the rules for changing it. Other modules can't write its fields.
 import server/store
-import ./change { Change, EntryNumber }
+import ./change { Change, EntryNumber, ItemId }
+import ./item { Item, Status }
 import ./rejection { Rejection }
 import ./words { Name, Note }
 
 pub const commander: Name = "commander"
 pub const max_roles = 100
+pub const max_items = 5_000
 
 pub type Incident {
   pub readonly title: Note,
   pub readonly latest: EntryNumber = 1,  // Each change adds one entry to the record.
   pub readonly responders: Set<Name>,    // Those who have joined, and haven't left.
   pub readonly roles: Map<Name, Name>,   // Each role's holder.
+  pub readonly items: Map<ItemId, Item> = Map(),
 }
   // Somebody is always in command, and nobody who has left holds a role.
   claim @roles.has(commander)
   claim every _, holder in @roles { @responders.has(holder) }
+
+  // **Ownership.** Each open item has one owner, who is on the incident.
+  claim every _, item in @items {
+    if item.status.is_open { item.owner is some(owner) and @responders.has(owner) }
+  }
+
+  claim every id, item in @items { id <= item.changed <= @latest }
 
 pub Incident is store.Row
 
@@ -28,6 +38,29 @@ pub fn Incident.apply(edit self, by: Name, change: Change) {
   claim if fails { identical(self, old self) }
   claim if succeeds { @latest == old @latest + 1 }
 
+  // No item is lost, and one changes only when a change names it.
+  claim every id, was in old @items {
+    @items.get(id) is some(now) and (now == was or is_named(id, change))
+  }
+
+  // A temporary fix stays one until it's removed or adopted.
+  claim every id, was in old @items {
+    if was.status is :temporary_fix and @items.get(id)?.status != :temporary_fix {
+      change is :remove_fix(_, _) | :adopt_fix(_, _)
+    }
+  }
+
+  // What's added is tracked, under the owner that it was given.
+  claim if succeeds and change is :add_action(owner, _) {
+    @items.get(@latest) is some(item) and item.status is :open_action and item.owner == owner
+  }
+
+  claim if succeeds and change is :add_fix(_) {
+    @items.get(@latest) is some(item) and item.status is :temporary_fix and item.owner == by
+  }
+
+  claim if succeeds and change is :assign(id, owner) { @items.get(id)?.owner == owner }
+
   if change is not :join { @check_joined(by) }
   match change {
     :open(_) => fail Rejection.incident_exists
@@ -35,9 +68,27 @@ pub fn Incident.apply(edit self, by: Name, change: Change) {
     :leave => @leave(by)
     :take_role(role) => @take_role(by, role)
     :release_role(role) => @release_role(by, role)
+    :add_action(owner, _) => @add_item(:open_action, owner)
+    :add_fix(_) => @add_item(:temporary_fix, by)
+    :assign(id, owner) => @assign(id, owner)
+    :finish_action(id, _) => @end_item(id, :open_action, :done_action, :not_an_action)
+    :remove_fix(id, _) => @end_item(id, :temporary_fix, :removed_fix, :not_a_fix)
+    :adopt_fix(id, _) => @end_item(id, :temporary_fix, :adopted_fix, :not_a_fix)
   }
+}
 
+spec fn is_named(id: ItemId, change: Change) -> Bool {
+  change is :assign(named, _)
+      | :finish_action(named, _)
+      | :remove_fix(named, _)
+      | :adopt_fix(named, _)
+    and named == id
+}
+
+// Each change calls this once, after all of its checks have passed.
+fn Incident.next_entry(edit self) -> EntryNumber {
   @latest += 1
+  @latest
 }
 
 // ## Responders and roles
@@ -48,11 +99,14 @@ fn Incident.check_joined(self, name: Name) {
 
 fn Incident.join(edit self, by: Name) {
   if @responders.has(by) { fail Rejection.already_joined }
+  _ = @next_entry()
   @responders.add(by)
 }
 
 fn Incident.leave(edit self, by: Name) {
   if @roles.any((_, holder) => holder == by) { fail Rejection.holds_role }
+  if @items.any((_, item) => item.owner == by) { fail Rejection.owns_items }
+  _ = @next_entry()
   @responders.swap_remove(by)
 }
 
@@ -61,11 +115,44 @@ fn Incident.take_role(edit self, by: Name, role: Name) {
 
   if @roles.has(role) { fail Rejection.role_held }
   if @roles.size >= max_roles { fail Rejection.too_many_roles }
+  _ = @next_entry()
   @roles[role] = by
 }
 
 fn Incident.release_role(edit self, by: Name, role: Name) {
   if @roles.get(role) != by { fail Rejection.not_holder }
   if role == commander { fail Rejection.needs_commander }
+  _ = @next_entry()
   @roles.swap_remove(role)
+}
+
+// ## Items
+
+fn Incident.check_responder(self, name: Name) {
+  if not @responders.has(name) { fail Rejection.not_a_responder }
+}
+
+fn Incident.add_item(edit self, status: Status, owner: Name) {
+  @check_responder(owner)
+  if @items.size >= max_items { fail Rejection.too_many_items }
+  id = @next_entry()
+  @items[id] = Item { status, owner, changed: id }
+}
+
+fn Incident.assign(edit self, id: ItemId, owner: Name) {
+  item = @items.get(id) else fail Rejection.not_open
+  if not item.status.is_open { fail Rejection.not_open }
+  if item.owner == owner { fail Rejection.already_owner }
+  @check_responder(owner)
+  @items[id] = Item { status: item.status, owner, changed: @next_entry() }
+}
+
+fn Incident.end_item(edit self, id: ItemId, from: Status, to: Status, otherwise: Rejection) {
+  if @items.get(id)?.status != from { fail otherwise }
+  @items[id] = Item { status: to, owner: none, changed: @next_entry() }
+}
+
+// Returns the ids in the order that their items were recorded.
+pub fn Incident.items_where(self, is_wanted: fn(Item) -> Bool) -> List<ItemId> {
+  @items.filter_map((id, item) => if is_wanted(item) { id } else { none })
 }

@@ -22,6 +22,12 @@ pub const help = """
   log [AFTER]               show the record, a page at a time
   take ROLE                 take a role that nobody holds
   release ROLE              give up a role that's no longer needed
+  action OWNER TEXT         record an action
+  fix TEXT                  record a temporary fix, which you own
+  assign N OWNER            give an open action or fix to somebody else
+  done N [NOTE]             finish an action
+  remove N [NOTE]           say that a fix has been taken out
+  adopt N NOTE              keep a fix for good, under your name
   help, quit
   """
 
@@ -44,6 +50,12 @@ pub fn parse(line: [u8]) -> Request {
     "log" => :log(if arguments.rest.is_empty() { 0 } else { arguments.number() })
     "take" => :change(:take_role(arguments.name()))
     "release" => :change(:release_role(arguments.name()))
+    "action" => :change(:add_action(arguments.name(), arguments.note()))
+    "fix" => :change(:add_fix(arguments.note()))
+    "assign" => :change(:assign(arguments.number(), arguments.name()))
+    "done" => :change(:finish_action(arguments.number(), arguments.optional_note()))
+    "remove" => :change(:remove_fix(arguments.number(), arguments.optional_note()))
+    "adopt" => :change(:adopt_fix(arguments.number(), arguments.note()))
     else => fail Rejection.unknown_command
   }
 
@@ -77,4 +89,8 @@ fn Arguments.number(edit self) -> EntryNumber {
 fn Arguments.note(edit self) -> Note {
   if @rest.is_empty() { fail Rejection.bad_arguments }
   Note.of(replace(edit @rest, "")) else fail Rejection.bad_text
+}
+
+fn Arguments.optional_note(edit self) -> Note? {
+  if @rest.is_empty() { none } else { @note() }
 }

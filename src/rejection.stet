@@ -13,4 +13,11 @@ pub table Rejection | message: Str {
   not_holder        | "you don't hold that role"
   needs_commander   | "command can only be handed over"
   too_many_roles    | "an incident has at most 100 roles"
+  not_a_responder   | "that person isn't on this incident"
+  owns_items        | "hand over or assign your open items first"
+  not_open          | "that isn't an open action or a temporary fix"
+  not_an_action     | "that isn't an open action"
+  not_a_fix         | "that isn't a temporary fix"
+  already_owner     | "that person owns it already"
+  too_many_items    | "an incident has at most 5,000 items"
 }

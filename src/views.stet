@@ -1,8 +1,8 @@
 // Puts the state into words. Each function returns lines without their endings.
-import ./change { EntryNumber }
+import ./change { EntryNumber, ItemId }
 import ./incident { commander, Incident }
 import ./state { State }
-import ./words { Name }
+import ./words { Name, Note }
 
 pub fn incidents(state: State) -> List<Text> {
   var lines = List<Text>()
@@ -29,7 +29,38 @@ pub fn View.status(self) -> List<Text> {
   ]
   for role in @incident.roles.keys().sorted() { lines.push("role {role}: {@incident.roles[role]}") }
 
-  lines
+  lines + @items(@incident.items_where(item => item.status.is_open))
+}
+
+// ## Items
+
+pub fn View.items(self, ids: [ItemId]) -> List<Text> { ids.map(id => @item(id)) }
+
+// An open item is shown with its owner, and any other with whoever changed it last.
+fn View.item(self, id: ItemId) -> Text {
+  item = @incident.items[id]
+  heading = "#{id} {item.status.label}"
+  if item.owner is some(owner) { return "{heading}, owner {owner}: {@text(id)}" }
+
+  last = @state.entry(@name, item.changed)
+  note: Note? = match last.change {
+    :finish_action(_, optional) | :remove_fix(_, optional) => optional
+    :adopt_fix(_, reason) => reason
+    else => none
+  }
+
+  "{heading}, by {last.by}{aside(note)}: {@text(id)}"
+}
+
+fn View.text(self, id: ItemId) -> Note {
+  match @state.entry(@name, id).change {
+    :add_action(_, text) | :add_fix(text) => text
+    else => panic("an item's id is the number of the entry that recorded it")
+  }
+}
+
+fn aside(note: Note?) -> Text {
+  if note is some(text) { " ({text})" } else { "" }
 }
 
 // ## The record
@@ -48,6 +79,12 @@ pub fn View.event(self, number: EntryNumber) -> Text {
     :leave => "left"
     :take_role(role) => "took role {role}"
     :release_role(role) => "released role {role}"
+    :add_action(owner, text) => "recorded an action for {owner}: {text}"
+    :add_fix(text) => "recorded a temporary fix: {text}"
+    :assign(id, owner) => "assigned #{id} to {owner}: {@text(id)}"
+    :finish_action(id, note) => "finished action #{id}{aside(note)}: {@text(id)}"
+    :remove_fix(id, note) => "removed fix #{id}{aside(note)}: {@text(id)}"
+    :adopt_fix(id, note) => "adopted fix #{id}{aside(note)}: {@text(id)}"
   }
 
   "{entry.by} {deed}"

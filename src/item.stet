@@ -1,0 +1,18 @@
+// The things that responders keep track of. An item's text stays in the record, so that an incident
+// is small enough to be saved whole at each change.
+import ./change { EntryNumber }
+import ./words { Name }
+
+pub table Status | label: Str      | is_open: Bool {
+  open_action    | "open action"   | true
+  done_action    | "done action"   | false
+  temporary_fix  | "temporary fix" | true
+  removed_fix    | "removed fix"   | false
+  adopted_fix    | "adopted fix"   | false
+}
+
+pub data Item {
+  status: Status,
+  owner: Name?,
+  changed: EntryNumber,  // The entry that changed it last.
+} where status.is_open == (owner is not none)
