@@ -9,6 +9,7 @@ pub type ItemId = EntryNumber
 
 pub type Change =
   | open(title: Note)
+  | close
   | join
   | leave
   | take_role(role: Name)

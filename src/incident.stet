@@ -11,6 +11,7 @@ pub const max_items = 5_000
 
 pub type Incident {
   pub readonly title: Note,
+  pub readonly is_closed: Bool = false,
   pub readonly latest: EntryNumber = 1,  // Each change adds one entry to the record.
   pub readonly responders: Set<Name>,    // Those who have joined, and haven't left.
   pub readonly roles: Map<Name, Name>,   // Each role's holder.
@@ -23,6 +24,11 @@ pub type Incident {
   // **Ownership.** Each open item has one owner, who is on the incident.
   claim every _, item in @items {
     if item.status.is_open { item.owner is some(owner) and @responders.has(owner) }
+  }
+
+  // **Closing.** A closed incident has no temporary fix.
+  claim if @is_closed {
+    every _, item in @items { item.status is not :temporary_fix }
   }
 
   claim every id, item in @items { id <= item.changed <= @latest }
@@ -61,9 +67,20 @@ pub fn Incident.apply(edit self, by: Name, change: Change) {
 
   claim if succeeds and change is :assign(id, owner) { @items.get(id)?.owner == owner }
 
+  // The commander can close the incident as soon as its last temporary fix is dealt with.
+  claim if change is :close {
+    succeeds
+      == (old @roles.get(commander) == by
+        and not old @is_closed
+        and every _, item in old @items { item.status is not :temporary_fix })
+  }
+
+  claim @is_closed == (old @is_closed or (succeeds and change is :close))
+
   if change is not :join { @check_joined(by) }
   match change {
     :open(_) => fail Rejection.incident_exists
+    :close => @close(by)
     :join => @join(by)
     :leave => @leave(by)
     :take_role(role) => @take_role(by, role)
@@ -89,6 +106,14 @@ spec fn is_named(id: ItemId, change: Change) -> Bool {
 fn Incident.next_entry(edit self) -> EntryNumber {
   @latest += 1
   @latest
+}
+
+fn Incident.close(edit self, by: Name) {
+  if @is_closed { fail Rejection.closed }
+  if @roles.get(commander) != by { fail Rejection.not_commander }
+  if @items.any((_, item) => item.status is :temporary_fix) { fail Rejection.fixes_remain }
+  _ = @next_entry()
+  @is_closed = true
 }
 
 // ## Responders and roles
@@ -133,6 +158,7 @@ fn Incident.check_responder(self, name: Name) {
 }
 
 fn Incident.add_item(edit self, status: Status, owner: Name) {
+  if @is_closed { fail Rejection.closed }
   @check_responder(owner)
   if @items.size >= max_items { fail Rejection.too_many_items }
   id = @next_entry()

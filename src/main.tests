@@ -14,7 +14,7 @@ test "a responder signs in, opens an incident and finds it after a power failure
     start([])
     sign_in("bob")
     expect send("bob", "incidents")
-      == "  db (commander ann): Orders database is down\nok 1 incident"
+      == "  db (open, commander ann): Orders database is down\nok 1 incident"
   })
 }
 
@@ -53,7 +53,7 @@ test "a mistyped line is refused, and the console stays open until quit" {
       expect outcome("ann", line) == code
     }
 
-    expect send("ann", "incidents").contains("db (commander ann): Zürich is down\n")
+    expect send("ann", "incidents").contains("db (open, commander ann): Zürich is down\n")
     expect write_bytes("ann", "quit\n", 1s).is_closed()
   })
 }

@@ -28,6 +28,7 @@ pub const help = """
   done N [NOTE]             finish an action
   remove N [NOTE]           say that a fix has been taken out
   adopt N NOTE              keep a fix for good, under your name
+  close                     close the incident, once no fix is temporary
   help, quit
   """
 
@@ -45,6 +46,7 @@ pub fn parse(line: [u8]) -> Request {
     "incidents" => :incidents
     "open" => :open(arguments.name(), arguments.note())
     "join" => :join(arguments.name())
+    "close" => :change(:close)
     "leave" => :change(:leave)
     "status" => :status
     "log" => :log(if arguments.rest.is_empty() { 0 } else { arguments.number() })

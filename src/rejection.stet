@@ -20,4 +20,7 @@ pub table Rejection | message: Str {
   not_a_fix         | "that isn't a temporary fix"
   already_owner     | "that person owns it already"
   too_many_items    | "an incident has at most 5,000 items"
+  not_commander     | "only the commander can close an incident"
+  fixes_remain      | "remove or adopt each temporary fix first"
+  closed            | "the incident is closed"
 }

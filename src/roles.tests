@@ -13,7 +13,7 @@ test "a role has one holder, who can't leave with it" {
     expect outcome("bob", "leave") == "holds_role"
     expect outcome("ann", "release commander") == "needs_commander"
     expect ask("cy", "status") == """
-        db: Orders database is down
+        db (open): Orders database is down
         responders: ann, bob, cy
         role commander: ann
         role comms: bob

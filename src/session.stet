@@ -97,12 +97,17 @@ fn Session.save(self, incident: Name, change: Change) -> EntryNumber {
 }
 
 fn Session.change(edit self, change: Change) -> Text {
-  number = @save(@incident else fail Rejection.not_joined, change)
+  number = @save(@incident else fail Rejection.not_joined, change) catch Rejection(reason) {
+    @show(@view().obstacles(@name, reason))
+    fail reason
+  }
+
   view = @view()
 
   // Others' changes may have been saved first, and the console shows them all in order.
   @announce_through(view, number - 1)
   @announced = number
+  if change is :close { @show(view.open_items()) }  // These are left as follow-ups.
   if change is :leave { @incident = none }
   "#{number} {view.event(number)}"
 }

@@ -1,6 +1,8 @@
 // Puts the state into words. Each function returns lines without their endings.
 import ./change { EntryNumber, ItemId }
 import ./incident { commander, Incident }
+import ./item { Item }
+import ./rejection { Rejection }
 import ./state { State }
 import ./words { Name, Note }
 
@@ -8,10 +10,16 @@ pub fn incidents(state: State) -> List<Text> {
   var lines = List<Text>()
   for row in state.incidents.all() {
     incident = row.value()
-    lines.push("{row.key()} (commander {incident.roles[commander]}): {incident.title}")
+    lines.push(
+      "{row.key()} ({phase(incident)}, commander {incident.roles[commander]}): {incident.title}"
+    )
   }
 
   lines
+}
+
+fn phase(incident: Incident) -> Str {
+  if incident.is_closed { "closed" } else { "open" }
 }
 
 // One incident, as it stood at one moment.
@@ -24,17 +32,30 @@ pub fn View.new(take state: Frozen<State>, name: Name) -> View {
 
 pub fn View.status(self) -> List<Text> {
   var lines: List<Text> = [
-    "{@name}: {@incident.title}",
+    "{@name} ({phase(@incident)}): {@incident.title}",
     "responders: {@incident.responders.keys().sorted().join(", ")}",
   ]
   for role in @incident.roles.keys().sorted() { lines.push("role {role}: {@incident.roles[role]}") }
 
-  lines + @items(@incident.items_where(item => item.status.is_open))
+  lines + @open_items()
 }
 
 // ## Items
 
-pub fn View.items(self, ids: [ItemId]) -> List<Text> { ids.map(id => @item(id)) }
+pub fn View.open_items(self) -> List<Text> { @items_where(item => item.status.is_open) }
+
+// Returns the items that a responder has to deal with, to get past a rejection.
+pub fn View.obstacles(self, responder: Name, reason: Rejection) -> List<Text> {
+  match reason {
+    :fixes_remain => @items_where(item => item.status is :temporary_fix)
+    :owns_items => @items_where(item => item.owner == responder)
+    else => []
+  }
+}
+
+fn View.items_where(self, is_wanted: fn(Item) -> Bool) -> List<Text> {
+  @incident.items_where(is_wanted).map(id => @item(id))
+}
 
 // An open item is shown with its owner, and any other with whoever changed it last.
 fn View.item(self, id: ItemId) -> Text {
@@ -75,6 +96,7 @@ pub fn View.event(self, number: EntryNumber) -> Text {
   entry = @state.entry(@name, number)
   deed: Text = match entry.change {
     :open(title) => "opened {@name} as commander: {title}"
+    :close => "closed {@name}"
     :join => "joined"
     :leave => "left"
     :take_role(role) => "took role {role}"
