@@ -14,6 +14,8 @@ pub type Change =
   | leave
   | take_role(role: Name)
   | release_role(role: Name)
+  | add_finding(text: Note)
+  | retract(item: ItemId, reason: Note)
   | add_action(owner: Name, text: Note)
   | add_fix(text: Note)
   | assign(item: ItemId, owner: Name)

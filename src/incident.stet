@@ -85,6 +85,8 @@ pub fn Incident.apply(edit self, by: Name, change: Change) {
     :leave => @leave(by)
     :take_role(role) => @take_role(by, role)
     :release_role(role) => @release_role(by, role)
+    :add_finding(_) => @add_item(:finding, none)
+    :retract(id, _) => @end_item(id, :finding, :retracted, :not_a_finding)
     :add_action(owner, _) => @add_item(:open_action, owner)
     :add_fix(_) => @add_item(:temporary_fix, by)
     :assign(id, owner) => @assign(id, owner)
@@ -95,7 +97,8 @@ pub fn Incident.apply(edit self, by: Name, change: Change) {
 }
 
 spec fn is_named(id: ItemId, change: Change) -> Bool {
-  change is :assign(named, _)
+  change is :retract(named, _)
+      | :assign(named, _)
       | :finish_action(named, _)
       | :remove_fix(named, _)
       | :adopt_fix(named, _)
@@ -157,9 +160,9 @@ fn Incident.check_responder(self, name: Name) {
   if not @responders.has(name) { fail Rejection.not_a_responder }
 }
 
-fn Incident.add_item(edit self, status: Status, owner: Name) {
+fn Incident.add_item(edit self, status: Status, owner: Name?) {
   if @is_closed { fail Rejection.closed }
-  @check_responder(owner)
+  if owner is some(name) { @check_responder(name) }
   if @items.size >= max_items { fail Rejection.too_many_items }
   id = @next_entry()
   @items[id] = Item { status, owner, changed: id }

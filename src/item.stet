@@ -3,12 +3,14 @@
 import ./change { EntryNumber }
 import ./words { Name }
 
-pub table Status | label: Str      | is_open: Bool {
-  open_action    | "open action"   | true
-  done_action    | "done action"   | false
-  temporary_fix  | "temporary fix" | true
-  removed_fix    | "removed fix"   | false
-  adopted_fix    | "adopted fix"   | false
+pub table Status | label: Str          | is_open: Bool {
+  finding        | "finding"           | false
+  retracted      | "RETRACTED finding" | false
+  open_action    | "open action"       | true
+  done_action    | "done action"       | false
+  temporary_fix  | "temporary fix"     | true
+  removed_fix    | "removed fix"       | false
+  adopted_fix    | "adopted fix"       | false
 }
 
 pub data Item {

@@ -10,6 +10,7 @@ pub type Request =
   | open(incident: Name, title: Note)
   | join(incident: Name)
   | status
+  | findings
   | log(after: EntryNumber)
   | change(Change)
 
@@ -22,6 +23,9 @@ pub const help = """
   log [AFTER]               show the record, a page at a time
   take ROLE                 take a role that nobody holds
   release ROLE              give up a role that's no longer needed
+  finding TEXT              record something that you've found out
+  retract N REASON          withdraw a finding that proved wrong
+  findings                  list them all
   action OWNER TEXT         record an action
   fix TEXT                  record a temporary fix, which you own
   assign N OWNER            give an open action or fix to somebody else
@@ -52,6 +56,9 @@ pub fn parse(line: [u8]) -> Request {
     "log" => :log(if arguments.rest.is_empty() { 0 } else { arguments.number() })
     "take" => :change(:take_role(arguments.name()))
     "release" => :change(:release_role(arguments.name()))
+    "finding" => :change(:add_finding(arguments.note()))
+    "retract" => :change(:retract(arguments.number(), arguments.note()))
+    "findings" => :findings
     "action" => :change(:add_action(arguments.name(), arguments.note()))
     "fix" => :change(:add_fix(arguments.note()))
     "assign" => :change(:assign(arguments.number(), arguments.name()))

@@ -23,4 +23,5 @@ pub table Rejection | message: Str {
   not_commander     | "only the commander can close an incident"
   fixes_remain      | "remove or adopt each temporary fix first"
   closed            | "the incident is closed"
+  not_a_finding     | "that isn't a finding that still stands"
 }

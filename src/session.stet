@@ -78,6 +78,11 @@ fn Session.run(edit self, request: Request) -> Text {
       @show(view.status())
       "status as of #{view.incident.latest}"
     }
+    :findings => {
+      lines = @view().findings()
+      @show(lines)
+      lines.size.with_noun("finding", "findings")
+    }
     :log(after) => @show_record(after)
     :change(change) => @change(change)
   }

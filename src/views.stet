@@ -44,6 +44,10 @@ pub fn View.status(self) -> List<Text> {
 
 pub fn View.open_items(self) -> List<Text> { @items_where(item => item.status.is_open) }
 
+pub fn View.findings(self) -> List<Text> {
+  @items_where(item => item.status is :finding | :retracted)
+}
+
 // Returns the items that a responder has to deal with, to get past a rejection.
 pub fn View.obstacles(self, responder: Name, reason: Rejection) -> List<Text> {
   match reason {
@@ -66,7 +70,7 @@ fn View.item(self, id: ItemId) -> Text {
   last = @state.entry(@name, item.changed)
   note: Note? = match last.change {
     :finish_action(_, optional) | :remove_fix(_, optional) => optional
-    :adopt_fix(_, reason) => reason
+    :retract(_, reason) | :adopt_fix(_, reason) => reason
     else => none
   }
 
@@ -75,7 +79,7 @@ fn View.item(self, id: ItemId) -> Text {
 
 fn View.text(self, id: ItemId) -> Note {
   match @state.entry(@name, id).change {
-    :add_action(_, text) | :add_fix(text) => text
+    :add_finding(text) | :add_action(_, text) | :add_fix(text) => text
     else => panic("an item's id is the number of the entry that recorded it")
   }
 }
@@ -101,6 +105,16 @@ pub fn View.event(self, number: EntryNumber) -> Text {
     :leave => "left"
     :take_role(role) => "took role {role}"
     :release_role(role) => "released role {role}"
+    :add_finding(text) => {
+      // Nobody should meet a wrong finding without its warning, even in the record.
+      item = @incident.items[number]
+      if item.status is :retracted {
+        "recorded a finding (RETRACTED in #{item.changed}): {text}"
+      } else {
+        "recorded a finding: {text}"
+      }
+    }
+    :retract(id, reason) => "RETRACTED finding #{id}{aside(reason)}: {@text(id)}"
     :add_action(owner, text) => "recorded an action for {owner}: {text}"
     :add_fix(text) => "recorded a temporary fix: {text}"
     :assign(id, owner) => "assigned #{id} to {owner}: {@text(id)}"
