@@ -41,6 +41,12 @@ pub fn run(connection: Str, lines: [Str]) {
 
 pub fn sign_in(name: Str) { run(name, ["login {token(name)}"]) }
 
+// Cuts a responder's connection, and signs them in on a new one. Returns what that shows.
+pub fn reconnect(name: Str) -> Text {
+  scenarios.close(name)
+  ask(name, "login {token(name)}")
+}
+
 // Starts the server with an incident, db, in which ann is the commander (#1), and bob and cy have
 // joined (#2 and #3).
 pub fn with_incident(scenario: fn()) {

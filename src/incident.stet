@@ -16,6 +16,9 @@ pub type Incident {
   pub readonly responders: Set<Name>,    // Those who have joined, and haven't left.
   pub readonly roles: Map<Name, Name>,   // Each role's holder.
   pub readonly items: Map<ItemId, Item> = Map(),
+
+  // How far each person who was ever on the incident has acknowledged.
+  acknowledged: Map<Name, EntryNumber>,
 }
   // Somebody is always in command, and nobody who has left holds a role.
   claim @roles.has(commander)
@@ -32,11 +35,17 @@ pub type Incident {
   }
 
   claim every id, item in @items { id <= item.changed <= @latest }
+  claim every _, number in @acknowledged { number <= @latest }
 
 pub Incident is store.Row
 
 pub fn Incident.new(title: Note, opener: Name) -> Incident {
-  Incident { title, responders: Set.of([opener]), roles: Map.of_pairs([(commander, opener)]) }
+  Incident {
+    title,
+    responders: Set.of([opener]),
+    roles: Map.of_pairs([(commander, opener)]),
+    acknowledged: Map.of_pairs([(opener, 0)]),
+  }
 }
 
 pub fn Incident.apply(edit self, by: Name, change: Change) {
@@ -67,6 +76,20 @@ pub fn Incident.apply(edit self, by: Name, change: Change) {
 
   claim if succeeds and change is :assign(id, owner) { @items.get(id)?.owner == owner }
 
+  // **Retractions.** Whoever else had read the finding has to read it again.
+  claim if succeeds and change is :retract(id, _) {
+    @items.get(id) is some(item)
+      and item.status is :retracted
+      and every reader: Name { reader == by or @is_unread(reader, item) }
+  }
+
+  // No change takes a retraction back, or marks it as read.
+  claim every id, was in old @items {
+    if was.status is :retracted { @items.get(id) == was }
+  }
+
+  claim every reader: Name { @read_through(reader) == (old self).read_through(reader) }
+
   // The commander can close the incident as soon as its last temporary fix is dealt with.
   claim if change is :close {
     succeeds
@@ -85,14 +108,14 @@ pub fn Incident.apply(edit self, by: Name, change: Change) {
     :leave => @leave(by)
     :take_role(role) => @take_role(by, role)
     :release_role(role) => @release_role(by, role)
-    :add_finding(_) => @add_item(:finding, none)
-    :retract(id, _) => @end_item(id, :finding, :retracted, :not_a_finding)
-    :add_action(owner, _) => @add_item(:open_action, owner)
-    :add_fix(_) => @add_item(:temporary_fix, by)
-    :assign(id, owner) => @assign(id, owner)
-    :finish_action(id, _) => @end_item(id, :open_action, :done_action, :not_an_action)
-    :remove_fix(id, _) => @end_item(id, :temporary_fix, :removed_fix, :not_a_fix)
-    :adopt_fix(id, _) => @end_item(id, :temporary_fix, :adopted_fix, :not_a_fix)
+    :add_finding(_) => @add_item(by, :finding, none)
+    :retract(id, _) => @end_item(by, id, :finding, :retracted, :not_a_finding)
+    :add_action(owner, _) => @add_item(by, :open_action, owner)
+    :add_fix(_) => @add_item(by, :temporary_fix, by)
+    :assign(id, owner) => @assign(by, id, owner)
+    :finish_action(id, _) => @end_item(by, id, :open_action, :done_action, :not_an_action)
+    :remove_fix(id, _) => @end_item(by, id, :temporary_fix, :removed_fix, :not_a_fix)
+    :adopt_fix(id, _) => @end_item(by, id, :temporary_fix, :adopted_fix, :not_a_fix)
   }
 }
 
@@ -129,6 +152,7 @@ fn Incident.join(edit self, by: Name) {
   if @responders.has(by) { fail Rejection.already_joined }
   _ = @next_entry()
   @responders.add(by)
+  if not @was_ever_on(by) { @acknowledged[by] = 0 }
 }
 
 fn Incident.leave(edit self, by: Name) {
@@ -160,28 +184,61 @@ fn Incident.check_responder(self, name: Name) {
   if not @responders.has(name) { fail Rejection.not_a_responder }
 }
 
-fn Incident.add_item(edit self, status: Status, owner: Name?) {
+fn Incident.add_item(edit self, by: Name, status: Status, owner: Name?) {
   if @is_closed { fail Rejection.closed }
   if owner is some(name) { @check_responder(name) }
   if @items.size >= max_items { fail Rejection.too_many_items }
   id = @next_entry()
-  @items[id] = Item { status, owner, changed: id }
+  @items[id] = Item { status, owner, changed: id, changed_by: by }
 }
 
-fn Incident.assign(edit self, id: ItemId, owner: Name) {
+fn Incident.assign(edit self, by: Name, id: ItemId, owner: Name) {
   item = @items.get(id) else fail Rejection.not_open
   if not item.status.is_open { fail Rejection.not_open }
   if item.owner == owner { fail Rejection.already_owner }
   @check_responder(owner)
-  @items[id] = Item { status: item.status, owner, changed: @next_entry() }
+  @items[id] = Item { status: item.status, owner, changed: @next_entry(), changed_by: by }
 }
 
-fn Incident.end_item(edit self, id: ItemId, from: Status, to: Status, otherwise: Rejection) {
+fn Incident.end_item(
+  edit self,
+  by: Name,
+  id: ItemId,
+  from: Status,
+  to: Status,
+  otherwise: Rejection,
+) {
   if @items.get(id)?.status != from { fail otherwise }
-  @items[id] = Item { status: to, owner: none, changed: @next_entry() }
+  @items[id] = Item { status: to, owner: none, changed: @next_entry(), changed_by: by }
 }
 
 // Returns the ids in the order that their items were recorded.
 pub fn Incident.items_where(self, is_wanted: fn(Item) -> Bool) -> List<ItemId> {
   @items.filter_map((id, item) => if is_wanted(item) { id } else { none })
+}
+
+// ## Reading
+
+pub fn Incident.was_ever_on(self, name: Name) -> Bool { @acknowledged.has(name) }
+
+pub fn Incident.read_through(self, reader: Name) -> EntryNumber { @acknowledged.get(reader) else 0 }
+
+// Any change to an item makes it unread again, for everyone but the person who made the change.
+pub fn Incident.is_unread(self, reader: Name, item: Item) -> Bool {
+  item.changed > @read_through(reader) and item.changed_by != reader
+}
+
+pub fn Incident.acknowledge(edit self, reader: Name, through: EntryNumber) {
+  // It affects one reader, and only the items that were last changed by that entry or before it.
+  claim identical(self, Incident { ..old self, acknowledged: @acknowledged })
+  claim every other: Name, item: Item {
+    if (old self).is_unread(other, item) and (other != reader or item.changed > through) {
+      @is_unread(other, item)
+    }
+  }
+
+  claim if succeeds { @read_through(reader) >= through }
+
+  if through > @latest { fail Rejection.not_shown }
+  @acknowledged[reader] = max(through, @read_through(reader))
 }

@@ -17,4 +17,5 @@ pub data Item {
   status: Status,
   owner: Name?,
   changed: EntryNumber,  // The entry that changed it last.
+  changed_by: Name,
 } where status.is_open == (owner is not none)

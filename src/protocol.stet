@@ -11,6 +11,8 @@ pub type Request =
   | join(incident: Name)
   | status
   | findings
+  | brief
+  | acknowledge(through: EntryNumber)
   | log(after: EntryNumber)
   | change(Change)
 
@@ -20,6 +22,8 @@ pub const help = """
   join INCIDENT             join one, and point this console at it
   leave                     go off the incident, once you hold nothing
   status                    show who holds what
+  brief                     show what you haven't read, a page at a time
+  ack N                     say that you've read that page
   log [AFTER]               show the record, a page at a time
   take ROLE                 take a role that nobody holds
   release ROLE              give up a role that's no longer needed
@@ -58,6 +62,8 @@ pub fn parse(line: [u8]) -> Request {
     "release" => :change(:release_role(arguments.name()))
     "finding" => :change(:add_finding(arguments.note()))
     "retract" => :change(:retract(arguments.number(), arguments.note()))
+    "brief" => :brief
+    "ack" => :acknowledge(arguments.number())
     "findings" => :findings
     "action" => :change(:add_action(arguments.name(), arguments.note()))
     "fix" => :change(:add_fix(arguments.note()))

@@ -24,4 +24,5 @@ pub table Rejection | message: Str {
   fixes_remain      | "remove or adopt each temporary fix first"
   closed            | "the incident is closed"
   not_a_finding     | "that isn't a finding that still stands"
+  not_shown         | "this console hasn't shown you that much; try brief"
 }

@@ -3,6 +3,7 @@
 import error
 import server/rules
 import server/saved_state
+import ./briefing
 import ./change { Change, EntryNumber }
 import ./protocol { Request }
 import ./rejection { Rejection }
@@ -14,15 +15,16 @@ const entries_per_page = 100
 
 pub type Session {
   name: Name,
-  incident: Name? = none,      // The one that commands apply to.
+  incident: Name? = none,  // The one that commands apply to.
   announced: EntryNumber = 0,  // The console has been told of its entries up to this one.
-  output: Text = "",           // What has yet to be sent.
+  briefed: EntryNumber = 0,  // Its briefings have gone this far, so that much can be acknowledged.
+  output: Text = "",  // What has yet to be sent.
   pub readonly has_quit: Bool = false,
 }
 
 pub fn Session.new(name: Name) -> Session {
   var session = Session { name }
-  session.show(views.incidents(database.state()))
+  session.show(views.live_incidents(database.state(), name))
   session.output.add("ok signed in as {name}\n")
   session
 }
@@ -63,7 +65,7 @@ fn Session.run(edit self, request: Request) -> Text {
       "bye"
     }
     :incidents => {
-      lines = views.incidents(database.state())
+      lines = views.incidents(database.state(), @name)
       @show(lines)
       lines.size.with_noun("incident", "incidents")
     }
@@ -83,6 +85,11 @@ fn Session.run(edit self, request: Request) -> Text {
       @show(lines)
       lines.size.with_noun("finding", "findings")
     }
+    :brief => @brief(@view())
+    :acknowledge(through) => {
+      @acknowledge(through)
+      @brief(@view())
+    }
     :log(after) => @show_record(after)
     :change(change) => @change(change)
   }
@@ -95,6 +102,7 @@ fn Session.view(self) -> View {
 fn Session.point_at(edit self, incident: Name, latest: EntryNumber) {
   @incident = incident
   @announced = latest
+  @briefed = 0
 }
 
 fn Session.save(self, incident: Name, change: Change) -> EntryNumber {
@@ -127,7 +135,9 @@ fn Session.join(edit self, incident: Name) -> Text {
   view = View(database.state(), incident)
   @point_at(incident, view.incident.latest)
   @show(view.status())
-  "joined {incident}"
+  @show(view.unread_retractions(@name))
+  unread = briefing.next_page(view.incident, @name).unread
+  if unread == 0 { "joined {incident}" } else { "joined {incident}, {unread} unread: brief" }
 }
 
 fn Session.show_record(edit self, after: EntryNumber) -> Text {
@@ -136,6 +146,26 @@ fn Session.show_record(edit self, after: EntryNumber) -> Text {
   for number in after + 1..=last { @show([view.entry(number)]) }
 
   if last < view.incident.latest { "there's more: log {last}" } else { "end of the record" }
+}
+
+// ## Briefings
+
+// Shows the next page, and returns what to do about it.
+fn Session.brief(edit self, view: View) -> Text {
+  page = briefing.next_page(view.incident, @name)
+  if page.items.is_empty() { return "nothing unread" }
+
+  @show(view.briefing(page))
+  @briefed = max(@briefed, page.through)
+  "{page.items.size} of {page.unread} unread; once you've read this: ack {page.through}"
+}
+
+// An item that has changed since it was shown has a later number than that page, so it stays
+// unread.
+fn Session.acknowledge(self, through: EntryNumber) {
+  incident = @incident else fail Rejection.not_joined
+  if through > @briefed { fail Rejection.not_shown }
+  database.change(rules.no_caller(), (state, _) => state.acknowledge(incident, @name, through))
 }
 
 // ## Notices

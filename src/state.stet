@@ -23,15 +23,34 @@ pub State is saved_state.Stored {
 
     is_recorded = after.incidents.all_changes(before.incidents, (name, was, now) => {
       number = (was?.latest else 0) + 1
-      now?.latest == number and after.record.has((name, number))
+      is_acknowledgment =
+        was is some(old_row) and now is some(new_row) and needs_no_entry(old_row, new_row)
+      is_acknowledgment or (now?.latest == number and after.record.has((name, number)))
     })
 
-    tx.guard_rule("each change to an incident is in its record", is_recorded)
+    tx.guard_rule(
+      "each change to an incident is in its record, apart from who has read what",
+      is_recorded,
+    )
   }
+}
+
+fn needs_no_entry(was: Incident, now: Incident) -> Bool {
+  was.latest == now.latest
+    and was.is_closed == now.is_closed
+    and was.responders == now.responders
+    and was.roles == now.roles
+    and was.items == now.items
 }
 
 pub fn State.incident(self, name: Name) -> Incident {
   @incidents.get(name) else fail Rejection.no_incident
+}
+
+pub fn State.acknowledge(edit self, name: Name, reader: Name, through: EntryNumber) {
+  var incident = @incident(name)
+  incident.acknowledge(reader, through)
+  @incidents.put(name, incident)
 }
 
 pub fn State.has_entry(self, name: Name, number: EntryNumber) -> Bool {

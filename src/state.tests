@@ -24,5 +24,6 @@ test "an incident can't change without an entry" {
     _ = state.incidents.update("db", db => db.apply("bob", :join))
   })
 
+  expect is_allowed(state => state.acknowledge("db", "ann", 1))
   expect not is_allowed(state => state.incidents.remove("db"))
 }

@@ -1,4 +1,5 @@
 // Puts the state into words. Each function returns lines without their endings.
+import ./briefing { Briefing }
 import ./change { EntryNumber, ItemId }
 import ./incident { commander, Incident }
 import ./item { Item }
@@ -6,16 +7,45 @@ import ./rejection { Rejection }
 import ./state { State }
 import ./words { Name, Note }
 
-pub fn incidents(state: State) -> List<Text> {
+pub fn incidents(state: State, reader: Name) -> List<Text> {
+  state.incidents.all().map(row => summary(row.key(), row.value(), reader))
+}
+
+// What a responder sees on signing in. A closed incident is left out unless it still needs them.
+pub fn live_incidents(state: State, reader: Name) -> List<Text> {
   var lines = List<Text>()
   for row in state.incidents.all() {
     incident = row.value()
-    lines.push(
-      "{row.key()} ({phase(incident)}, commander {incident.roles[commander]}): {incident.title}"
-    )
+    if not incident.is_closed or not reminders(incident, reader).is_empty() {
+      lines.push(summary(row.key(), incident, reader))
+    }
   }
 
   lines
+}
+
+fn summary(name: Name, incident: Incident, reader: Name) -> Text {
+  facts: List<Text> = [phase(incident), "commander {incident.roles[commander]}"]
+  "{name} ({(facts + reminders(incident, reader)).join(", ")}): {incident.title}"
+}
+
+fn reminders(incident: Incident, reader: Name) -> List<Text> {
+  var found = List<Text>()
+  if not incident.was_ever_on(reader) { return found }
+
+  owned = incident.items.count((_, item) => item.owner == reader)
+  if owned > 0 { found.push("you own {owned.with_noun("item", "items")}") }
+
+  retractions = incident.items.count((_, item) => is_unread_retraction(incident, reader, item))
+  if retractions > 0 {
+    found.push(retractions.with_noun("unread retraction", "unread retractions"))
+  }
+
+  found
+}
+
+fn is_unread_retraction(incident: Incident, reader: Name, item: Item) -> Bool {
+  item.status is :retracted and incident.is_unread(reader, item)
 }
 
 fn phase(incident: Incident) -> Str {
@@ -47,6 +77,12 @@ pub fn View.open_items(self) -> List<Text> { @items_where(item => item.status.is
 pub fn View.findings(self) -> List<Text> {
   @items_where(item => item.status is :finding | :retracted)
 }
+
+pub fn View.unread_retractions(self, reader: Name) -> List<Text> {
+  @items_where(item => is_unread_retraction(@incident, reader, item))
+}
+
+pub fn View.briefing(self, page: Briefing) -> List<Text> { page.items.map(id => @item(id)) }
 
 // Returns the items that a responder has to deal with, to get past a rejection.
 pub fn View.obstacles(self, responder: Name, reason: Rejection) -> List<Text> {
