@@ -22,5 +22,20 @@ pub type Change =
   | finish_action(item: ItemId, note: Note?)
   | remove_fix(item: ItemId, note: Note?)
   | adopt_fix(item: ItemId, note: Note)
+  | offer(role: Name, newcomer: Name)
+  | decide(item: ItemId, owner: Name)  // The newcomer accepts an item by naming themselves.
+  | confirm(role: Name)
+  | cancel(role: Name)
 
-pub data Entry { at: Moment, by: Name, change: Change }
+pub data Handover {
+  role: Name,
+  from: Name,
+  owners: Map<ItemId, Name> = Map(),  // The newcomer's choice of owner for each item.
+}
+
+pub data Entry {
+  at: Moment,
+  by: Name,
+  change: Change,
+  completed: Handover? = none,  // What changed hands, if the change confirmed a handover.
+}

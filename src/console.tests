@@ -70,3 +70,11 @@ pub fn record(connection: Str) -> List<Text> {
     send(connection, "log").lines().filter(line => line.starts_with("  #")).map(line => "{line}")
   entries.map(entry => entry.words().list()[2..].join(" "))
 }
+
+// Returns the lines of the status that say who holds each role and item, without the items' texts.
+pub fn holdings(connection: Str) -> List<Text> {
+  ask(connection, "status").lines().filter_map(line => {
+    if line.starts_with("  role ") { return "{line.trim()}" }
+    if line.starts_with("  #") { "{line.cut(':').0.trim()}" } else { none }
+  })
+}

@@ -1,6 +1,8 @@
 // One incident, and the rules for changing it. Other modules can't write its fields.
+part handover
+
 import server/store
-import ./change { Change, EntryNumber, ItemId }
+import ./change { Change, EntryNumber, Handover, ItemId }
 import ./item { Item, Status }
 import ./rejection { Rejection }
 import ./words { Name, Note }
@@ -16,6 +18,7 @@ pub type Incident {
   pub readonly responders: Set<Name>,    // Those who have joined, and haven't left.
   pub readonly roles: Map<Name, Name>,   // Each role's holder.
   pub readonly items: Map<ItemId, Item> = Map(),
+  pub readonly handovers: Map<Name, Handover> = Map(),  // Those under way, by newcomer.
 
   // How far each person who was ever on the incident has acknowledged.
   acknowledged: Map<Name, EntryNumber>,
@@ -34,6 +37,14 @@ pub type Incident {
     every _, item in @items { item.status is not :temporary_fix }
   }
 
+  // Until a handover is confirmed, its role is with the person who had it.
+  claim every _, handover in @handovers { @roles.get(handover.role) == handover.from }
+
+  // allow(slow-guard): there are at most 100 handovers, one for each role.
+  claim every first, a in @handovers {
+    every second, b in @handovers { first == second or a.from != b.from }
+  }
+
   claim every id, item in @items { id <= item.changed <= @latest }
   claim every _, number in @acknowledged { number <= @latest }
 
@@ -48,14 +59,46 @@ pub fn Incident.new(title: Note, opener: Name) -> Incident {
   }
 }
 
-pub fn Incident.apply(edit self, by: Name, change: Change) {
+// Returns what changed hands, if the change confirms a handover.
+pub fn Incident.apply(edit self, by: Name, change: Change) -> Handover? {
   // A change that's refused changes nothing.
   claim if fails { identical(self, old self) }
   claim if succeeds { @latest == old @latest + 1 }
 
-  // No item is lost, and one changes only when a change names it.
+  // No item is lost, and one changes only when a change names it or a handover is confirmed. So
+  // starting, deciding and canceling move nothing.
   claim every id, was in old @items {
-    @items.get(id) is some(now) and (now == was or is_named(id, change))
+    @items.get(id) is some(now) and (now == was or is_named(id, change) or change is :confirm(_))
+  }
+
+  claim every role, holder in old @roles {
+    @roles.get(role) == holder
+      or change == :confirm(role)
+      or (change == :release_role(role) and by == holder)
+  }
+
+  // **Handovers.** One is confirmed exactly when its newcomer is ready, and then it's carried out
+  // whole, as it's recorded.
+  claim if change is :confirm(role) { succeeds == (old self).is_ready(by, role) }
+  claim if succeeds and change is :confirm(role) {
+    @roles.get(role) == by
+      and (old @handovers).get(by) is some(handover)
+      and result is some(completed)
+      and completed.role == role
+      and (old @roles).get(role) == completed.from
+      and every id, was in old @items {
+        @items.get(id) is some(now) and is_carried_out(handover, completed, id, was, now)
+      }
+  }
+
+  // Each decision in a handover is its newcomer's own.
+  claim every newcomer, handover in @handovers {
+    every id, owner in handover.owners {
+      (by == newcomer and change == :decide(id, owner))
+        or ((old @handovers).get(newcomer) is some(earlier)
+          and earlier.role == handover.role
+          and earlier.owners.get(id) == owner)
+    }
   }
 
   // A temporary fix stays one until it's removed or adopted.
@@ -95,12 +138,17 @@ pub fn Incident.apply(edit self, by: Name, change: Change) {
     succeeds
       == (old @roles.get(commander) == by
         and not old @is_closed
+        and not old @handovers.has(by)
         and every _, item in old @items { item.status is not :temporary_fix })
   }
 
   claim @is_closed == (old @is_closed or (succeeds and change is :close))
 
   if change is not :join { @check_joined(by) }
+  if @handovers.has(by) and change is not :join | :decide(_, _) | :confirm(_) | :cancel(_) {
+    fail Rejection.in_read_back
+  }
+
   match change {
     :open(_) => fail Rejection.incident_exists
     :close => @close(by)
@@ -116,6 +164,42 @@ pub fn Incident.apply(edit self, by: Name, change: Change) {
     :finish_action(id, _) => @end_item(by, id, :open_action, :done_action, :not_an_action)
     :remove_fix(id, _) => @end_item(by, id, :temporary_fix, :removed_fix, :not_a_fix)
     :adopt_fix(id, _) => @end_item(by, id, :temporary_fix, :adopted_fix, :not_a_fix)
+    :offer(role, newcomer) => @offer(by, role, newcomer)
+    :decide(id, owner) => @decide(by, id, owner)
+    :confirm(role) => return @confirm(by, role)
+    :cancel(role) => @cancel(role)
+  }
+
+  none
+}
+
+// The newcomer has read everything, and has named a responder for each of the holder's open items.
+spec fn Incident.is_ready(self, newcomer: Name, role: Name) -> Bool {
+  @responders.has(newcomer)
+    and @handovers.get(newcomer) is some(handover)
+    and handover.role == role
+    and every id, item in @items {
+      not @is_unread(newcomer, item)
+        and if item.owner == handover.from {
+          handover.owners.get(id) is some(owner) and @responders.has(owner)
+        }
+    }
+}
+
+// The outgoing person's item goes where the newcomer said, and anyone else's is left alone.
+spec fn is_carried_out(
+  handover: Handover,
+  completed: Handover,
+  id: ItemId,
+  was: Item,
+  now: Item,
+) -> Bool {
+  if was.owner == handover.from {
+    now.status == was.status
+      and now.owner == handover.owners.get(id)
+      and now.owner == completed.owners.get(id)
+  } else {
+    now == was and not completed.owners.has(id)
   }
 }
 
@@ -174,6 +258,7 @@ fn Incident.take_role(edit self, by: Name, role: Name) {
 fn Incident.release_role(edit self, by: Name, role: Name) {
   if @roles.get(role) != by { fail Rejection.not_holder }
   if role == commander { fail Rejection.needs_commander }
+  if @is_being_handed_over(role) { fail Rejection.in_handover }
   _ = @next_entry()
   @roles.swap_remove(role)
 }

@@ -1,5 +1,5 @@
 // Parses a line into a request.
-import ./change { Change, EntryNumber }
+import ./change { Change, EntryNumber, ItemId }
 import ./rejection { Rejection }
 import ./words { Name, Note }
 
@@ -14,6 +14,7 @@ pub type Request =
   | brief
   | acknowledge(through: EntryNumber)
   | log(after: EntryNumber)
+  | accept(item: ItemId)
   | change(Change)
 
 pub const help = """
@@ -36,6 +37,11 @@ pub const help = """
   done N [NOTE]             finish an action
   remove N [NOTE]           say that a fix has been taken out
   adopt N NOTE              keep a fix for good, under your name
+  handover ROLE NEWCOMER    offer a role, with all of your open items
+  accept N                  in a read-back, say that you'll own an item
+  reassign N OWNER          in a read-back, say that somebody else will
+  confirm ROLE              end your read-back, and take the role
+  cancel ROLE               call off a handover
   close                     close the incident, once no fix is temporary
   help, quit
   """
@@ -71,6 +77,11 @@ pub fn parse(line: [u8]) -> Request {
     "done" => :change(:finish_action(arguments.number(), arguments.optional_note()))
     "remove" => :change(:remove_fix(arguments.number(), arguments.optional_note()))
     "adopt" => :change(:adopt_fix(arguments.number(), arguments.note()))
+    "handover" => :change(:offer(arguments.name(), arguments.name()))
+    "accept" => :accept(arguments.number())
+    "reassign" => :change(:decide(arguments.number(), arguments.name()))
+    "confirm" => :change(:confirm(arguments.name()))
+    "cancel" => :change(:cancel(arguments.name()))
     else => fail Rejection.unknown_command
   }
 

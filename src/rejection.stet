@@ -25,4 +25,11 @@ pub table Rejection | message: Str {
   closed            | "the incident is closed"
   not_a_finding     | "that isn't a finding that still stands"
   not_shown         | "this console hasn't shown you that much; try brief"
+  already_holder    | "you hold that role already"
+  in_handover       | "another handover has to be confirmed or canceled first"
+  in_read_back      | "confirm or cancel your read-back first"
+  no_handover       | "there's no such handover"
+  not_in_handover   | "that isn't one of this handover's open items"
+  unread            | "read and acknowledge your briefing first"
+  undecided         | "accept or reassign each open item first"
 }

@@ -91,6 +91,7 @@ fn Session.run(edit self, request: Request) -> Text {
       @brief(@view())
     }
     :log(after) => @show_record(after)
+    :accept(id) => @change(:decide(id, @name))
     :change(change) => @change(change)
   }
 }

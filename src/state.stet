@@ -41,6 +41,7 @@ fn needs_no_entry(was: Incident, now: Incident) -> Bool {
     and was.responders == now.responders
     and was.roles == now.roles
     and was.items == now.items
+    and was.handovers == now.handovers
 }
 
 pub fn State.incident(self, name: Name) -> Incident {
@@ -59,18 +60,20 @@ pub fn State.has_entry(self, name: Name, number: EntryNumber) -> Bool {
 
 // Makes a change and records it. Returns the number of its entry.
 pub fn State.apply(edit self, name: Name, by: Name, change: Change, at: Moment) -> EntryNumber {
-  incident = @incident_after(name, by, change)
-  number = incident.latest
-  @incidents.put(name, incident)
-  @record.insert((name, number), Entry { at, by, change })
-  number
+  if change is :open(title) and not @incidents.has(name) {
+    return @save(name, Incident(title, by), Entry { at, by, change })
+  }
+
+  var incident = @incident(name)
+  completed = incident.apply(by, change)
+  @save(name, incident, Entry { at, by, change, completed })
 }
 
-fn State.incident_after(self, name: Name, by: Name, change: Change) -> Incident {
-  if change is :open(title) and not @incidents.has(name) { return Incident(title, by) }
-  var incident = @incident(name)
-  incident.apply(by, change)
-  incident
+fn State.save(edit self, name: Name, take incident: Incident, take entry: Entry) -> EntryNumber {
+  number = incident.latest
+  @incidents.put(name, incident)
+  @record.insert((name, number), entry)
+  number
 }
 
 pub fn State.entry(self, name: Name, number: EntryNumber) -> Entry {

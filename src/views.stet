@@ -1,6 +1,6 @@
 // Puts the state into words. Each function returns lines without their endings.
 import ./briefing { Briefing }
-import ./change { EntryNumber, ItemId }
+import ./change { EntryNumber, Handover, ItemId }
 import ./incident { commander, Incident }
 import ./item { Item }
 import ./rejection { Rejection }
@@ -66,6 +66,11 @@ pub fn View.status(self) -> List<Text> {
     "responders: {@incident.responders.keys().sorted().join(", ")}",
   ]
   for role in @incident.roles.keys().sorted() { lines.push("role {role}: {@incident.roles[role]}") }
+
+  for newcomer, handover in @incident.handovers {
+    left = @incident.undecided(handover).size
+    lines.push("handover of {handover.role}: {handover.from} to {newcomer}, {left} undecided")
+  }
 
   lines + @open_items()
 }
@@ -157,7 +162,18 @@ pub fn View.event(self, number: EntryNumber) -> Text {
     :finish_action(id, note) => "finished action #{id}{aside(note)}: {@text(id)}"
     :remove_fix(id, note) => "removed fix #{id}{aside(note)}: {@text(id)}"
     :adopt_fix(id, note) => "adopted fix #{id}{aside(note)}: {@text(id)}"
+    :offer(role, newcomer) => "began to hand over {role} to {newcomer}"
+    :decide(id, owner) if owner == entry.by => "will accept #{id}: {@text(id)}"
+    :decide(id, owner) => "will reassign #{id} to {owner}: {@text(id)}"
+    :confirm(_) => describe_completed(entry.completed else panic("a confirm records its handover"))
+    :cancel(role) => "canceled the handover of {role}, and nothing changed hands"
   }
 
   "{entry.by} {deed}"
+}
+
+fn describe_completed(handover: Handover) -> Text {
+  moves = handover.owners.keys().sorted().map(id => "#{id} to {handover.owners[id]}")
+  outcome: Text = if moves.is_empty() { "no open items" } else { moves.join(", ") }
+  "took over {handover.role} from {handover.from}: {outcome}"
 }

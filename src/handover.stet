@@ -1,0 +1,79 @@
+// Handing over a role. The newcomer's decisions are saved one by one, but nothing changes hands
+// until they confirm, and then it all does in one change. So a handover can be cut off at any
+// point.
+part of incident
+
+// Returns who would get this item. A decision doesn't count while the person that it names has
+// left.
+pub fn Incident.decision(self, handover: Handover, id: ItemId) -> Name? {
+  owner = try handover.owners.get(id)
+  if @responders.has(owner) { owner } else { none }
+}
+
+// This is worked out afresh each time, so it takes in whatever has happened since the offer.
+pub fn Incident.undecided(self, handover: Handover) -> List<ItemId> {
+  @items.filter_map((id, item) => {
+    if item.owner == handover.from and @decision(handover, id) is none { id } else { none }
+  })
+}
+
+fn Incident.is_in_handover(self, name: Name) -> Bool {
+  @handovers.any((newcomer, handover) => newcomer == name or handover.from == name)
+}
+
+fn Incident.offer(edit self, by: Name, role: Name, newcomer: Name) {
+  if @roles.get(role) != by { fail Rejection.not_holder }
+  if newcomer == by { fail Rejection.already_holder }
+  @check_responder(newcomer)
+
+  // Two handovers at once could each promise the same item to a different person.
+  if @is_in_handover(by) or @is_in_handover(newcomer) { fail Rejection.in_handover }
+  _ = @next_entry()
+  @handovers[newcomer] = Handover { role, from: by }
+}
+
+fn Incident.decide(edit self, by: Name, id: ItemId, owner: Name) {
+  from = @handovers.get(by)?.from else fail Rejection.no_handover
+  item = @items.get(id) else fail Rejection.not_in_handover
+  if item.owner != from { fail Rejection.not_in_handover }
+  if @is_unread(by, item) { fail Rejection.unread }
+  @check_responder(owner)
+  _ = @next_entry()
+  @handovers[by].owners[id] = owner
+}
+
+// Returns what changed hands.
+fn Incident.confirm(edit self, by: Name, role: Name) -> Handover {
+  proved require @responders.has(by)
+
+  handover = @handovers.get(by) else fail Rejection.no_handover
+  if handover.role != role { fail Rejection.no_handover }
+  if @items.any((_, item) => @is_unread(by, item)) { fail Rejection.unread }
+  if not @undecided(handover).is_empty() { fail Rejection.undecided }
+
+  // An item may have been finished or assigned since it was decided, and then it stays as it is.
+  var completed = copy handover
+  completed.owners.retain((id, _) => @items.get(id)?.owner == handover.from)
+
+  changed = @next_entry()
+  for id, edit item in @items {
+    if completed.owners.get(id) is some(owner) {
+      item = Item { status: item.status, owner, changed, changed_by: by }
+    }
+  }
+
+  @roles[role] = by
+  @handovers.swap_remove(by)
+  completed
+}
+
+// Any responder may cancel, since both of the people in a handover may have gone.
+fn Incident.cancel(edit self, role: Name) {
+  if not @is_being_handed_over(role) { fail Rejection.no_handover }
+  _ = @next_entry()
+  @handovers.retain((_, handover) => handover.role != role)
+}
+
+fn Incident.is_being_handed_over(self, role: Name) -> Bool {
+  @handovers.any((_, handover) => handover.role == role)
+}

@@ -1,0 +1,120 @@
+// The rules of a handover.
+import tasks
+import server/scenarios
+import ./console { holdings, outcome, record, run, with_incident }
+
+with scenarios
+
+const at_first: List<Text> = [
+  "role commander: ann",
+  "#4 open action, owner ann",
+  "#5 temporary fix, owner ann",
+  "#6 open action, owner cy",
+]
+
+// Ann has offered command to bob (#7), who has read his briefing.
+fn with_offer(scenario: fn()) {
+  with_incident(() => {
+    run("ann", ["action ann Fail over", "fix Cache is off", "action cy Tell customers"])
+    run("ann", ["handover commander bob"])
+    run("bob", ["brief", "ack 7"])
+    scenario()
+  })
+}
+
+test "nothing changes hands until each open item is decided and the newcomer confirms" {
+  with_offer(() => {
+    run("bob", ["accept 4"])
+    expect outcome("bob", "confirm commander") == "undecided"
+    run("bob", ["accept 5", "reassign 5 cy"])
+    expect holdings("cy") == at_first
+
+    run("bob", ["confirm commander"])
+    expect holdings("cy") == [
+      "role commander: bob",
+      "#4 open action, owner bob",
+      "#5 temporary fix, owner cy",
+      "#6 open action, owner cy",
+    ]
+    expect record("cy").last() == "bob took over commander from ann: #4 to bob, #5 to cy"
+    run("ann", ["leave"])
+    expect outcome("bob", "close") == "fixes_remain"
+  })
+}
+
+test "a canceled handover moves nothing, and its decisions don't carry over to the next" {
+  with_offer(() => {
+    run("bob", ["accept 4", "accept 5"])
+    run("cy", ["cancel commander"])
+    expect outcome("bob", "confirm commander") == "no_handover"
+    expect holdings("cy") == at_first
+
+    run("ann", ["handover commander bob"])
+    expect outcome("bob", "confirm commander") == "undecided"
+  })
+}
+
+test "a handover takes in what happens while it's under way" {
+  with_offer(() => {
+    run("bob", ["accept 4", "accept 5"])
+    run("ann", ["done 4", "assign 5 cy", "action ann Check backups"])
+    expect outcome("bob", "accept 12") == "unread"
+    expect outcome("bob", "confirm commander") == "unread"
+    run("bob", ["brief", "ack 12"])
+    expect outcome("bob", "confirm commander") == "undecided"
+
+    run("bob", ["accept 12", "confirm commander"])
+    expect record("cy").last() == "bob took over commander from ann: #12 to bob"
+    expect holdings("cy")[1] == "#5 temporary fix, owner cy"
+  })
+}
+
+test "an item that was reassigned to somebody who then leaves has to be decided again" {
+  with_offer(() => {
+    run("cy", ["done 6"])
+    run("bob", ["brief", "ack 8", "accept 4", "reassign 5 cy"])
+    run("cy", ["leave"])
+    expect outcome("bob", "confirm commander") == "undecided"
+    expect outcome("bob", "reassign 5 cy") == "not_a_responder"
+    run("bob", ["reassign 5 ann", "confirm commander"])
+  })
+}
+
+test "a handover's commands are refused from the wrong person or at the wrong time" {
+  with_offer(() => {
+    run("cy", ["take comms"])
+    run("ann", ["take ops"])
+    for (name, line, code) in [
+      ("cy", "handover commander ann", "not_holder"),
+      ("cy", "handover comms cy", "already_holder"),
+      ("cy", "handover comms nobody", "not_a_responder"),
+      ("cy", "handover comms bob", "in_handover"),
+      ("ann", "handover ops cy", "in_handover"),
+      ("cy", "accept 4", "no_handover"),
+      ("ann", "confirm commander", "no_handover"),
+      ("bob", "confirm ops", "no_handover"),
+      ("bob", "cancel ops", "no_handover"),
+      ("bob", "accept 6", "not_in_handover"),
+      ("bob", "accept 99", "not_in_handover"),
+      ("bob", "leave", "in_read_back"),
+      ("bob", "done 4", "in_read_back"),
+    ] {
+      expect (line, outcome(name, line)) == (line, code)
+    }
+
+    run("ann", ["cancel commander", "handover ops cy"])
+    expect outcome("ann", "release ops") == "in_handover"
+  })
+}
+
+test "when a confirm races with a cancel, just one of them happens" {
+  with_offer(() => {
+    run("bob", ["accept 4", "accept 5"])
+    outcomes = simulate(only: [], () => {
+      tasks.all(() => outcome("bob", "confirm commander"), () => outcome("ann", "cancel commander"))
+    })
+
+    expect outcomes is ("ok", "no_handover") | ("no_handover", "ok")
+    expect (holdings("cy") == at_first) == (outcomes.1 == "ok")
+  })
+}
