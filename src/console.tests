@@ -59,9 +59,12 @@ pub fn with_incident(scenario: fn()) {
   })
 }
 
-// Sends a line, and returns its reply without the notices that came with it.
+// Sends a line, and returns its reply without the notices and prompts that came with it.
 pub fn ask(connection: Str, line: Str) -> Text {
-  send(connection, line).lines().filter(reply => not reply.starts_with("* ")).join("\n")
+  send(connection, line)
+    .lines()
+    .filter(reply => not reply.starts_with("* ") and not reply.starts_with("> "))
+    .join("\n")
 }
 
 // Returns the first page of the record, without each entry's number and time.
@@ -77,4 +80,9 @@ pub fn holdings(connection: Str) -> List<Text> {
     if line.starts_with("  role ") { return "{line.trim()}" }
     if line.starts_with("  #") { "{line.cut(':').0.trim()}" } else { none }
   })
+}
+
+// Returns just the read-back's lines in some output, without their marks.
+pub fn prompt(output: Str) -> Text {
+  output.lines().filter_map(line => line.strip_prefix("> ")).join("\n")
 }

@@ -3,7 +3,7 @@
 import error
 import server/rules
 import server/saved_state
-import ./briefing
+import ./briefing { Briefing, Step }
 import ./change { Change, EntryNumber }
 import ./protocol { Request }
 import ./rejection { Rejection }
@@ -18,6 +18,7 @@ pub type Session {
   incident: Name? = none,  // The one that commands apply to.
   announced: EntryNumber = 0,  // The console has been told of its entries up to this one.
   briefed: EntryNumber = 0,  // Its briefings have gone this far, so that much can be acknowledged.
+  prompted: (Text, Step)? = none,  // The read-back and the step that it was last shown.
   output: Text = "",  // What has yet to be sent.
   pub readonly has_quit: Bool = false,
 }
@@ -104,6 +105,7 @@ fn Session.point_at(edit self, incident: Name, latest: EntryNumber) {
   @incident = incident
   @announced = latest
   @briefed = 0
+  @prompted = none
 }
 
 fn Session.save(self, incident: Name, change: Change) -> EntryNumber {
@@ -111,6 +113,7 @@ fn Session.save(self, incident: Name, change: Change) -> EntryNumber {
 }
 
 fn Session.change(edit self, change: Change) -> Text {
+  @prompted = none  // A read-back says what comes next, whether or not this works.
   number = @save(@incident else fail Rejection.not_joined, change) catch Rejection(reason) {
     @show(@view().obstacles(@name, reason))
     fail reason
@@ -153,12 +156,21 @@ fn Session.show_record(edit self, after: EntryNumber) -> Text {
 
 // Shows the next page, and returns what to do about it.
 fn Session.brief(edit self, view: View) -> Text {
-  page = briefing.next_page(view.incident, @name)
-  if page.items.is_empty() { return "nothing unread" }
+  if view.incident.handovers.has(@name) {
+    @prompted = none
+    return "your read-back goes on"
+  }
 
+  page = @turn_page(view)
   @show(view.briefing(page))
+  page.instruction()
+}
+
+// The caller has to show this page, since the responder may now acknowledge it.
+fn Session.turn_page(edit self, view: View) -> Briefing {
+  page = briefing.next_page(view.incident, @name)
   @briefed = max(@briefed, page.through)
-  "{page.items.size} of {page.unread} unread; once you've read this: ack {page.through}"
+  page
 }
 
 // An item that has changed since it was shown has a later number than that page, so it stays
@@ -180,9 +192,35 @@ pub fn Session.watch(self) -> saved_state.Watch {
 pub fn Session.announce(edit self) {
   view = @view() catch _ { return }  // The console isn't on an incident.
   @announce_through(view, min(@announced + entries_per_page, view.incident.latest))
+  if @announced == view.incident.latest { @prompt(view) }
 }
 
 fn Session.announce_through(edit self, view: View, last: EntryNumber) {
   for number in @announced + 1..=last { @output.add("* {view.entry(number)}\n") }
   @announced = last
+}
+
+// A console is in read-back mode whenever its responder is a handover's newcomer. That's saved with
+// the incident, so a new connection carries on where the last one was cut off.
+fn Session.prompt(edit self, view: View) {
+  handover = view.incident.handovers.get(@name) else {
+    @prompted = none
+    return
+  }
+
+  heading = "read-back of {handover.role} from {handover.from}"
+  step = briefing.next_step(view.incident, @name, handover)
+  if @prompted == (heading, step) { return }
+  @prompted = (heading, step)
+  lines = match step {
+    :read_briefing => {
+      page = @turn_page(view)
+      view.briefing(page) + [page.instruction()]
+    }
+    :decide(id) => view.ask_to_decide(handover, id)
+    :confirm => view.ask_to_confirm(handover)
+  }
+
+  @output.add("> {heading}\n")
+  for line in lines { @output.add("> {line}\n") }
 }

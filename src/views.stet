@@ -33,6 +33,10 @@ fn reminders(incident: Incident, reader: Name) -> List<Text> {
   var found = List<Text>()
   if not incident.was_ever_on(reader) { return found }
 
+  if incident.handovers.get(reader) is some(handover) {
+    found.push("your read-back of {handover.role} is waiting")
+  }
+
   owned = incident.items.count((_, item) => item.owner == reader)
   if owned > 0 { found.push("you own {owned.with_noun("item", "items")}") }
 
@@ -127,6 +131,31 @@ fn View.text(self, id: ItemId) -> Note {
 
 fn aside(note: Note?) -> Text {
   if note is some(text) { " ({text})" } else { "" }
+}
+
+// ## Read-backs
+
+pub fn View.ask_to_decide(self, handover: Handover, id: ItemId) -> List<Text> {
+  left = @incident.undecided(handover).size.with_noun("item", "items")
+  [@item(id), "{left} left to decide: accept {id}, or reassign {id} OWNER"]
+}
+
+// Goes through everything that's still open, including what the handover leaves alone.
+pub fn View.ask_to_confirm(self, handover: Handover) -> List<Text> {
+  var lines = List<Text>()
+  for id, item in @incident.items {
+    owner = item.owner else continue
+    fate: Text = if owner == handover.from {
+      "going to {handover.owners[id]}"
+    } else {
+      "staying with {owner}"
+    }
+
+    lines.push("#{id} {item.status.label}, {fate}: {@text(id)}")
+  }
+
+  lines.push("nothing else is open: confirm {handover.role}, or cancel {handover.role}")
+  lines
 }
 
 // ## The record

@@ -1,0 +1,94 @@
+// How the console walks a newcomer through a handover.
+import server/scenarios { power_loss, start }
+import ./console { holdings, prompt, receive, reconnect, run, send, with_incident }
+
+with scenarios
+
+// Bob has read the first finding (#4), and then ann offers him command (#8).
+fn with_offer(scenario: fn()) {
+  with_incident(() => {
+    run("ann", ["finding Disk is full"])
+    run("bob", ["brief", "ack 4"])
+    run("ann", ["action ann Fail over", "fix Cache is off", "action cy Tell customers"])
+    run("ann", ["handover commander bob"])
+    scenario()
+  })
+}
+
+test "the newcomer is briefed on what they haven't seen, and then walked through each open item" {
+  with_offer(() => {
+    expect prompt(receive("bob")) == """
+      read-back of commander from ann
+      #5 open action, owner ann: Fail over
+      #6 temporary fix, owner ann: Cache is off
+      #7 open action, owner cy: Tell customers
+      3 of 3 unread; once you've read this: ack 8
+      """
+    expect prompt(send("bob", "ack 8")) == """
+      read-back of commander from ann
+      #5 open action, owner ann: Fail over
+      2 items left to decide: accept 5, or reassign 5 OWNER
+      """
+    expect prompt(send("bob", "accept 5"))
+      .ends_with("1 item left to decide: accept 6, or reassign 6 OWNER")
+    expect prompt(send("bob", "reassign 6 cy")) == """
+      read-back of commander from ann
+      #5 open action, going to bob: Fail over
+      #6 temporary fix, going to cy: Cache is off
+      #7 open action, staying with cy: Tell customers
+      nothing else is open: confirm commander, or cancel commander
+      """
+    expect send("bob", "confirm commander")
+      == "ok #11 bob took over commander from ann: #5 to bob, #6 to cy"
+
+    heard = receive("ann")
+    expect heard.contains("bob will accept #5: Fail over\n") and prompt(heard) == ""
+  })
+}
+
+test "a finding that's retracted at the last moment is shown again before the newcomer can confirm" {
+  with_offer(() => {
+    run("bob", ["ack 8", "accept 5", "accept 6"])
+    run("cy", ["retract 4 wrong host"])
+    retraction = "#4 RETRACTED finding, by cy (wrong host): Disk is full\n1 of 1 unread"
+    expect prompt(receive("bob")).contains(retraction)
+
+    reply = send("bob", "confirm commander")
+    expect reply.starts_with("error unread") and prompt(reply).contains(retraction)
+    run("bob", ["ack 11", "confirm commander"])
+  })
+}
+
+test "a read-back that's cut off moves nothing, and goes on from where it was" {
+  with_offer(() => {
+    before = holdings("cy")
+    run("bob", ["ack 8", "accept 5"])
+    power_loss()
+    start([])
+
+    expect reconnect("bob").contains("your read-back of commander is waiting")
+    reply = send("bob", "join db")
+    expect reply.contains("\n  handover of commander: ann to bob, 1 undecided\n")
+    expect prompt(reply).contains("accept 6") and holdings("bob") == before
+    run("bob", ["accept 6", "confirm commander"])
+  })
+}
+
+test "the prompt is repeated when it's asked for, but not for every look or notice" {
+  with_offer(() => {
+    first = prompt(receive("bob"))
+    expect prompt(send("bob", "brief")) == first
+    expect prompt(send("bob", "status")) == ""
+    run("cy", ["take comms"])
+    expect prompt(receive("bob")) == ""
+  })
+}
+
+test "a handover that's replaced by another starts a new read-back" {
+  with_offer(() => {
+    run("cy", ["take comms"])
+    _ = receive("bob")
+    _ = send("cy", "cancel commander\nhandover comms bob")
+    expect prompt(receive("bob")).starts_with("read-back of comms from cy")
+  })
+}
