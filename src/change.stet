@@ -23,6 +23,7 @@ pub type Change =
   | remove_fix(item: ItemId, note: Note?)
   | adopt_fix(item: ItemId, note: Note)
   | offer(role: Name, newcomer: Name)
+  | take_over(role: Name)  // The newcomer starts it, as when the holder can't be reached.
   | decide(item: ItemId, owner: Name)  // The newcomer accepts an item by naming themselves.
   | confirm(role: Name)
   | cancel(role: Name)

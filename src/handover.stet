@@ -23,13 +23,27 @@ fn Incident.is_in_handover(self, name: Name) -> Bool {
 
 fn Incident.offer(edit self, by: Name, role: Name, newcomer: Name) {
   if @roles.get(role) != by { fail Rejection.not_holder }
-  if newcomer == by { fail Rejection.already_holder }
   @check_responder(newcomer)
+  @begin_handover(role, newcomer)
+}
+
+fn Incident.begin_handover(edit self, role: Name, newcomer: Name) {
+  claim if fails { identical(self, old self) }
+  claim if succeeds {
+    identical(self, Incident { ..old self, latest: old @latest + 1, handovers: @handovers })
+  }
+
+  claim every other, handover in @handovers {
+    handover.owners.is_empty() or (old @handovers).get(other) == handover
+  }
+
+  from = copy @roles.get(role) else fail Rejection.role_vacant
+  if newcomer == from { fail Rejection.already_holder }
 
   // Two handovers at once could each promise the same item to a different person.
-  if @is_in_handover(by) or @is_in_handover(newcomer) { fail Rejection.in_handover }
+  if @is_in_handover(from) or @is_in_handover(newcomer) { fail Rejection.in_handover }
   _ = @next_entry()
-  @handovers[newcomer] = Handover { role, from: by }
+  @handovers[newcomer] = Handover { role, from }
 }
 
 fn Incident.decide(edit self, by: Name, id: ItemId, owner: Name) {
@@ -45,6 +59,9 @@ fn Incident.decide(edit self, by: Name, id: ItemId, owner: Name) {
 // Returns what changed hands.
 fn Incident.confirm(edit self, by: Name, role: Name) -> Handover {
   proved require @responders.has(by)
+  claim succeeds == (old self).is_ready(by, role)
+  claim if fails { identical(self, old self) }
+  claim if succeeds { is_handed_over(old self, self, by, role, result) }
 
   handover = @handovers.get(by) else fail Rejection.no_handover
   if handover.role != role { fail Rejection.no_handover }
@@ -76,4 +93,60 @@ fn Incident.cancel(edit self, role: Name) {
 
 fn Incident.is_being_handed_over(self, role: Name) -> Bool {
   @handovers.any((_, handover) => handover.role == role)
+}
+
+// ## Terms for the claims
+
+// The newcomer has read everything, and has named a responder for each of the holder's open items.
+spec fn Incident.is_ready(self, newcomer: Name, role: Name) -> Bool {
+  @responders.has(newcomer)
+    and @handovers.get(newcomer) is some(handover)
+    and handover.role == role
+    and every id, item in @items {
+      not @is_unread(newcomer, item)
+        and if item.owner == handover.from {
+          handover.owners.get(id) is some(owner) and @responders.has(owner)
+        }
+    }
+}
+
+// The newcomer has the role, each of the holder's open items has gone where the newcomer said, and
+// anyone else's is left alone. `completed` says just that.
+spec fn is_handed_over(
+  before: Incident,
+  after: Incident,
+  newcomer: Name,
+  role: Name,
+  completed: Handover,
+) -> Bool {
+  after.roles.get(role) == newcomer
+    and before.handovers.get(newcomer) is some(handover)
+    and completed.role == role
+    and before.roles.get(role) == completed.from
+    and every id, was in before.items {
+      after.items.get(id) is some(now)
+        and if was.owner == completed.from {
+          now.status == was.status
+            and now.owner == handover.owners.get(id)
+            and now.owner == completed.owners.get(id)
+        } else {
+          now == was and not completed.owners.has(id)
+        }
+    }
+}
+
+spec fn has_only_own_decisions(
+  before: Incident,
+  after: Incident,
+  by: Name,
+  change: Change,
+) -> Bool {
+  every newcomer, handover in after.handovers {
+    every id, owner in handover.owners {
+      (by == newcomer and change == :decide(id, owner))
+        or (before.handovers.get(newcomer) is some(earlier)
+          and earlier.role == handover.role
+          and earlier.owners.get(id) == owner)
+    }
+  }
 }

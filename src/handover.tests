@@ -107,6 +107,22 @@ test "a handover's commands are refused from the wrong person or at the wrong ti
   })
 }
 
+test "if both people vanish, somebody else can take over, by the same read-back" {
+  with_offer(() => {
+    for name in ["ann", "bob"] { scenarios.close(name) }
+    expect outcome("cy", "takeover commander") == "in_handover"
+    expect outcome("cy", "takeover comms") == "role_vacant"
+    run("cy", ["cancel commander", "takeover commander"])
+    expect outcome("cy", "confirm commander") == "unread"
+    expect holdings("cy") == at_first
+
+    run("cy", ["ack 9", "accept 4", "accept 5", "confirm commander"])
+    expect record("cy")[8] == "cy began to take over commander, without an offer"
+    expect record("cy").last() == "cy took over commander from ann: #4 to cy, #5 to cy"
+    expect outcome("cy", "takeover commander") == "already_holder"
+  })
+}
+
 test "when a confirm races with a cancel, just one of them happens" {
   with_offer(() => {
     run("bob", ["accept 4", "accept 5"])

@@ -81,25 +81,11 @@ pub fn Incident.apply(edit self, by: Name, change: Change) -> Handover? {
   // whole, as it's recorded.
   claim if change is :confirm(role) { succeeds == (old self).is_ready(by, role) }
   claim if succeeds and change is :confirm(role) {
-    @roles.get(role) == by
-      and (old @handovers).get(by) is some(handover)
-      and result is some(completed)
-      and completed.role == role
-      and (old @roles).get(role) == completed.from
-      and every id, was in old @items {
-        @items.get(id) is some(now) and is_carried_out(handover, completed, id, was, now)
-      }
+    result is some(completed) and is_handed_over(old self, self, by, role, completed)
   }
 
   // Each decision in a handover is its newcomer's own.
-  claim every newcomer, handover in @handovers {
-    every id, owner in handover.owners {
-      (by == newcomer and change == :decide(id, owner))
-        or ((old @handovers).get(newcomer) is some(earlier)
-          and earlier.role == handover.role
-          and earlier.owners.get(id) == owner)
-    }
-  }
+  claim has_only_own_decisions(old self, self, by, change)
 
   // A temporary fix stays one until it's removed or adopted.
   claim every id, was in old @items {
@@ -165,42 +151,13 @@ pub fn Incident.apply(edit self, by: Name, change: Change) -> Handover? {
     :remove_fix(id, _) => @end_item(by, id, :temporary_fix, :removed_fix, :not_a_fix)
     :adopt_fix(id, _) => @end_item(by, id, :temporary_fix, :adopted_fix, :not_a_fix)
     :offer(role, newcomer) => @offer(by, role, newcomer)
+    :take_over(role) => @begin_handover(role, by)
     :decide(id, owner) => @decide(by, id, owner)
     :confirm(role) => return @confirm(by, role)
     :cancel(role) => @cancel(role)
   }
 
   none
-}
-
-// The newcomer has read everything, and has named a responder for each of the holder's open items.
-spec fn Incident.is_ready(self, newcomer: Name, role: Name) -> Bool {
-  @responders.has(newcomer)
-    and @handovers.get(newcomer) is some(handover)
-    and handover.role == role
-    and every id, item in @items {
-      not @is_unread(newcomer, item)
-        and if item.owner == handover.from {
-          handover.owners.get(id) is some(owner) and @responders.has(owner)
-        }
-    }
-}
-
-// The outgoing person's item goes where the newcomer said, and anyone else's is left alone.
-spec fn is_carried_out(
-  handover: Handover,
-  completed: Handover,
-  id: ItemId,
-  was: Item,
-  now: Item,
-) -> Bool {
-  if was.owner == handover.from {
-    now.status == was.status
-      and now.owner == handover.owners.get(id)
-      and now.owner == completed.owners.get(id)
-  } else {
-    now == was and not completed.owners.has(id)
-  }
 }
 
 spec fn is_named(id: ItemId, change: Change) -> Bool {

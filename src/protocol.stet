@@ -38,6 +38,7 @@ pub const help = """
   remove N [NOTE]           say that a fix has been taken out
   adopt N NOTE              keep a fix for good, under your name
   handover ROLE NEWCOMER    offer a role, with all of your open items
+  takeover ROLE             start a handover to you, if the holder can't be reached
   accept N                  in a read-back, say that you'll own an item
   reassign N OWNER          in a read-back, say that somebody else will
   confirm ROLE              end your read-back, and take the role
@@ -78,6 +79,7 @@ pub fn parse(line: [u8]) -> Request {
     "remove" => :change(:remove_fix(arguments.number(), arguments.optional_note()))
     "adopt" => :change(:adopt_fix(arguments.number(), arguments.note()))
     "handover" => :change(:offer(arguments.name(), arguments.name()))
+    "takeover" => :change(:take_over(arguments.name()))
     "accept" => :accept(arguments.number())
     "reassign" => :change(:decide(arguments.number(), arguments.name()))
     "confirm" => :change(:confirm(arguments.name()))

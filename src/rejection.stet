@@ -9,7 +9,7 @@ pub table Rejection | message: Str {
   not_joined        | "join an incident first"
   already_joined    | "you're on this incident already"
   holds_role        | "hand over or release your roles first"
-  role_held         | "somebody holds that role"
+  role_held         | "somebody holds that role; ask for a handover, or use takeover"
   not_holder        | "you don't hold that role"
   needs_commander   | "command can only be handed over"
   too_many_roles    | "an incident has at most 100 roles"
@@ -32,4 +32,5 @@ pub table Rejection | message: Str {
   not_in_handover   | "that isn't one of this handover's open items"
   unread            | "read and acknowledge your briefing first"
   undecided         | "accept or reassign each open item first"
+  role_vacant       | "nobody holds that role, so just take it"
 }

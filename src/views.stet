@@ -192,6 +192,7 @@ pub fn View.event(self, number: EntryNumber) -> Text {
     :remove_fix(id, note) => "removed fix #{id}{aside(note)}: {@text(id)}"
     :adopt_fix(id, note) => "adopted fix #{id}{aside(note)}: {@text(id)}"
     :offer(role, newcomer) => "began to hand over {role} to {newcomer}"
+    :take_over(role) => "began to take over {role}, without an offer"
     :decide(id, owner) if owner == entry.by => "will accept #{id}: {@text(id)}"
     :decide(id, owner) => "will reassign #{id} to {owner}: {@text(id)}"
     :confirm(_) => describe_completed(entry.completed else panic("a confirm records its handover"))
