@@ -1,0 +1,72 @@
+// `simulate` runs a test many times, with a crash, a power loss, a full disk or a failed sync at
+// each write in turn.
+import server/scenarios { set_disk_fault, write_bytes_until }
+import ./console { ask, holdings, outcome, reconnect, record, run, with_incident }
+
+with scenarios
+
+fn rejoin(name: Str) -> Text {
+  _ = reconnect(name)
+  ask(name, "join db")
+}
+
+test "whatever fails, a handover happens whole or not at all, and a confirmed one is kept" {
+  with_incident(() => {
+    run("ann", ["action ann Fail over", "fix Cache is off", "handover commander bob"])
+    run("bob", ["brief", "ack 6", "accept 4"])
+    reply = simulate(() => {
+      _ = outcome("bob", "reassign 5 cy")
+      outcome("bob", "confirm commander")
+    })
+
+    _ = rejoin("cy")
+    if record("cy").last() == "bob took over commander from ann: #4 to bob, #5 to cy" {
+      expect reply != "not_saved"
+      expect holdings("cy")
+        == ["role commander: bob", "#4 open action, owner bob", "#5 temporary fix, owner cy"]
+    } else {
+      expect reply != "ok"
+      expect holdings("cy")
+        == ["role commander: ann", "#4 open action, owner ann", "#5 temporary fix, owner ann"]
+    }
+  })
+}
+
+test "whatever fails, a retraction that was saved is shown to somebody who had read the finding" {
+  with_incident(() => {
+    run("ann", ["finding Disk is full"])
+    run("bob", ["brief"])
+    reply = simulate(() => {
+      _ = outcome("bob", "ack 4")
+      outcome("ann", "retract 4 wrong host")
+    })
+
+    is_shown = rejoin("bob").contains("#4 RETRACTED finding")
+    expect is_shown == (record("bob").size == 5)
+    expect is_shown or reply != "ok"
+  })
+}
+
+test "while the disk is full, changes are refused and responders can still get in and read" {
+  with_incident(() => {
+    run("bob", ["fix Cache is off"])
+    set_disk_fault(:full)
+    expect outcome("bob", "remove 4") == "not_saved"
+    expect rejoin("ann").contains("#4 temporary fix, owner bob")
+
+    set_disk_fault(:ok)
+    expect outcome("ann", "close") == "fixes_remain"
+    run("bob", ["remove 4"])
+  })
+}
+
+test "a console that stops reading holds up nobody, and misses nothing" {
+  with_incident(() => {
+    for _ in 0..250 { run("ann", ["finding {"x".repeat(1_000)}"]) }
+    run("ann", ["retract 4 wrong host"])
+
+    heard = write_bytes_until("bob", "", 10s, so_far => so_far.contains("RETRACTED finding #4"))
+    numbers = heard.body.lines().map(line => "{line.words().list()[1]}")
+    expect numbers == List.filled_by(251, at => "#{at + 4}")
+  })
+}
