@@ -7,7 +7,8 @@ import ./rejection { Rejection }
 import ./words { Name }
 
 pub type State {
-  pub readonly incidents: store.Table<Name, Incident> = store.Table(),
+  // Each console reads its incident at each change, so they share it instead of copying it.
+  pub readonly incidents: store.Table<Name, Frozen<Incident>> = store.Table(),
   record: store.Table<(Name, EntryNumber), Entry> = store.Table(),
 }
 
@@ -44,14 +45,14 @@ fn needs_no_entry(was: Incident, now: Incident) -> Bool {
     and was.handovers == now.handovers
 }
 
-pub fn State.incident(self, name: Name) -> Incident {
+pub fn State.incident(self, name: Name) -> Frozen<Incident> {
   @incidents.get(name) else fail Rejection.no_incident
 }
 
 pub fn State.acknowledge(edit self, name: Name, reader: Name, through: EntryNumber) {
-  var incident = @incident(name)
+  var incident = @incident(name).into_owned()
   incident.acknowledge(reader, through)
-  @incidents.put(name, incident)
+  @incidents.put(name, Frozen.of(incident))
 }
 
 pub fn State.has_entry(self, name: Name, number: EntryNumber) -> Bool {
@@ -64,14 +65,14 @@ pub fn State.apply(edit self, name: Name, by: Name, change: Change, at: Moment) 
     return @save(name, Incident(title, by), Entry { at, by, change })
   }
 
-  var incident = @incident(name)
+  var incident = @incident(name).into_owned()
   completed = incident.apply(by, change)
   @save(name, incident, Entry { at, by, change, completed })
 }
 
 fn State.save(edit self, name: Name, take incident: Incident, take entry: Entry) -> EntryNumber {
   number = incident.latest
-  @incidents.put(name, incident)
+  @incidents.put(name, Frozen.of(incident))
   @record.insert((name, number), entry)
   number
 }

@@ -21,7 +21,7 @@ test "the record can't be rewritten" {
 test "an incident can't change without an entry" {
   expect is_allowed(state => { _ = state.apply("db", "bob", :join, Moment.epoch()) })
   expect not is_allowed(state => {
-    _ = state.incidents.update("db", db => { _ = db.apply("bob", :join) })
+    _ = state.incidents.update("db", row => { _ = row.edit_value(db => db.apply("bob", :join)) })
   })
 
   expect is_allowed(state => state.acknowledge("db", "ann", 1))

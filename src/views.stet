@@ -57,7 +57,11 @@ fn phase(incident: Incident) -> Str {
 }
 
 // One incident, as it stood at one moment.
-pub type View { state: Frozen<State>, pub readonly name: Name, pub readonly incident: Incident }
+pub type View {
+  state: Frozen<State>,
+  pub readonly name: Name,
+  pub readonly incident: Frozen<Incident>,
+}
 
 pub fn View.new(take state: Frozen<State>, name: Name) -> View {
   incident = state.incident(name)
