@@ -5,10 +5,11 @@ import server/rules
 import server/saved_state
 import ./briefing { Briefing, Step }
 import ./change { Change, EntryNumber }
+import ./output { Output }
 import ./protocol { Request }
 import ./rejection { Rejection }
 import ./state { database }
-import ./views { View }
+import ./views { Line, View }
 import ./words { Name }
 
 const entries_per_page = 100
@@ -19,18 +20,18 @@ pub type Session {
   announced: EntryNumber = 0,  // The console has been told of its entries up to this one.
   briefed: EntryNumber = 0,  // Its briefings have gone this far, so that much can be acknowledged.
   prompted: (Text, Step)? = none,  // The read-back and the step that it was last shown.
-  output: Text = "",  // What has yet to be sent.
+  output: Output = Output(),
   pub readonly has_quit: Bool = false,
 }
 
 pub fn Session.new(name: Name) -> Session {
   var session = Session { name }
-  session.show(views.live_incidents(database.state(), name))
-  session.output.add("ok signed in as {name}\n")
+  session.show_text(views.live_incidents(database.state(), name))
+  session.output.add_line("ok signed in as {name}")
   session
 }
 
-pub fn Session.take_output(edit self) -> Text { replace(edit @output, "") }
+pub fn Session.next_output(edit self) -> Text? { @output.next_chunk() }
 
 // A reply is any number of indented lines, and then one that begins with "ok" or "error".
 pub fn Session.respond(edit self, line: [u8]) {
@@ -41,7 +42,7 @@ pub fn Session.respond(edit self, line: [u8]) {
     }
   }
 
-  @output.add("{last_line}\n")
+  @output.add_line(last_line)
 }
 
 fn describe_failed_save(failure: error.Error) -> Text {
@@ -50,15 +51,17 @@ fn describe_failed_save(failure: error.Error) -> Text {
   "error maybe_saved: that may have been saved; check before you repeat it"
 }
 
-fn Session.show(edit self, lines: [Text]) {
-  for line in lines { @output.add("  {line}\n") }
+fn Session.show(edit self, view: View, lines: [Line]) { @output.add_listing("  ", view, lines) }
+
+fn Session.show_text(edit self, lines: [Text]) {
+  for line in lines { @output.add_line("  {line}") }
 }
 
 // Returns what follows "ok".
 fn Session.run(edit self, request: Request) -> Text {
   match request {
     :help => {
-      @show(protocol.help.lines().map(line => "{line}"))
+      @show_text(protocol.help.lines().map(line => "{line}"))
       "help"
     }
     :quit => {
@@ -67,7 +70,7 @@ fn Session.run(edit self, request: Request) -> Text {
     }
     :incidents => {
       lines = views.incidents(database.state(), @name)
-      @show(lines)
+      @show_text(lines)
       lines.size.with_noun("incident", "incidents")
     }
     :open(incident, title) => {
@@ -78,12 +81,13 @@ fn Session.run(edit self, request: Request) -> Text {
     :join(incident) => @join(incident)
     :status => {
       view = @view()
-      @show(view.status())
+      @show(view, view.status())
       "status as of #{view.incident.latest}"
     }
     :findings => {
-      lines = @view().findings()
-      @show(lines)
+      view = @view()
+      lines = view.findings()
+      @show(view, lines)
       lines.size.with_noun("finding", "findings")
     }
     :brief => @brief(@view())
@@ -115,7 +119,8 @@ fn Session.save(self, incident: Name, change: Change) -> EntryNumber {
 fn Session.change(edit self, change: Change) -> Text {
   @prompted = none  // A read-back says what comes next, whether or not this works.
   number = @save(@incident else fail Rejection.not_joined, change) catch Rejection(reason) {
-    @show(@view().obstacles(@name, reason))
+    current = @view()
+    @show(current, current.obstacles(@name, reason))
     fail reason
   }
 
@@ -124,7 +129,7 @@ fn Session.change(edit self, change: Change) -> Text {
   // Others' changes may have been saved first, and the console shows them all in order.
   @announce_through(view, number - 1)
   @announced = number
-  if change is :close { @show(view.open_items()) }  // These are left as follow-ups.
+  if change is :close { @show(view, view.open_items()) }  // These are left as follow-ups.
   if change is :leave { @incident = none }
   "#{number} {view.event(number)}"
 }
@@ -138,8 +143,8 @@ fn Session.join(edit self, incident: Name) -> Text {
 
   view = View(database.state(), incident)
   @point_at(incident, view.incident.latest)
-  @show(view.status())
-  @show(view.unread_retractions(@name))
+  @show(view, view.status())
+  @show(view, view.unread_retractions(@name))
   unread = briefing.next_page(view.incident, @name).unread
   if unread == 0 { "joined {incident}" } else { "joined {incident}, {unread} unread: brief" }
 }
@@ -147,8 +152,7 @@ fn Session.join(edit self, incident: Name) -> Text {
 fn Session.show_record(edit self, after: EntryNumber) -> Text {
   view = @view()
   last = min(after + entries_per_page, view.incident.latest)
-  for number in after + 1..=last { @show([view.entry(number)]) }
-
+  @show(view, views.entry_lines(after, last))
   if last < view.incident.latest { "there's more: log {last}" } else { "end of the record" }
 }
 
@@ -162,7 +166,7 @@ fn Session.brief(edit self, view: View) -> Text {
   }
 
   page = @turn_page(view)
-  @show(view.briefing(page))
+  @show(view, views.briefing_lines(page))
   page.instruction()
 }
 
@@ -196,7 +200,7 @@ pub fn Session.announce(edit self) {
 }
 
 fn Session.announce_through(edit self, view: View, last: EntryNumber) {
-  for number in @announced + 1..=last { @output.add("* {view.entry(number)}\n") }
+  @output.add_listing("* ", view, views.entry_lines(@announced, last))
   @announced = last
 }
 
@@ -215,12 +219,12 @@ fn Session.prompt(edit self, view: View) {
   lines = match step {
     :read_briefing => {
       page = @turn_page(view)
-      view.briefing(page) + [page.instruction()]
+      views.briefing_lines(page) + [Line.text(page.instruction())]
     }
     :decide(id) => view.ask_to_decide(handover, id)
     :confirm => view.ask_to_confirm(handover)
   }
 
-  @output.add("> {heading}\n")
-  for line in lines { @output.add("> {line}\n") }
+  @output.add_line("> {heading}")
+  @output.add_listing("> ", view, lines)
 }

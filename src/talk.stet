@@ -12,6 +12,7 @@ const max_line_size = 4_096
 
 pub const options: listener.Options = listener.Options {
   files_per_connection: 0,
+  memory_per_connection: 512 << 10,  // The longest listing's lines, and a chunk of its text.
   shutdown_timeout: 4s,
 }
 
@@ -24,7 +25,7 @@ pub fn handle_connection(edit connection: listener.Connection, tokens: config.To
   connection.read_timeout = 5m
   loop {
     session.announce()
-    connection.send(session.take_output())
+    while session.next_output() is some(chunk) { connection.send(chunk) }
     if session.has_quit { return }
 
     news = session.watch() catch _ { fail listener.EndReason.aborted }

@@ -1,4 +1,4 @@
-// Puts the state into words. Each function returns lines without their endings.
+// Puts the state into words. Lines have no marks or endings.
 import ./briefing { Briefing }
 import ./change { EntryNumber, Handover, ItemId }
 import ./incident { commander, Incident }
@@ -68,7 +68,19 @@ pub fn View.new(take state: Frozen<State>, name: Name) -> View {
   View { state, name, incident }
 }
 
-pub fn View.status(self) -> List<Text> {
+// A line of a listing, which is small until it's put into words.
+pub type Line = text(Text) | item(ItemId) | outlook(item: ItemId, fate: Text) | entry(EntryNumber)
+
+pub fn View.words_for(self, line: Line) -> Text {
+  match line {
+    :text(text) => text
+    :item(id) => @item(id)
+    :outlook(id, fate) => "#{id} {@incident.items[id].status.label}, {fate}: {@text(id)}"
+    :entry(number) => @entry(number)
+  }
+}
+
+pub fn View.status(self) -> List<Line> {
   var lines: List<Text> = [
     "{@name} ({phase(@incident)}): {@incident.title}",
     "responders: {@incident.responders.keys().sorted().join(", ")}",
@@ -80,25 +92,25 @@ pub fn View.status(self) -> List<Text> {
     lines.push("handover of {handover.role}: {handover.from} to {newcomer}, {left} undecided")
   }
 
-  lines + @open_items()
+  lines.map(line => Line.text(line)) + @open_items()
 }
 
 // ## Items
 
-pub fn View.open_items(self) -> List<Text> { @items_where(item => item.status.is_open) }
+pub fn View.open_items(self) -> List<Line> { @items_where(item => item.status.is_open) }
 
-pub fn View.findings(self) -> List<Text> {
+pub fn View.findings(self) -> List<Line> {
   @items_where(item => item.status is :finding | :retracted)
 }
 
-pub fn View.unread_retractions(self, reader: Name) -> List<Text> {
+pub fn View.unread_retractions(self, reader: Name) -> List<Line> {
   @items_where(item => is_unread_retraction(@incident, reader, item))
 }
 
-pub fn View.briefing(self, page: Briefing) -> List<Text> { page.items.map(id => @item(id)) }
+pub fn briefing_lines(page: Briefing) -> List<Line> { page.items.map(id => Line.item(id)) }
 
 // Returns the items that a responder has to deal with, to get past a rejection.
-pub fn View.obstacles(self, responder: Name, reason: Rejection) -> List<Text> {
+pub fn View.obstacles(self, responder: Name, reason: Rejection) -> List<Line> {
   match reason {
     :fixes_remain => @items_where(item => item.status is :temporary_fix)
     :owns_items => @items_where(item => item.owner == responder)
@@ -106,8 +118,8 @@ pub fn View.obstacles(self, responder: Name, reason: Rejection) -> List<Text> {
   }
 }
 
-fn View.items_where(self, is_wanted: fn(Item) -> Bool) -> List<Text> {
-  @incident.items_where(is_wanted).map(id => @item(id))
+fn View.items_where(self, is_wanted: fn(Item) -> Bool) -> List<Line> {
+  @incident.items_where(is_wanted).map(id => Line.item(id))
 }
 
 // An open item is shown with its owner, and any other with whoever changed it last.
@@ -139,14 +151,14 @@ fn aside(note: Note?) -> Text {
 
 // ## Read-backs
 
-pub fn View.ask_to_decide(self, handover: Handover, id: ItemId) -> List<Text> {
+pub fn View.ask_to_decide(self, handover: Handover, id: ItemId) -> List<Line> {
   left = @incident.undecided(handover).size.with_noun("item", "items")
-  [@item(id), "{left} left to decide: accept {id}, or reassign {id} OWNER"]
+  [:item(id), :text("{left} left to decide: accept {id}, or reassign {id} OWNER")]
 }
 
 // Goes through everything that's still open, including what the handover leaves alone.
-pub fn View.ask_to_confirm(self, handover: Handover) -> List<Text> {
-  var lines = List<Text>()
+pub fn View.ask_to_confirm(self, handover: Handover) -> List<Line> {
+  var lines = List<Line>()
   for id, item in @incident.items {
     owner = item.owner else continue
     fate: Text = if owner == handover.from {
@@ -155,16 +167,22 @@ pub fn View.ask_to_confirm(self, handover: Handover) -> List<Text> {
       "staying with {owner}"
     }
 
-    lines.push("#{id} {item.status.label}, {fate}: {@text(id)}")
+    lines.push(:outlook(id, fate))
   }
 
-  lines.push("nothing else is open: confirm {handover.role}, or cancel {handover.role}")
+  lines.push(:text("nothing else is open: confirm {handover.role}, or cancel {handover.role}"))
   lines
 }
 
 // ## The record
 
-pub fn View.entry(self, number: EntryNumber) -> Text {
+pub fn entry_lines(after: EntryNumber, last: EntryNumber) -> List<Line> {
+  var lines = List<Line>()
+  for number in after + 1..=last { lines.push(:entry(number)) }
+  lines
+}
+
+fn View.entry(self, number: EntryNumber) -> Text {
   at = @state.entry(@name, number).at
   "#{number} {Moment.from_seconds(at.seconds())} {@event(number)}"
 }

@@ -1,0 +1,37 @@
+// What a console has yet to be sent. A listing can run to megabytes, so it's put into words a chunk
+// at a time, as the client takes it.
+import ./views { Line, View }
+
+const chunk_size = 32 << 10
+
+type Piece = text(Text) | listing(mark: Text, view: View, lines: Deque<Line>)
+
+pub type Output { pieces: Deque<Piece> = Deque() }
+
+pub fn Output.new() -> Output { Output {} }
+
+pub fn Output.add_line(edit self, line: Str) { @pieces.push_back(:text("{line}\n")) }
+
+// Each line is sent after `mark`, and says what was true when `view` was made.
+pub fn Output.add_listing(edit self, mark: Str, view: View, lines: [Line]) {
+  var waiting = Deque<Line>()
+  for line in lines { waiting.push_back(line) }
+  @pieces.push_back(:listing(mark, view, waiting))
+}
+
+pub fn Output.next_chunk(edit self) -> Text? {
+  var chunk = ""
+  while chunk.size < chunk_size and not @pieces.is_empty() {
+    match edit @pieces[0] {
+      :text(text) => chunk.add(text)
+      :listing(mark, view, lines) => if lines.pop_front() is some(line) {
+        chunk.add("{mark}{view.words_for(line)}\n")
+        continue
+      }
+    }
+
+    _ = @pieces.pop_front()
+  }
+
+  if chunk.is_empty() { none } else { chunk }
+}
