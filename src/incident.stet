@@ -105,6 +105,11 @@ pub fn Incident.apply(edit self, by: Name, change: Change) -> Handover? {
 
   claim if succeeds and change is :assign(id, owner) { @items.get(id)?.owner == owner }
 
+  // Whatever is added or changed is unread for everyone else, so no briefing can leave it out.
+  claim every id, now in @items {
+    (old @items).get(id) == now or every reader: Name { reader == by or @is_unread(reader, now) }
+  }
+
   // **Retractions.** Whoever else had read the finding has to read it again.
   claim if succeeds and change is :retract(id, _) {
     @items.get(id) is some(item)

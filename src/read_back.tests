@@ -74,6 +74,17 @@ test "a read-back that's cut off moves nothing, and goes on from where it was" {
   })
 }
 
+test "a confirm whose line is cut off isn't carried out" {
+  with_offer(() => {
+    before = holdings("cy")
+    run("bob", ["ack 8", "accept 5", "accept 6"])
+    _ = scenarios.write_bytes("bob", "confirm commander", 1s)
+    _ = reconnect("bob")
+    expect prompt(send("bob", "join db")).ends_with("confirm commander, or cancel commander")
+    expect holdings("cy") == before
+  })
+}
+
 test "the prompt is repeated when it's asked for, but not for every look or notice" {
   with_offer(() => {
     first = prompt(receive("bob"))
