@@ -20,3 +20,29 @@
 4. If a finding that I've read is retracted, I'm shown it again, until I say that I've read that.
 5. An incident can't close while a temporary fix has neither been removed nor adopted.
 6. Whatever the console has confirmed stays in the record, and the record is never rewritten.
+
+## Other rules
+- Responders trust each other. Anyone with a token can open, join and read any incident. Anyone on
+  one can retract, assign, finish, remove or adopt any item, start a takeover or cancel a handover.
+  The record says who did.
+- Whoever opens an incident is its commander. Only the commander can close it, and command can be
+  handed over but not released. Any other role exists while somebody holds it.
+- An item or a role can be given only to somebody who has joined, and nobody can leave while they
+  hold either. Losing a connection isn't leaving.
+- Somebody who is given an item by `action`, `assign` or `reassign` is told, but isn't asked.
+- A person can be in one handover at a time on each incident. A handover never expires, and
+  canceling it discards its decisions.
+- In a read-back, the newcomer can look at anything, but can change that incident only by deciding,
+  confirming or canceling. Everyone else carries on, and the read-back takes in what they do.
+- A decision can be changed until the handover is confirmed. It doesn't count while the person that
+  it names is off the incident.
+- A briefing shows each unread item once, as it stands now, 25 to a page. A page runs longer rather
+  than split the items of one handover.
+- A retraction is announced at once to the consoles on that incident. Until it's acknowledged, it's
+  also counted at each sign-in and shown at each `join`, even to somebody who had left.
+- A closed incident can't be reopened, and takes no new findings, actions or fixes. Everything else
+  still works there, including retractions and handovers.
+- A name is 1 to 32 of a-z, 0-9, dot, dash and underscore, and may be typed in either case. Text is
+  at most 1,000 bytes, and a line 4,096. An incident has at most 5,000 items and 100 roles.
+- A wrong token, or any other line before `login`, closes the connection. Once signed in, a console
+  may stay silent for any length of time.
