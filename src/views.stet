@@ -1,4 +1,5 @@
 // Puts the state into words. Lines have no marks or endings.
+import time
 import ./briefing { Briefing }
 import ./change { EntryNumber, Handover, ItemId }
 import ./incident { commander, Incident }
@@ -184,8 +185,13 @@ pub fn entry_lines(after: EntryNumber, last: EntryNumber) -> List<Line> {
 
 fn View.entry(self, number: EntryNumber) -> Text {
   at = @state.entry(@name, number).at
-  "#{number} {Moment.from_seconds(at.seconds())} {@event(number)}"
+  "#{number} {to_the_second(at)} {@event(number)}"
 }
+
+fn to_the_second(at: Moment) -> Text { "{time.format(at).cut('.').0}Z" }
+
+expect to_the_second(Moment.from_ms(61_999)) == "1970-01-01T00:01:01Z"
+expect to_the_second(Moment.epoch()) == "1970-01-01T00:00:00Z"
 
 // Says who did what in an entry.
 pub fn View.event(self, number: EntryNumber) -> Text {
