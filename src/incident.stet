@@ -87,6 +87,22 @@ pub fn Incident.apply(edit self, by: Name, change: Change) -> Handover? {
   // Each decision in a handover is its newcomer's own.
   claim has_only_own_decisions(old self, self, by, change)
 
+  // **Items.** Each command ends only its own kind of item, and can always end that kind.
+  claim if succeeds {
+    every id, was in old @items {
+      @items.get(id) is some(now) and is_status_as_asked(id, was.status, now.status, change)
+    }
+  }
+
+  claim if (old self).is_free_to_act(by) and (old self).names_its_own_kind(change) { succeeds }
+
+  // An action has an owner until somebody says that it's done.
+  claim every id, was in old @items {
+    if was.status is :open_action and @items.get(id)?.owner is none {
+      change is :finish_action(finished, _) and finished == id
+    }
+  }
+
   // A temporary fix stays one until it's removed or adopted.
   claim every id, was in old @items {
     if was.status is :temporary_fix and @items.get(id)?.status != :temporary_fix {
@@ -94,7 +110,14 @@ pub fn Incident.apply(edit self, by: Name, change: Change) -> Handover? {
     }
   }
 
-  // What's added is tracked, under the owner that it was given.
+  // What's added is tracked, under the owner that it was given, and nothing else appears.
+  claim every id, _ in @items {
+    (old @items).has(id)
+      or (id == @latest and change is :add_finding(_) | :add_action(_, _) | :add_fix(_))
+  }
+
+  claim if succeeds and change is :add_finding(_) { @items.get(@latest)?.status == :finding }
+
   claim if succeeds and change is :add_action(owner, _) {
     @items.get(@latest) is some(item) and item.status is :open_action and item.owner == owner
   }
@@ -172,6 +195,31 @@ spec fn is_named(id: ItemId, change: Change) -> Bool {
       | :remove_fix(named, _)
       | :adopt_fix(named, _)
     and named == id
+}
+
+spec fn is_status_as_asked(id: ItemId, was: Status, now: Status, change: Change) -> Bool {
+  if not is_named(id, change) { return now == was }
+  match change {
+    :retract(_, _) => was is :finding and now is :retracted
+    :finish_action(_, _) => was is :open_action and now is :done_action
+    :remove_fix(_, _) => was is :temporary_fix and now is :removed_fix
+    :adopt_fix(_, _) => was is :temporary_fix and now is :adopted_fix
+    else => was is :open_action | :temporary_fix and now == was
+  }
+}
+
+spec fn Incident.is_free_to_act(self, name: Name) -> Bool {
+  @responders.has(name) and not @handovers.has(name)
+}
+
+// The change would end an item, and that item is of the kind that the change is for.
+spec fn Incident.names_its_own_kind(self, change: Change) -> Bool {
+  match change {
+    :retract(id, _) => @items.get(id)?.status == :finding
+    :finish_action(id, _) => @items.get(id)?.status == :open_action
+    :remove_fix(id, _) | :adopt_fix(id, _) => @items.get(id)?.status == :temporary_fix
+    else => false
+  }
 }
 
 // Each change calls this once, after all of its checks have passed.

@@ -13,8 +13,7 @@ type Model {
   present: Set<Name> = Set.of(["ann"]),
   holders: Map<Name, Name> = Map.of_pairs([("commander", "ann")]),
   owners: Map<Int, Name> = Map(),  // Open actions and temporary fixes.
-  fixes: Set<Int> = Set(),
-  findings: Set<Int> = Set(),  // Those that still stand.
+  statuses: Map<Int, Status> = Map(),
   offers: List<Offer> = [],
   unread: Set<(Name, Int)> = Set(),
   on_screen: Set<(Name, Int)> = Set(),  // In that person's last briefing, and unchanged since.
@@ -29,6 +28,10 @@ fn Model.touch(edit self, by: Name, id: Int) {
 
 fn Model.owned_by(self, person: Name) -> List<Int> {
   @owners.keys().filter(id => @owners[id] == person)
+}
+
+fn Model.with_status(self, status: Status) -> List<Int> {
+  @statuses.keys().filter(id => @statuses[id] == status)
 }
 
 fn Model.offer_to(self, person: Name) -> Offer? { @offers.first_where(offer => offer.to == person) }
@@ -46,17 +49,18 @@ fn Model.allows(self, by: Name, change: Change) -> Bool {
   if @offer_to(by) is some(offer) { return @read_back_allows(offer, change) }
 
   match change {
-    :close => not @is_closed and @holders["commander"] == by and @fixes.is_empty()
+    :close =>
+      not @is_closed and @holders["commander"] == by and @with_status(:temporary_fix).is_empty()
     :leave => @owned_by(by).is_empty() and not @holders.values().has(by)
     :take_role(role) => not @holders.has(role)
     :release_role(role) =>
       role != "commander" and @holders.get(role) == by and @offers.all(offer => offer.role != role)
     :add_finding(_) | :add_fix(_) => not @is_closed
     :add_action(owner, _) => not @is_closed and @present.has(owner)
-    :retract(id, _) => @findings.has(id)
+    :retract(id, _) => @statuses.get(id) == :finding
     :assign(id, owner) => @owners.has(id) and @owners[id] != owner and @present.has(owner)
-    :finish_action(id, _) => @owners.has(id) and not @fixes.has(id)
-    :remove_fix(id, _) | :adopt_fix(id, _) => @fixes.has(id)
+    :finish_action(id, _) => @statuses.get(id) == :open_action
+    :remove_fix(id, _) | :adopt_fix(id, _) => @statuses.get(id) == :temporary_fix
     :offer(role, to) => @holders.get(role) == by and @can_start(role, to)
     :take_over(role) => @can_start(role, by)
     else => false
@@ -82,22 +86,14 @@ fn Model.record(edit self, by: Name, change: Change, new_id: Int) {
     :leave => _ = @present.swap_remove(by)
     :take_role(role) => @holders[role] = by
     :release_role(role) => _ = @holders.swap_remove(role)
-    :add_finding(_) => {
-      @findings.add(new_id)
-      @touch(by, new_id)
-    }
-    :add_action(owner, _) => @give(by, new_id, owner)
-    :add_fix(_) => {
-      @fixes.add(new_id)
-      @give(by, new_id, by)
-    }
-    :assign(id, owner) => @give(by, id, owner)
-    :retract(id, _) | :finish_action(id, _) | :remove_fix(id, _) | :adopt_fix(id, _) => {
-      @findings.swap_remove(id)
-      @owners.swap_remove(id)
-      @fixes.swap_remove(id)
-      @touch(by, id)
-    }
+    :add_finding(_) => @set_item(by, new_id, :finding, none)
+    :add_action(owner, _) => @set_item(by, new_id, :open_action, owner)
+    :add_fix(_) => @set_item(by, new_id, :temporary_fix, by)
+    :assign(id, owner) => @set_item(by, id, @statuses[id], owner)
+    :retract(id, _) => @set_item(by, id, :retracted, none)
+    :finish_action(id, _) => @set_item(by, id, :done_action, none)
+    :remove_fix(id, _) => @set_item(by, id, :removed_fix, none)
+    :adopt_fix(id, _) => @set_item(by, id, :adopted_fix, none)
     :offer(role, to) => @offers.push(Offer { role, from: @holders[role], to })
     :take_over(role) => @offers.push(Offer { role, from: @holders[role], to: by })
     :decide(id, owner) => for edit offer in @offers {
@@ -105,7 +101,7 @@ fn Model.record(edit self, by: Name, change: Change, new_id: Int) {
     }
     :confirm(role) => {
       done = @offer_to(by) else panic("the model allowed it")
-      for id in @owned_by(done.from) { @give(by, id, done.choices[id]) }
+      for id in @owned_by(done.from) { @set_item(by, id, @statuses[id], done.choices[id]) }
       @holders[role] = by
       @offers.retain(offer => offer.role != role)
     }
@@ -113,8 +109,9 @@ fn Model.record(edit self, by: Name, change: Change, new_id: Int) {
   }
 }
 
-fn Model.give(edit self, by: Name, id: Int, owner: Name) {
-  @owners[id] = owner
+fn Model.set_item(edit self, by: Name, id: Int, status: Status, owner: Name?) {
+  @statuses[id] = status
+  if owner is some(name) { @owners[id] = name } else { _ = @owners.swap_remove(id) }
   @touch(by, id)
 }
 
@@ -122,8 +119,9 @@ fn Model.expect_same(self, incident: Incident) {
   expect incident.roles == @holders and incident.responders == @present
   expect incident.is_closed == @is_closed
   expect incident.items.count((_, item) => item.status.is_open) == @owners.size
+  expect incident.items.size == @statuses.size
   for id, item in incident.items {
-    expect item.owner == @owners.get(id)
+    expect (item.status, item.owner) == (@statuses[id], @owners.get(id))
     for person in people {
       expect incident.is_unread(person, item) == @unread.has((person, id))
     }
@@ -134,7 +132,8 @@ fn pick<T: Copy>(edit rng: random.Rng, choices: [T]) -> T { choices[rng.below(ch
 
 // A newcomer mostly gets on with their read-back, or few handovers would be finished.
 fn random_change(edit rng: random.Rng, model: Model, by: Name) -> Change {
-  id = ItemId(pick(edit rng, model.owners.keys() + model.findings.keys() + [rng.below(30)]))
+  live = model.owners.keys() + model.with_status(:finding)
+  id = ItemId(pick(edit rng, live + [rng.below(30)]))
   (role, other) = (pick(edit rng, role_names), pick(edit rng, people))
   if model.offer_to(by) is some(offer) and rng.below(5) > 0 {
     undecided = model.owned_by(offer.from).first_where(item => not offer.choices.has(item))
