@@ -6,7 +6,7 @@ import ./main
 pub fn token(name: Str) -> Text { "token-of-{name}-0123456789" }
 
 pub fn with_server(scenario: fn()) {
-  tokens = ["ann", "bob", "cy"].map(name => "{name}:{token(name)}").join(",")
+  tokens = ["ann", "bob", "cy", "dee"].map(name => "{name}:{token(name)}").join(",")
   scenarios.run(main.main, settings: ["--listen", "127.0.0.1:8090", "TOKENS={tokens}"], scenario)
 }
 

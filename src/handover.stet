@@ -28,13 +28,21 @@ fn Incident.offer(edit self, by: Name, role: Name, newcomer: Name) {
 }
 
 fn Incident.begin_handover(edit self, role: Name, newcomer: Name) {
+  proved require @responders.has(newcomer)
   claim if fails { identical(self, old self) }
   claim if succeeds {
     identical(self, Incident { ..old self, latest: old @latest + 1, handovers: @handovers })
   }
 
-  claim every other, handover in @handovers {
-    handover.owners.is_empty() or (old @handovers).get(other) == handover
+  claim every other: Name {
+    other == newcomer or identical(@handovers.get(other), (old @handovers).get(other))
+  }
+
+  claim if succeeds {
+    not (old @handovers).has(newcomer)
+      and @handovers.get(newcomer) is some(handover)
+      and handover.role == role
+      and handover.owners.is_empty()
   }
 
   from = copy @roles.get(role) else fail Rejection.role_vacant
@@ -149,4 +157,44 @@ spec fn has_only_own_decisions(
           and earlier.owners.get(id) == owner)
     }
   }
+}
+
+spec fn keeps_handovers(before: Incident, after: Incident, by: Name, change: Change) -> Bool {
+  every newcomer, was in before.handovers {
+    if change == :cancel(was.role) or change == :confirm(was.role) {
+      not after.handovers.has(newcomer)
+    } else {
+      after.handovers.get(newcomer) is some(now)
+        and now.role == was.role
+        and now.from == was.from
+        and every id: ItemId {
+          if by == newcomer and change is :decide(decided, owner) and decided == id {
+            now.owners.get(id) == owner
+          } else {
+            now.owners.get(id) == was.owners.get(id)
+          }
+        }
+    }
+  }
+}
+
+spec fn begins_only_asked_handovers(
+  before: Incident,
+  after: Incident,
+  by: Name,
+  change: Change,
+) -> Bool {
+  every newcomer, handover in after.handovers {
+    before.handovers.has(newcomer)
+      or (by == handover.from and change == :offer(handover.role, newcomer))
+      or (by == newcomer and change == :take_over(handover.role))
+  }
+}
+
+spec fn Incident.can_decide(self, newcomer: Name, id: ItemId, owner: Name) -> Bool {
+  @handovers.get(newcomer) is some(handover)
+    and @items.get(id) is some(item)
+    and item.owner == handover.from
+    and not @is_unread(newcomer, item)
+    and @responders.has(owner)
 }

@@ -1,7 +1,7 @@
 // The rules of a handover.
 import tasks
 import server/scenarios
-import ./console { holdings, outcome, record, run, with_incident }
+import ./console { holdings, outcome, record, run, sign_in, with_incident }
 
 with scenarios
 
@@ -51,6 +51,18 @@ test "a canceled handover moves nothing, and its decisions don't carry over to t
 
     run("ann", ["handover commander bob"])
     expect outcome("bob", "confirm commander") == "undecided"
+  })
+}
+
+test "a handover and its decisions outlast another role's cancel and confirm" {
+  with_offer(() => {
+    run("bob", ["accept 4", "reassign 5 cy"])
+    sign_in("dee")
+    run("dee", ["join db"])
+    run("cy", ["take comms", "handover comms dee", "cancel comms", "handover comms dee"])
+    run("dee", ["ack 12", "accept 6", "confirm comms"])
+    run("bob", ["brief", "ack 16", "confirm commander"])
+    expect record("cy").last() == "bob took over commander from ann: #4 to bob, #5 to cy"
   })
 }
 

@@ -37,8 +37,10 @@ pub type Incident {
     every _, item in @items { item.status is not :temporary_fix }
   }
 
-  // Until a handover is confirmed, its role is with the person who had it.
+  // Until a handover is confirmed, its role is with the person who had it, and its newcomer is on
+  // the incident.
   claim every _, handover in @handovers { @roles.get(handover.role) == handover.from }
+  claim every newcomer, _ in @handovers { @responders.has(newcomer) }
 
   // allow(slow-guard): there are at most 100 handovers, one for each role.
   claim every first, a in @handovers {
@@ -77,6 +79,12 @@ pub fn Incident.apply(edit self, by: Name, change: Change) -> Handover? {
       or (change == :release_role(role) and by == holder)
   }
 
+  // Nobody is given a role without asking for it.
+  claim every role, holder in @roles {
+    (old @roles).get(role) == holder
+      or (holder == by and (change == :confirm(role) or change == :take_role(role)))
+  }
+
   // **Handovers.** One is confirmed exactly when its newcomer is ready, and then it's carried out
   // whole, as it's recorded.
   claim if change is :confirm(role) { succeeds == (old self).is_ready(by, role) }
@@ -86,6 +94,14 @@ pub fn Incident.apply(edit self, by: Name, change: Change) -> Handover? {
 
   // Each decision in a handover is its newcomer's own.
   claim has_only_own_decisions(old self, self, by, change)
+
+  // Whatever anybody does, a handover and its decisions last until that role is confirmed or
+  // canceled. One begins only when its holder offers it or its newcomer asks for it.
+  claim if succeeds { keeps_handovers(old self, self, by, change) }
+  claim begins_only_asked_handovers(old self, self, by, change)
+
+  // The newcomer can give any of the holder's items that they've read to any responder.
+  claim if change is :decide(id, owner) { succeeds == (old self).can_decide(by, id, owner) }
 
   // **Items.** Each command ends only its own kind of item, and can always end that kind.
   claim if succeeds {
@@ -250,6 +266,8 @@ fn Incident.join(edit self, by: Name) {
 }
 
 fn Incident.leave(edit self, by: Name) {
+  proved require not @handovers.has(by)
+
   if @roles.any((_, holder) => holder == by) { fail Rejection.holds_role }
   if @items.any((_, item) => item.owner == by) { fail Rejection.owns_items }
   _ = @next_entry()

@@ -119,6 +119,14 @@ fn Model.expect_same(self, incident: Incident) {
   expect incident.roles == @holders and incident.responders == @present
   expect incident.is_closed == @is_closed
   expect incident.items.count((_, item) => item.status.is_open) == @owners.size
+  expect incident.handovers.size == @offers.size
+  for offer in @offers {
+    handover = incident.handovers[offer.to]
+    expect (handover.role, handover.from) == (offer.role, offer.from)
+    expect handover.owners.size == offer.choices.size
+    for id, owner in handover.owners { expect offer.choices.get(id) == owner }
+  }
+
   expect incident.items.size == @statuses.size
   for id, item in incident.items {
     expect (item.status, item.owner) == (@statuses[id], @owners.get(id))
