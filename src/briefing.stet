@@ -1,7 +1,10 @@
 // Chooses what to show a responder next: the items that they haven't read, and in a read-back, the
 // ones that they have yet to decide.
+part proofs/pages
+
 import ./change { EntryNumber, Handover, ItemId }
 import ./incident { Incident }
+import ./item { Item }
 import ./words { Name }
 
 const page_size = 25
@@ -25,15 +28,70 @@ pub fn next_page(incident: Incident, reader: Name) -> Briefing {
     result.items.has(id) == (incident.is_unread(reader, item) and item.changed <= result.through)
   }
 
-  changes = incident.items.filter_map((_, item) => if incident.is_unread(reader, item) {
-    item.changed
-  } else {
-    none
-  })
+  claim every id in result.items { incident.items.has(id) }
+  claim result.through <= incident.latest
 
-  through = changes.sorted().get(page_size - 1) else incident.latest
-  items = incident.items_where(item => incident.is_unread(reader, item) and item.changed <= through)
-  Briefing { items, through, unread: changes.size }
+  // It counts all that's unread, and is full unless there's less than a page of that. Only its last
+  // entry can make it run long.
+  claim result.unread == unread_count(incident, reader)
+  claim result.items.size >= min(result.unread, 25)
+  claim unread_count_through(incident, reader, result.through - 1) < 25
+
+  changes = unread_changes(incident, reader)
+  through = end_of_page(changes) else incident.latest
+  Briefing { items: unread_items(incident, reader, through), through, unread: changes.size }
+}
+
+// Returns the entry that last changed each unread item.
+fn unread_changes(incident: Incident, reader: Name) -> List<EntryNumber> {
+  claim result.size == unread_count(incident, reader)
+  claim every number in result { number <= incident.latest }
+  claim every last: Int {
+    result.count(number => number <= last) == unread_count_through(incident, reader, last)
+  } by {
+    changes_count(incident, reader, incident.items.entry_list(), last)
+  }
+
+  changes = incident.items.filter_map((_, item) => unread_change(incident, reader, item))
+  prove changes
+    == incident.items.entry_list().filter_map(entry => unread_change(incident, reader, entry.value))
+  changes
+}
+
+fn unread_change(incident: Incident, reader: Name, item: Item) -> EntryNumber? {
+  if incident.is_unread(reader, item) { item.changed } else { none }
+}
+
+fn unread_items(incident: Incident, reader: Name, through: EntryNumber) -> List<ItemId> {
+  claim result.size == unread_count_through(incident, reader, through)
+  claim every id in result { incident.items.has(id) }
+  claim every id, item in incident.items {
+    result.has(id) == (incident.is_unread(reader, item) and item.changed <= through)
+  }
+
+  incident.items_where(item => incident.is_unread(reader, item) and item.changed <= through)
+}
+
+// Returns the entry at which a page is full, or none if there's too little to fill one.
+fn end_of_page(changes: [EntryNumber]) -> EntryNumber? {
+  claim (result is none) == (changes.size < page_size)
+  claim if result is some(last) {
+    changes.has(last)
+      and changes.count(number => number <= last - 1) < page_size
+      and changes.count(number => number <= last) >= page_size
+  }
+
+  ordered = changes.sorted()
+  proof counts_around(ordered, page_size - 1)
+  ordered.get(page_size - 1)
+}
+
+pub spec fn unread_count(incident: Incident, reader: Name) -> Int {
+  incident.items.count((_, item) => incident.is_unread(reader, item))
+}
+
+spec fn unread_count_through(incident: Incident, reader: Name, last: Int) -> Int {
+  incident.items.count((_, item) => incident.is_unread(reader, item) and item.changed <= last)
 }
 
 pub type Step = read_briefing | decide(ItemId) | confirm

@@ -82,3 +82,18 @@ test "a long briefing comes in pages, and an item that changes meanwhile comes a
     expect page.ends_with("ok 6 of 6 unread; once you've read this: ack 34")
   })
 }
+
+test "a page runs long to keep a handover's items together, and the next change waits" {
+  var incident = Incident("Down", "ann")
+  _ = incident.apply("bob", :join)
+  for _ in 0..30 { _ = incident.apply("ann", :add_action("ann", "x")) }
+  _ = incident.apply("ann", :offer("commander", "bob"))
+  incident.acknowledge("bob", incident.latest)
+  for id in incident.items.keys() { _ = incident.apply("bob", :decide(id, "bob")) }
+  _ = incident.apply("bob", :confirm("commander"))
+  confirmed = incident.latest
+  _ = incident.apply("bob", :add_finding("x"))
+
+  page = next_page(incident, "ann")
+  expect (page.items.size, page.through, page.unread) == (30, confirmed, 31)
+}

@@ -350,7 +350,20 @@ pub fn Incident.acknowledge(edit self, reader: Name, through: EntryNumber) {
     }
   }
 
-  claim if succeeds { @read_through(reader) >= through }
+  claim every other: Name {
+    @read_through(other)
+      == if succeeds and other == reader {
+        max(through, (old self).read_through(reader))
+      } else {
+        (old self).read_through(other)
+      }
+  }
+
+  // It's refused only for an entry that doesn't exist yet, and otherwise those items are now read.
+  claim succeeds == (through <= @latest)
+  claim if succeeds {
+    every item: Item { item.changed > through or not @is_unread(reader, item) }
+  }
 
   if through > @latest { fail Rejection.not_shown }
   @acknowledged[reader] = max(through, @read_through(reader))

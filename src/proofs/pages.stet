@@ -1,0 +1,30 @@
+// Lemmas about counting the items on a page.
+part of briefing
+
+proof fn changes_count(
+  incident: Incident,
+  reader: Name,
+  entries: [MapEntry<ItemId, Item>],
+  last: Int,
+) {
+  claim entries
+      .filter_map(entry => unread_change(incident, reader, entry.value))
+      .count(number => number <= last)
+    == entries.count(
+      entry => incident.is_unread(reader, entry.value) and entry.value.changed <= last
+    )
+}
+
+proof fn counts_around(numbers: [EntryNumber], at: Size) {
+  require numbers.is_sorted()
+  claim if numbers.get(at) is some(middle) {
+    numbers.count(number => number <= middle - 1) <= at < numbers.count(number => number <= middle)
+  }
+
+  if numbers.get(at) is some(middle) {
+    count_join(numbers[..at], numbers[at..], number => number <= middle - 1)
+    count_join(numbers[..at + 1], numbers[at + 1..], number => number <= middle)
+    prove numbers[at..].count(number => number <= middle - 1) == 0
+    prove numbers[..at + 1].count(number => number <= middle) == at + 1
+  }
+}
