@@ -1,6 +1,6 @@
 // Chooses what to show a responder next: the items that they haven't read, and in a read-back, the
 // ones that they have yet to decide.
-part proofs/pages
+part proofs/pages, proofs/read_back
 
 import ./change { EntryNumber, Handover, ItemId }
 import ./incident { Incident }
@@ -29,6 +29,7 @@ pub fn next_page(incident: Incident, reader: Name) -> Briefing {
   }
 
   claim every id in result.items { incident.items.has(id) }
+  claim result.items.size == unread_count_through(incident, reader, result.through)
   claim result.through <= incident.latest
 
   // It counts all that's unread, and is full unless there's less than a page of that. Only its last
@@ -98,6 +99,18 @@ pub type Step = read_briefing | decide(ItemId) | confirm
 
 // The briefing comes first, and comes back whenever there's news, since that may change a decision.
 pub fn next_step(incident: Incident, newcomer: Name, handover: Handover) -> Step {
+  proved require identical(incident.handovers.get(newcomer), some(handover))
+  claim (result is :read_briefing) == (unread_count(incident, newcomer) > 0)
+
+  // It asks only about an item that still needs an owner, and any responder is a valid answer.
+  claim if result is :decide(id) {
+    not incident.is_decided(handover, id)
+      and every owner in incident.responders { incident.can_decide(newcomer, id, owner) }
+  }
+
+  // It offers a confirm exactly when one would work, so it can't pass over an open item.
+  claim (result is :confirm) == incident.is_ready(newcomer, handover.role)
+
   if incident.items.any((_, item) => incident.is_unread(newcomer, item)) { return :read_briefing }
   :decide(incident.undecided(handover).first() else return :confirm)
 }

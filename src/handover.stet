@@ -106,16 +106,18 @@ fn Incident.is_being_handed_over(self, role: Name) -> Bool {
 // ## Terms for the claims
 
 // The newcomer has read everything, and has named a responder for each of the holder's open items.
-spec fn Incident.is_ready(self, newcomer: Name, role: Name) -> Bool {
+pub spec fn Incident.is_ready(self, newcomer: Name, role: Name) -> Bool {
   @responders.has(newcomer)
     and @handovers.get(newcomer) is some(handover)
     and handover.role == role
     and every id, item in @items {
       not @is_unread(newcomer, item)
-        and if item.owner == handover.from {
-          handover.owners.get(id) is some(owner) and @responders.has(owner)
-        }
+        and if item.owner == handover.from { @is_decided(handover, id) }
     }
+}
+
+pub spec fn Incident.is_decided(self, handover: Handover, id: ItemId) -> Bool {
+  handover.owners.get(id) is some(owner) and @responders.has(owner)
 }
 
 // The newcomer has the role, each of the holder's open items has gone where the newcomer said, and
@@ -191,7 +193,7 @@ spec fn begins_only_asked_handovers(
   }
 }
 
-spec fn Incident.can_decide(self, newcomer: Name, id: ItemId, owner: Name) -> Bool {
+pub spec fn Incident.can_decide(self, newcomer: Name, id: ItemId, owner: Name) -> Bool {
   @handovers.get(newcomer) is some(handover)
     and @items.get(id) is some(item)
     and item.owner == handover.from

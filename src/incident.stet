@@ -102,6 +102,9 @@ pub fn Incident.apply(edit self, by: Name, change: Change) -> Handover? {
 
   // The newcomer can give any of the holder's items that they've read to any responder.
   claim if change is :decide(id, owner) { succeeds == (old self).can_decide(by, id, owner) }
+  claim if change is :decide(_, _) {
+    identical(self, Incident { ..old self, latest: @latest, handovers: @handovers })
+  }
 
   // **Items.** Each command ends only its own kind of item, and can always end that kind.
   claim if succeeds {

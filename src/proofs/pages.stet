@@ -28,3 +28,17 @@ proof fn counts_around(numbers: [EntryNumber], at: Size) {
     prove numbers[..at + 1].count(number => number <= middle) == at + 1
   }
 }
+
+proof fn unread_after_page(
+  before: Incident,
+  after: Incident,
+  reader: Name,
+  entries: [MapEntry<ItemId, Item>],
+  through: EntryNumber,
+) {
+  require after.read_through(reader) == max(through, before.read_through(reader))
+  claim entries.count(entry => after.is_unread(reader, entry.value))
+    == entries.count(entry => before.is_unread(reader, entry.value)) - entries.count(
+      entry => before.is_unread(reader, entry.value) and entry.value.changed <= through
+    )
+}
