@@ -1,8 +1,8 @@
 // Chooses what to show a responder next: the items that they haven't read, and in a read-back, the
 // ones that they have yet to decide.
-part proofs/pages, proofs/read_back
+part proofs/late_ack, proofs/pages, proofs/read_back
 
-import ./change { EntryNumber, Handover, ItemId }
+import ./change { Change, EntryNumber, Handover, ItemId }
 import ./incident { Incident }
 import ./item { Item }
 import ./words { Name }

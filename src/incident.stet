@@ -152,6 +152,8 @@ pub fn Incident.apply(edit self, by: Name, change: Change) -> Handover? {
     (old @items).get(id) == now or every reader: Name { reader == by or @is_unread(reader, now) }
   }
 
+  claim every id, now in @items { (old @items).get(id) == now or now.changed == @latest }
+
   // **Retractions.** Whoever else had read the finding has to read it again.
   claim if succeeds and change is :retract(id, _) {
     @items.get(id) is some(item)
