@@ -53,6 +53,10 @@ pub type Incident {
 pub Incident is store.Row
 
 pub fn Incident.new(title: Note, opener: Name) -> Incident {
+  claim result.roles.get(commander) == opener and result.latest == 1 and not result.is_closed
+  claim result.items.is_empty() and result.handovers.is_empty()
+  claim every reader: Name { result.read_through(reader) == 0 }
+
   Incident {
     title,
     responders: Set.of([opener]),

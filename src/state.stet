@@ -1,7 +1,7 @@
 // The stored data, and the rules that every change to it has to follow.
 import server/saved_state
 import server/store
-import ./change { Change, Entry, EntryNumber }
+import ./change { Change, Entry, EntryNumber, Handover }
 import ./incident { Incident }
 import ./rejection { Rejection }
 import ./words { Name }
@@ -50,6 +50,20 @@ pub fn State.incident(self, name: Name) -> Frozen<Incident> {
 }
 
 pub fn State.acknowledge(edit self, name: Name, reader: Name, through: EntryNumber) {
+  // It saves just what Incident.acknowledge makes of that incident, for that reader.
+  claim succeeds == ((old @incidents).row(name) is some(was) and through <= was.latest)
+  claim if succeeds {
+    (old @incidents).row(name) is some(was)
+      and @incidents.row(name) is some(now)
+      and identical(now.value, acknowledged(was, reader, through))
+  }
+
+  claim every other: Name {
+    (succeeds and other == name) or identical(@incidents.row(other), (old @incidents).row(other))
+  }
+
+  claim identical(@record, old @record)
+
   var incident = @incident(name).into_owned()
   incident.acknowledge(reader, through)
   @incidents.put(name, Frozen.of(incident))
@@ -61,6 +75,28 @@ pub fn State.has_entry(self, name: Name, number: EntryNumber) -> Bool {
 
 // Makes a change and records it. Returns the number of its entry.
 pub fn State.apply(edit self, name: Name, by: Name, change: Change, at: Moment) -> EntryNumber {
+  // It accepts just what the incident's rules do, and saves what they make of it. Its entry says
+  // who did what, and what changed hands.
+  claim succeeds == (outcome_of((old @incidents).row(name), by, change) is not none)
+  claim if succeeds {
+    outcome_of((old @incidents).row(name), by, change) is some(outcome)
+      and @incidents.row(name) is some(now)
+      and identical(now.value, outcome.incident)
+      and result == now.latest
+      and identical(
+        @record.row((name, result)),
+        some(Entry { at, by, change, completed: outcome.completed }),
+      )
+  }
+
+  // It touches no other incident, and overwrites no entry.
+  claim if fails { identical(self, old self) }
+  claim if succeeds {
+    @incidents.differs_only_at(old @incidents, name)
+      and @record.differs_only_at(old @record, (name, result))
+      and (old @record).row((name, result)) is none
+  }
+
   if change is :open(title) and not @incidents.has(name) {
     return @save(name, Incident(title, by), Entry { at, by, change })
   }
@@ -79,4 +115,26 @@ fn State.save(edit self, name: Name, take incident: Incident, take entry: Entry)
 
 pub fn State.entry(self, name: Name, number: EntryNumber) -> Entry {
   @record.get((name, number)) else panic("the record has every entry up to the latest")
+}
+
+// ## Terms for the claims
+
+data Outcome { incident: Incident, completed: Handover? = none }
+
+// Returns none if the change is refused.
+fn outcome_of(row: Frozen<Incident>?, by: Name, change: Change) -> Outcome? {
+  was = row else {
+    :open(title) = change else return none
+    return Outcome { incident: Incident(title, by) }
+  }
+
+  var incident = copy was.value
+  completed = incident.apply(by, change) catch _ { return none }
+  Outcome { incident, completed }
+}
+
+fn acknowledged(was: Incident, reader: Name, through: EntryNumber) -> Incident {
+  var incident = copy was
+  incident.acknowledge(reader, through) catch _ {}
+  incident
 }
