@@ -171,6 +171,7 @@ pub fn Incident.apply(edit self, by: Name, change: Change) -> Handover? {
   }
 
   claim every reader: Name { @read_through(reader) == (old self).read_through(reader) }
+  claim every reader, _ in old @acknowledged { @was_ever_on(reader) }
 
   // The commander can close the incident as soon as its last temporary fix is dealt with.
   claim if change is :close {
@@ -342,6 +343,9 @@ pub fn Incident.items_where(self, is_wanted: fn(Item) -> Bool) -> List<ItemId> {
 // ## Reading
 
 pub fn Incident.was_ever_on(self, name: Name) -> Bool { @acknowledged.has(name) }
+
+// Returns everyone who was ever on the incident.
+pub fn Incident.readers(self) -> List<Name> { @acknowledged.keys() }
 
 pub fn Incident.read_through(self, reader: Name) -> EntryNumber { @acknowledged.get(reader) else 0 }
 

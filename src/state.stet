@@ -17,10 +17,12 @@ pub State is store.Tables
 pub const database = saved_state.Database<State>.new()
 
 pub State is saved_state.Stored {
-  // This runs after every change, and nothing is saved if a rule is broken.
+  // This runs after every change, and nothing is saved if a rule is broken. It's also proved that
+  // no command can break one.
   fn rules(before: State, after: State, edit tx: saved_state.Tx) {
     is_fixed = after.record.all_old_rows(before.record, _ => false)
-    tx.guard_rule("an entry in the record is never changed or removed", is_fixed)
+    kept_fixed = tx.keeps_rule("an entry in the record is never changed or removed", is_fixed)
+    proved require kept_fixed
 
     is_recorded = after.incidents.all_changes(before.incidents, (name, was, now) => {
       number = (was?.latest else 0) + 1
@@ -29,20 +31,53 @@ pub State is saved_state.Stored {
       is_acknowledgment or (now?.latest == number and after.record.has((name, number)))
     })
 
-    tx.guard_rule(
+    kept_recorded = tx.keeps_rule(
       "each change to an incident is in its record, apart from who has read what",
       is_recorded,
     )
+    proved require kept_recorded
+
+    is_in_turn = after.record.all_changes(before.record, ((name, number), _, _) => {
+      number == (before.incidents.get(name)?.latest else 0) + 1
+        and number == after.incidents.get(name)?.latest
+    })
+
+    kept_in_turn = tx.keeps_rule("an entry is added only by its incident's next change", is_in_turn)
+    proved require kept_in_turn
+
+    is_own_reading = after.incidents.all_changes(before.incidents, (_, was, now) => {
+      new_row = now else return false
+      old_row = was else return new_row.readers().all(reader => new_row.read_through(reader) == 0)
+      keeps_reading(old_row, new_row)
+    })
+
+    kept_own_reading = tx.keeps_rule(
+      "only an acknowledgment marks anything as read, for one reader, and none is taken back",
+      is_own_reading,
+    )
+    proved require kept_own_reading
   }
 }
 
 fn needs_no_entry(was: Incident, now: Incident) -> Bool {
   was.latest == now.latest
+    and was.title == now.title
     and was.is_closed == now.is_closed
     and was.responders == now.responders
     and was.roles == now.roles
     and was.items == now.items
     and was.handovers == now.handovers
+}
+
+// The store isn't told who makes a change, so it's Session.acknowledge that claims whose it is.
+fn keeps_reading(was: Incident, now: Incident) -> Bool {
+  if not was.readers().all(reader => now.was_ever_on(reader)) { return false }
+
+  moved = now.readers().filter(reader => now.read_through(reader) != was.read_through(reader))
+  first = moved.first() else return true
+  now.latest == was.latest
+    and moved.all(reader => reader == first)
+    and now.read_through(first) > was.read_through(first)
 }
 
 pub fn State.incident(self, name: Name) -> Frozen<Incident> {
