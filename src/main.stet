@@ -11,9 +11,18 @@ import server/config
 import server/listener
 import server/saved_state
 import ./rejection { Rejection }
-import ./state { database }
+import ./session { Session }
+import ./state { database, State }
 import ./talk
 import ./words { Name }
+
+// The claims on these two functions cover every change and every acknowledgment.
+claim never uses State.apply except [Session.save]
+claim never uses State.acknowledge except [Session.acknowledge]
+claim never uses saved_state.Database.change except [Session.save, Session.acknowledge]
+
+// Every session comes from the function that checks the token.
+claim never uses Session.new except [talk.handle_connection]
 
 data Options is cli.Cli {
   listen: net.Address,  // where responders connect

@@ -34,6 +34,32 @@ test "anything but a good token closes the connection, and the lines after it ar
   })
 }
 
+test "somebody without a token learns nothing about the incidents, the responders or their tokens" {
+  greeting = "* incident console; sign in with: login TOKEN\n"
+  with_server(() => {
+    for round in 0..2 {
+      for line in [
+        "login {token("eve")}",
+        "login {token("ann")}x",
+        "login token-of-ann-012345678",
+      ] {
+        expect write_bytes("{line} {round}", "{line}\n", 1s).bytes().utf8_lossy()
+          == "{greeting}error bad_token: that token isn't known\n"
+      }
+
+      for line in ["join db", "join dns", "incidents"] {
+        expect write_bytes("{line} {round}", "{line}\n", 1s).bytes().utf8_lossy()
+          == "{greeting}error not_signed_in: begin with login TOKEN\n"
+      }
+
+      // The second round has an incident to find, and a responder who is signed in.
+      if round == 0 {
+        run("ann", ["login {token("ann")}", "open db Orders database is down"])
+      }
+    }
+  })
+}
+
 test "a mistyped line is refused, and the console stays open until quit" {
   with_server(() => {
     sign_in("ann")

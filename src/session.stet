@@ -8,7 +8,7 @@ import ./change { Change, EntryNumber }
 import ./output { Output }
 import ./protocol { Request }
 import ./rejection { Rejection }
-import ./state { database }
+import ./state { database, State }
 import ./views { Line, View }
 import ./words { Name }
 
@@ -113,10 +113,19 @@ fn Session.point_at(edit self, incident: Name, latest: EntryNumber) {
 }
 
 fn Session.save(self, incident: Name, change: Change) -> EntryNumber {
+  // A change is made in the signed-in responder's name, and fails unless the store has saved it.
+  claim before State.apply(_, name, by, made, _) {
+    name == incident and by == @name and made == change
+  }
+
+  claim if succeeds { saved_state.Database.change returned _ }
+
   database.change(rules.no_caller(), (state, tx) => state.apply(incident, @name, change, tx.now))
 }
 
 fn Session.change(edit self, change: Change) -> Text {
+  claim if succeeds { Session.save(_, _, change) returned _ }
+
   @prompted = none  // A read-back says what comes next, whether or not this works.
   number = @save(@incident else fail Rejection.not_joined, change) catch Rejection(reason) {
     current = @view()
@@ -180,6 +189,11 @@ fn Session.turn_page(edit self, view: View) -> Briefing {
 // An item that has changed since it was shown has a later number than that page, so it stays
 // unread.
 fn Session.acknowledge(self, through: EntryNumber) {
+  // A console acknowledges only for its own responder and incident, and as far as it has briefed.
+  claim before State.acknowledge(_, name, reader, last) {
+    name == @incident and reader == @name and last == through and last <= @briefed
+  }
+
   incident = @incident else fail Rejection.not_joined
   if through > @briefed { fail Rejection.not_shown }
   database.change(rules.no_caller(), (state, _) => state.acknowledge(incident, @name, through))

@@ -17,6 +17,13 @@ pub const options: listener.Options = listener.Options {
 }
 
 pub fn handle_connection(edit connection: listener.Connection, tokens: config.Tokens) {
+  // A session begins only after a valid token, and in the name of that token's owner.
+  claim before Session.new(name) {
+    any auth_throttle.verify_token_text(_, _, _) returned outcome {
+      outcome is :valid(owner) and owner == name
+    }
+  }
+
   connection.send("* incident console; sign in with: login TOKEN\n")
   var session = Session(sign_in(edit connection, tokens) else return)
 
@@ -49,6 +56,9 @@ fn read_command(edit connection: listener.Connection, news: saved_state.Watch) -
 
 // A client gets one try, since anything but a good token may be another protocol or a guess.
 fn sign_in(edit connection: listener.Connection, tokens: config.Tokens) -> Name? {
+  // So a client that hasn't signed in can't be told anything about an incident.
+  claim never uses saved_state.Store
+
   connection.mark_idle()
   token = protocol.parse_login(connection.read_line(max_line_size)) else {
     connection.send("error not_signed_in: begin with login TOKEN\n")
