@@ -1,119 +1,7 @@
-// Runs random commands against a plain model. It keeps a set of unread items for each person, where
-// the real code compares entry numbers.
+// Runs random commands against a plain model.
 import random
 import ./briefing
-
-const people: List<Name> = ["ann", "bob", "cy", "dee"]
-const role_names: List<Name> = ["commander", "comms"]
-
-data Offer { role: Name, from: Name, to: Name, choices: Map<Int, Name> = Map() }
-
-type Model {
-  is_closed: Bool = false,
-  present: Set<Name> = Set.of(["ann"]),
-  holders: Map<Name, Name> = Map.of_pairs([("commander", "ann")]),
-  owners: Map<Int, Name> = Map(),  // Open actions and temporary fixes.
-  statuses: Map<Int, Status> = Map(),
-  offers: List<Offer> = [],
-  unread: Set<(Name, Int)> = Set(),
-  on_screen: Set<(Name, Int)> = Set(),  // In that person's last briefing, and unchanged since.
-}
-
-fn Model.touch(edit self, by: Name, id: Int) {
-  for person in people {
-    @on_screen.swap_remove((person, id))
-    if person == by { @unread.swap_remove((person, id)) } else { @unread.add((person, id)) }
-  }
-}
-
-fn Model.owned_by(self, person: Name) -> List<Int> {
-  @owners.keys().filter(id => @owners[id] == person)
-}
-
-fn Model.with_status(self, status: Status) -> List<Int> {
-  @statuses.keys().filter(id => @statuses[id] == status)
-}
-
-fn Model.offer_to(self, person: Name) -> Offer? { @offers.first_where(offer => offer.to == person) }
-
-fn Model.can_start(self, role: Name, to: Name) -> Bool {
-  from = @holders.get(role) else return false
-  busy = @offers.map(offer => offer.from) + @offers.map(offer => offer.to)
-  from != to and @present.has(to) and not busy.has(from) and not busy.has(to)
-}
-
-fn Model.allows(self, by: Name, change: Change) -> Bool {
-  if change is :join { return not @present.has(by) }
-  if not @present.has(by) { return false }
-  if change is :cancel(role) { return @offers.any(offer => offer.role == role) }
-  if @offer_to(by) is some(offer) { return @read_back_allows(offer, change) }
-
-  match change {
-    :close =>
-      not @is_closed and @holders["commander"] == by and @with_status(:temporary_fix).is_empty()
-    :leave => @owned_by(by).is_empty() and not @holders.values().has(by)
-    :take_role(role) => not @holders.has(role)
-    :release_role(role) =>
-      role != "commander" and @holders.get(role) == by and @offers.all(offer => offer.role != role)
-    :add_finding(_) | :add_fix(_) => not @is_closed
-    :add_action(owner, _) => not @is_closed and @present.has(owner)
-    :retract(id, _) => @statuses.get(id) == :finding
-    :assign(id, owner) => @owners.has(id) and @owners[id] != owner and @present.has(owner)
-    :finish_action(id, _) => @statuses.get(id) == :open_action
-    :remove_fix(id, _) | :adopt_fix(id, _) => @statuses.get(id) == :temporary_fix
-    :offer(role, to) => @holders.get(role) == by and @can_start(role, to)
-    :take_over(role) => @can_start(role, by)
-    else => false
-  }
-}
-
-fn Model.read_back_allows(self, offer: Offer, change: Change) -> Bool {
-  agenda = @owned_by(offer.from)
-  match change {
-    :decide(id, owner) => agenda.has(id) and not @unread.has((offer.to, id)) and @present.has(owner)
-    :confirm(role) => role == offer.role
-      and @unread.keys().all(pair => pair.0 != offer.to)
-      and agenda.all(id => offer.choices.get(id) is some(owner) and @present.has(owner))
-    else => false
-  }
-}
-
-fn Model.record(edit self, by: Name, change: Change, new_id: Int) {
-  match change {
-    :open(_) => {}
-    :close => @is_closed = true
-    :join => _ = @present.add(by)
-    :leave => _ = @present.swap_remove(by)
-    :take_role(role) => @holders[role] = by
-    :release_role(role) => _ = @holders.swap_remove(role)
-    :add_finding(_) => @set_item(by, new_id, :finding, none)
-    :add_action(owner, _) => @set_item(by, new_id, :open_action, owner)
-    :add_fix(_) => @set_item(by, new_id, :temporary_fix, by)
-    :assign(id, owner) => @set_item(by, id, @statuses[id], owner)
-    :retract(id, _) => @set_item(by, id, :retracted, none)
-    :finish_action(id, _) => @set_item(by, id, :done_action, none)
-    :remove_fix(id, _) => @set_item(by, id, :removed_fix, none)
-    :adopt_fix(id, _) => @set_item(by, id, :adopted_fix, none)
-    :offer(role, to) => @offers.push(Offer { role, from: @holders[role], to })
-    :take_over(role) => @offers.push(Offer { role, from: @holders[role], to: by })
-    :decide(id, owner) => for edit offer in @offers {
-      if offer.to == by { offer.choices[id] = owner }
-    }
-    :confirm(role) => {
-      done = @offer_to(by) else panic("the model allowed it")
-      for id in @owned_by(done.from) { @set_item(by, id, @statuses[id], done.choices[id]) }
-      @holders[role] = by
-      @offers.retain(offer => offer.role != role)
-    }
-    :cancel(role) => @offers.retain(offer => offer.role != role)
-  }
-}
-
-fn Model.set_item(edit self, by: Name, id: Int, status: Status, owner: Name?) {
-  @statuses[id] = status
-  if owner is some(name) { @owners[id] = name } else { _ = @owners.swap_remove(id) }
-  @touch(by, id)
-}
+import ./model { Model, people, pick, random_change }
 
 fn Model.expect_same(self, incident: Incident) {
   expect incident.roles == @holders and incident.responders == @present
@@ -134,43 +22,6 @@ fn Model.expect_same(self, incident: Incident) {
       expect incident.is_unread(person, item) == @unread.has((person, id))
     }
   }
-}
-
-fn pick<T: Copy>(edit rng: random.Rng, choices: [T]) -> T { choices[rng.below(choices.size)] }
-
-// A newcomer mostly gets on with their read-back, or few handovers would be finished.
-fn random_change(edit rng: random.Rng, model: Model, by: Name) -> Change {
-  live = model.owners.keys() + model.with_status(:finding)
-  id = ItemId(pick(edit rng, live + [rng.below(30)]))
-  (role, other) = (pick(edit rng, role_names), pick(edit rng, people))
-  if model.offer_to(by) is some(offer) and rng.below(5) > 0 {
-    undecided = model.owned_by(offer.from).first_where(item => not offer.choices.has(item))
-    if rng.below(4) == 0 { return :confirm(offer.role) }
-    return :decide(ItemId(undecided else return :confirm(offer.role)), other)
-  }
-
-  changes: List<Change> = [
-    :open("again"),
-    :join,
-    :join,
-    :leave,
-    :take_role(role),
-    :release_role(role),
-    :add_finding("x"),
-    :retract(id, "x"),
-    :add_action(other, "x"),
-    :add_fix("x"),
-    :assign(id, other),
-    :finish_action(id, none),
-    :remove_fix(id, none),
-    :adopt_fix(id, "x"),
-    :offer(role, other),
-    :take_over(role),
-    :decide(id, other),
-    :confirm(role),
-    :cancel(role),
-  ]
-  if rng.below(100) == 0 { :close } else { pick(edit rng, changes) }
 }
 
 // Returns how many items changed hands in handovers.
