@@ -5,7 +5,7 @@ import ./model { Model, people, pick, random_change }
 
 fn Model.expect_same(self, incident: Incident) {
   expect incident.roles == @holders and incident.responders == @present
-  expect incident.is_closed == @is_closed
+  expect incident.is_closed == @is_closed and incident.latest == @latest
   expect incident.items.count((_, item) => item.status.is_open) == @owners.size
   expect incident.handovers.size == @offers.size
   for offer in @offers {
@@ -37,9 +37,9 @@ fn run_against_model(seed: u64) -> Int {
         for id in page.items { model.on_screen.add((by, id)) }
       }
       1 => {
-        incident.acknowledge(by, briefed.get(by) else continue)
-        model.unread =
-          model.unread.difference(Set.of(model.on_screen.keys().filter(pair => pair.0 == by)))
+        through = briefed.get(by) else continue
+        incident.acknowledge(by, through)
+        model.acknowledge(by, by, through)
       }
       else => {
         change = random_change(edit rng, model, by)
@@ -49,7 +49,7 @@ fn run_against_model(seed: u64) -> Int {
         }
 
         expect model.allows(by, change)
-        model.record(by, change, incident.latest)
+        model.record(by, change)
         handed_over += completed?.owners.size else 0
       }
     }

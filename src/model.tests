@@ -11,21 +11,36 @@ const role_names: List<Name> = ["commander", "comms"]
 pub data Offer { role: Name, from: Name, to: Name, choices: Map<Int, Name> = Map() }
 
 pub data Model {
+  latest: Int = 1,
   is_closed: Bool = false,
   present: Set<Name> = Set.of(["ann"]),
+  ever_present: Set<Name> = Set.of(["ann"]),
   holders: Map<Name, Name> = Map.of_pairs([("commander", "ann")]),
   owners: Map<Int, Name> = Map(),  // Open actions and temporary fixes.
   statuses: Map<Int, Status> = Map(),
+  changed: Map<Int, Int> = Map(),  // The entry that changed each item last.
   offers: List<Offer> = [],
   unread: Set<(Name, Int)> = Set(),
-  on_screen: Set<(Name, Int)> = Set(),  // In that person's last briefing, and unchanged since.
+  on_screen: Set<(Name, Int)> = Set(),  // In a briefing on that screen, and unchanged since.
 }
 
 fn Model.touch(edit self, by: Name, id: Int) {
+  @changed[id] = @latest
+  @on_screen.retain(pair => pair.1 != id)
   for person in people {
-    @on_screen.swap_remove((person, id))
     if person == by { @unread.swap_remove((person, id)) } else { @unread.add((person, id)) }
   }
+}
+
+// An item counts as read only if this screen has shown it as it stands.
+pub fn Model.acknowledge(edit self, person: Name, screen: Name, through: Int) {
+  @unread.retain(((reader, id)) => {
+    not (reader == person and @on_screen.has((screen, id)) and @changed[id] <= through)
+  })
+}
+
+pub fn Model.unread_by(self, person: Name) -> List<Int> {
+  @statuses.keys().filter(id => @unread.has((person, id)))
 }
 
 pub fn Model.owned_by(self, person: Name) -> List<Int> {
@@ -82,17 +97,21 @@ fn Model.read_back_allows(self, offer: Offer, change: Change) -> Bool {
   }
 }
 
-pub fn Model.record(edit self, by: Name, change: Change, new_id: Int) {
+pub fn Model.record(edit self, by: Name, change: Change) {
+  @latest += 1
   match change {
     :open(_) => {}
     :close => @is_closed = true
-    :join => _ = @present.add(by)
+    :join => {
+      @present.add(by)
+      @ever_present.add(by)
+    }
     :leave => _ = @present.swap_remove(by)
     :take_role(role) => @holders[role] = by
     :release_role(role) => _ = @holders.swap_remove(role)
-    :add_finding(_) => @set_item(by, new_id, :finding, none)
-    :add_action(owner, _) => @set_item(by, new_id, :open_action, owner)
-    :add_fix(_) => @set_item(by, new_id, :temporary_fix, by)
+    :add_finding(_) => @set_item(by, @latest, :finding, none)
+    :add_action(owner, _) => @set_item(by, @latest, :open_action, owner)
+    :add_fix(_) => @set_item(by, @latest, :temporary_fix, by)
     :assign(id, owner) => @set_item(by, id, @statuses[id], owner)
     :retract(id, _) => @set_item(by, id, :retracted, none)
     :finish_action(id, _) => @set_item(by, id, :done_action, none)

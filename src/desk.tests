@@ -1,0 +1,115 @@
+// One console, as the person at it sees it. It checks what the server prints against the plain
+// model, and knows nothing of the server's own state.
+import ./model { Model }
+import ./words { Name }
+
+// What a read-back's prompt asks for.
+pub type Asked = acknowledge | decide(Int) | confirm
+
+pub data Desk {
+  connection: Name,
+  person: Name,
+  incident: Name? = none,
+  heard: Int = 0,    // The last entry that it was told of.
+  briefed: Int = 0,  // How far the briefings of this incident have gone, on this connection.
+  offered: Int = 0,  // The last `ack N` that it was given, whatever has happened since.
+  asked: Asked? = none,
+}
+
+// The model has to be as it stood when this was printed.
+pub fn Desk.read(edit self, edit model: Model, output: Str) {
+  var listed = List<Text>()
+  for line in output.lines() {
+    words = line.words().list()
+    if line.starts_with("* #") or line.starts_with("ok #") {
+      @heard += 1
+      expect words[1] == "#{@heard}"
+    } else if line.starts_with("  #") or line.starts_with("> #") {
+      listed.push(line[2..])
+      continue
+    } else if line.contains("unread; once") or line == "ok nothing unread" {
+      @read_page(edit model, listed, line.cut(' ').1 else "")
+      if words[0] == ">" { @take_prompt(model, :acknowledge) }
+    } else if line.contains("left to decide") {
+      id = words[words.size - 2].to_int() else panic("a prompt names its item")
+      @expect_items(model, listed, [id])
+      @take_prompt(model, :decide(id))
+    } else if line.starts_with("> nothing else is open") {
+      @expect_outlook(model, listed)
+      @take_prompt(model, :confirm)
+    } else if line.starts_with("ok joined") {
+      @expect_welcome(model, listed, line)
+    }
+
+    listed.clear()
+  }
+}
+
+fn Desk.read_page(edit self, edit model: Model, listed: [Text], instruction: Str) {
+  unread = model.unread_by(@person)
+  through = unread.map(id => model.changed[id]).sorted().get(24) else model.latest
+  page = unread.filter(id => model.changed[id] <= through)
+  @expect_items(model, listed, page)
+  for id in page { model.on_screen.add((@connection, id)) }
+  @briefed = max(@briefed, through)
+
+  if unread.is_empty() {
+    expect instruction == "nothing unread"
+  } else {
+    expect instruction
+      == "{page.size} of {unread.size} unread; once you've read this: ack {through}"
+    @offered = through
+  }
+}
+
+// Joining shows the open items, and then each retraction that hasn't been acknowledged.
+fn Desk.expect_welcome(self, model: Model, listed: [Text], line: Str) {
+  @expect_items(model, listed, model.owners.keys().sorted() + unread_retractions(model, @person))
+  unread = model.unread_by(@person).size
+  expect line.cut(',').1 == if unread == 0 { none } else { some(" {unread} unread: brief"[..]) }
+}
+
+pub fn unread_retractions(model: Model, person: Name) -> List<Int> {
+  model.unread_by(person).filter(id => model.statuses[id] is :retracted)
+}
+
+// Each item's text is its incident's name.
+fn Desk.expect_items(self, model: Model, listed: [Text], ids: [Int]) {
+  expect listed.map(line => "{line.cut(',').0}")
+    == ids.map(id => "#{id} {model.statuses[id].label}")
+  for at, line in listed {
+    expect line.ends_with(": {@incident else ""}")
+    if model.owners.get(ids[at]) is some(owner) { expect line.contains(", owner {owner}: ") }
+  }
+}
+
+fn Desk.expect_outlook(self, model: Model, listed: [Text]) {
+  offer = model.offer_to(@person) else panic("only a newcomer is prompted")
+  expect listed == model.owners.keys().sorted().map(id => {
+    owner = model.owners[id]
+    fate: Text = if owner == offer.from {
+      "going to {offer.choices[id]}"
+    } else {
+      "staying with {owner}"
+    }
+
+    "#{id} {model.statuses[id].label}, {fate}: {@incident else ""}"
+  })
+}
+
+fn Desk.take_prompt(edit self, model: Model, asked: Asked) {
+  @asked = asked
+  expect @asked == due_prompt(model, @person)
+}
+
+pub fn due_prompt(model: Model, person: Name) -> Asked? {
+  offer = try model.offer_to(person)
+  if not model.unread_by(person).is_empty() { return :acknowledge }
+  for id in model.owned_by(offer.from).sorted() {
+    if not (offer.choices.get(id) is some(owner) and model.present.has(owner)) {
+      return :decide(id)
+    }
+  }
+
+  :confirm
+}

@@ -1,0 +1,256 @@
+// Runs the real server with five consoles and two incidents, on drawn steps. The model counts an
+// item as read only if the console that acknowledged it had shown it, so if the server ever counts
+// more, its next page or count is wrong.
+import random
+import server/scenarios
+import ./change { ItemId }
+import ./console { receive, send, token, with_server }
+import ./desk { Desk, due_prompt, unread_retractions }
+import ./model { Model, pick, random_change }
+
+with scenarios
+
+const incidents: List<Name> = ["db", "dns"]
+
+const seats: List<(Name, Name)> = [
+  ("ann", "ann"),
+  ("bob-desk", "bob"),
+  ("bob-phone", "bob"),
+  ("cy-desk", "cy"),
+  ("cy-phone", "cy"),
+]
+
+// What a run has to reach now and then, to show much.
+type Sight = later_page | refused_ack | retraction_of_read | confirm | resumed_read_back
+
+type Room {
+  rng: random.Rng,
+  models: Map<Name, Model> = Map.of(incidents, name => (name, Model {})),
+  desks: List<Desk> = seats.map(seat => Desk { connection: seat.0, person: seat.1 }),
+  sights: List<Sight> = [],
+}
+
+// Types a line, checks what's printed, and returns whether the line was accepted.
+fn Room.type_line(edit self, at: Int, line: Str) -> Bool {
+  output = send(@desks[at].connection, line)
+  if copy @desks[at].incident is some(incident) {
+    @desks[at].read(edit @models[incident], output)
+    @expect_up_to_date(at, incident)
+  }
+
+  expect output.lines().count(each => each.starts_with("ok ") or each.starts_with("error ")) == 1
+  output.lines().any(each => each.starts_with("ok "))
+}
+
+fn Room.expect_up_to_date(self, at: Int, incident: Name) {
+  (desk, model) = (@desks[at], @models[incident])
+  expect desk.heard == model.latest
+  if due_prompt(model, desk.person) is some(due) { expect desk.asked == due }
+}
+
+fn Room.listen(edit self, at: Int) {
+  incident = copy @desks[at].incident else return
+  if @desks[at].heard == @models[incident].latest { return }
+  @desks[at].read(edit @models[incident], receive(@desks[at].connection))
+  @expect_up_to_date(at, incident)
+}
+
+// A prompt has to be read before the next change. Notices can wait.
+fn Room.listen_to_newcomers(edit self) {
+  for at in 0..@desks.size {
+    incident = copy @desks[at].incident else continue
+    if @models[incident].offer_to(@desks[at].person) is not none { @listen(at) }
+  }
+}
+
+fn Room.change(edit self, at: Int, change: Change) {
+  (person, incident) = (copy @desks[at].person, copy @desks[at].incident else return)
+  is_allowed = @models[incident].allows(person, change)
+  if is_allowed {
+    if change is :confirm(_) { @sights.push(:confirm) }
+    if change is :retract(id, _) and not @models[incident].unread.has(("bob", id)) {
+      @sights.push(:retraction_of_read)
+    }
+
+    @models[incident].record(person, change)
+  }
+
+  line = command(change, person, incident)
+  expect (line, @type_line(at, line)) == (line, is_allowed)
+  if is_allowed and change is :leave { @look_away(at) }
+  @listen_to_newcomers()
+}
+
+fn Room.acknowledge(edit self, at: Int, through: Int) {
+  desk = copy @desks[at]
+  is_shown = desk.incident is not none and through <= desk.briefed
+  if is_shown and desk.incident is some(incident) {
+    if @models[incident].unread_by(desk.person).size > 25 { @sights.push(:later_page) }
+    @models[incident].acknowledge(desk.person, desk.connection, through)
+  } else {
+    @sights.push(:refused_ack)
+  }
+
+  expect (through, @type_line(at, "ack {through}")) == (through, is_shown)
+}
+
+// What a console has shown no longer counts once it leaves, moves or is cut off.
+fn Room.look_away(edit self, at: Int) {
+  Desk { connection, person, offered, .. } = copy @desks[at]
+  for _, edit model in @models { model.on_screen.retain(pair => pair.0 != connection) }
+  @desks[at] = Desk { connection, person, offered }
+}
+
+fn Room.join(edit self, at: Int, incident: Name) {
+  @listen(at)
+  @look_away(at)
+  person = copy @desks[at].person
+  if @models[incident].allows(person, :join) { @models[incident].record(person, :join) }
+  if @models[incident].offer_to(person) is not none { @sights.push(:resumed_read_back) }
+  @desks[at].incident = incident
+  @desks[at].heard = @models[incident].latest
+  expect @type_line(at, "join {incident}")
+  @listen_to_newcomers()
+}
+
+// Signing in counts the unread retractions in each incident that the person was ever on.
+fn Room.sign_in(edit self, at: Int) {
+  @look_away(at)
+  desk = @desks[at]
+  lines = send(desk.connection, "login {token(desk.person)}").lines().map(line => "{line}")
+  for incident, model in @models {
+    summary = lines.first_where(line => line.starts_with("  {incident} (")) else ""
+    count = unread_retractions(model, desk.person).size
+    if count > 0 and model.ever_present.has(desk.person) {
+      expect summary.contains(", {count} unread retraction")
+    } else {
+      expect not summary.contains("retraction")
+    }
+  }
+}
+
+// The last thing that it sends is a `brief` whose page is never read, or half of an `ack`.
+fn Room.cut_off(edit self, at: Int) {
+  desk = @desks[at]
+  last_words: List<Text> = ["", "brief\n", "ack {desk.offered}"]
+  _ = scenarios.write_bytes(desk.connection, pick(edit @rng, last_words), 10ms)
+  scenarios.close(desk.connection)
+  @sign_in(at)
+}
+
+fn Room.lose_power(edit self) {
+  scenarios.power_loss()
+  scenarios.start([])
+  for at in 0..@desks.size {
+    scenarios.close(@desks[at].connection)
+    @sign_in(at)
+  }
+}
+
+fn Room.follow_prompt(edit self, at: Int, role: Name) {
+  match @desks[at].asked else return {
+    :acknowledge => @acknowledge(at, @desks[at].offered)
+    :decide(id) => @change(at, :decide(ItemId(id), pick(edit @rng, seats).1))
+    :confirm => @change(at, :confirm(role))
+  }
+}
+
+fn Room.step(edit self) {
+  at = @rng.below(@desks.size)
+  desk = copy @desks[at]
+  incident = desk.incident else {
+    if @rng.below(4) == 0 { @acknowledge(at, desk.offered) }
+    return @join(at, if @rng.below(4) == 0 { "dns" } else { "db" })
+  }
+
+  model = copy @models[incident]
+  if model.offer_to(desk.person) is some(offer) and @rng.below(3) > 0 {
+    return @follow_prompt(at, offer.role)
+  }
+
+  match @rng.below(100) {
+    0 => @lose_power()
+    1..=2 => for _ in 0..30 { @change(at, :add_finding("x")) }
+    3..=6 => @cut_off(at)
+    7..=12 => @join(at, pick(edit @rng, incidents))
+    13..=24 => expect @type_line(at, "brief")
+    25..=34 => @acknowledge(at, desk.offered)
+    35..=44 => {
+      // Some of these come from another console, or another incident.
+      others = @desks.map(other => other.offered)
+      guesses = others + [desk.briefed + 1, model.latest, @rng.below(model.latest)]
+      @acknowledge(at, pick(edit @rng, guesses))
+    }
+    45..=52 =>
+      @change(at, :retract(ItemId(pick(edit @rng, model.with_status(:finding) + [1])), "x"))
+    else => match random_change(edit @rng, model, desk.person) {
+      :join => @join(at, incident)
+      change => @change(at, change)
+    }
+  }
+}
+
+fn command(change: Change, by: Name, incident: Name) -> Text {
+  match change {
+    :open(title) => "open {incident} {title}"
+    :close => "close"
+    :join => "join {incident}"
+    :leave => "leave"
+    :take_role(role) => "take {role}"
+    :release_role(role) => "release {role}"
+    :add_finding(_) => "finding {incident}"
+    :retract(id, reason) => "retract {id} {reason}"
+    :add_action(owner, _) => "action {owner} {incident}"
+    :add_fix(_) => "fix {incident}"
+    :assign(id, owner) => "assign {id} {owner}"
+    :finish_action(id, _) => "done {id}"
+    :remove_fix(id, _) => "remove {id}"
+    :adopt_fix(id, note) => "adopt {id} {note}"
+    :offer(role, newcomer) => "handover {role} {newcomer}"
+    :take_over(role) => "takeover {role}"
+    :decide(id, owner) => if owner == by { "accept {id}" } else { "reassign {id} {owner}" }
+    :confirm(role) => "confirm {role}"
+    :cancel(role) => "cancel {role}"
+  }
+}
+
+fn run_consoles(seed: u64, steps: Int) -> List<Sight> {
+  var room = Room { rng: random.new(seed) }
+  with_server(() => {
+    for at in 0..seats.size { room.sign_in(at) }
+    for incident in incidents {
+      room.look_away(0)
+      room.desks[0].incident = incident
+      expect room.type_line(0, "open {incident} Down")
+    }
+
+    for _ in 0..steps { room.step() }
+
+    // Whatever wasn't shown and acknowledged is still there to be read.
+    for at in 0..seats.size {
+      for incident in incidents {
+        room.join(at, incident)
+        expect room.type_line(at, "brief")
+      }
+    }
+  })
+
+  room.sights
+}
+
+test "consoles acknowledge only what they've shown, through pages, prompts, moves and cuts" {
+  set_time_limit(120s)
+  var sights = List<Sight>()
+  for seed in 0..10 { sights += run_consoles(u64(seed), 300) }
+
+  // Or else the runs are too timid to show much.
+  for sight in Sight.all {
+    expect (sight, min(sights.count(seen => seen == sight), 10)) == (sight, 10)
+  }
+}
+
+// `stet test --for` tries new seeds here.
+test "consoles agree with the plain model from any seed" (seed: u64) {
+  set_time_limit(120s)
+  _ = run_consoles(seed, 100)
+}
