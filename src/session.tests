@@ -163,6 +163,9 @@ fn Room.step(edit self) {
     return @join(at, if @rng.below(4) == 0 { "dns" } else { "db" })
   }
 
+  // The first entry that it hasn't been briefed on is always out of reach.
+  if @rng.below(2) == 0 { @acknowledge(at, desk.briefed + 1) }
+
   model = copy @models[incident]
   if model.offer_to(desk.person) is some(offer) and @rng.below(3) > 0 {
     return @follow_prompt(at, offer.role)
@@ -178,7 +181,7 @@ fn Room.step(edit self) {
     35..=44 => {
       // Some of these come from another console, or another incident.
       others = @desks.map(other => other.offered)
-      guesses = others + [desk.briefed + 1, model.latest, @rng.below(model.latest)]
+      guesses = others + [model.latest, @rng.below(model.latest)]
       @acknowledge(at, pick(edit @rng, guesses))
     }
     45..=52 =>
@@ -214,16 +217,23 @@ fn command(change: Change, by: Name, incident: Name) -> Text {
   }
 }
 
-fn run_consoles(seed: u64, steps: Int) -> List<Sight> {
+// Everybody has signed in, and ann has opened both incidents.
+fn Room.new(seed: u64) -> Room {
   var room = Room { rng: random.new(seed) }
-  with_server(() => {
-    for at in 0..seats.size { room.sign_in(at) }
-    for incident in incidents {
-      room.look_away(0)
-      room.desks[0].incident = incident
-      expect room.type_line(0, "open {incident} Down")
-    }
+  for at in 0..seats.size { room.sign_in(at) }
+  for incident in incidents {
+    room.look_away(0)
+    room.desks[0].incident = incident
+    expect room.type_line(0, "open {incident} Down")
+  }
 
+  room
+}
+
+fn run_consoles(seed: u64, steps: Int) -> List<Sight> {
+  var sights = List<Sight>()
+  with_server(() => {
+    var room = Room(seed)
     for _ in 0..steps { room.step() }
 
     // Whatever wasn't shown and acknowledged is still there to be read.
@@ -233,9 +243,11 @@ fn run_consoles(seed: u64, steps: Int) -> List<Sight> {
         expect room.type_line(at, "brief")
       }
     }
+
+    sights = room.sights
   })
 
-  room.sights
+  sights
 }
 
 test "consoles acknowledge only what they've shown, through pages, prompts, moves and cuts" {
@@ -253,4 +265,21 @@ test "consoles acknowledge only what they've shown, through pages, prompts, move
 test "consoles agree with the plain model from any seed" (seed: u64) {
   set_time_limit(120s)
   _ = run_consoles(seed, 100)
+}
+
+// Drawn steps seldom hand over this much.
+test "a page that runs long is shown whole" {
+  with_server(() => {
+    var room = Room(0)
+    (ann, bob) = (0, 1)
+    for at in [ann, bob] { room.join(at, "db") }
+    for _ in 0..30 { room.change(ann, :add_action("ann", "x")) }
+    room.change(ann, :offer("commander", "bob"))
+    for _ in 0..2 { room.follow_prompt(bob, "commander") }
+    for id in 3..33 { room.change(bob, :decide(id, "bob")) }
+    room.follow_prompt(bob, "commander")
+
+    expect room.type_line(ann, "brief")
+    expect room.models["db"].on_screen.count(pair => pair.0 == "ann") == 30
+  })
 }
