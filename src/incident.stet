@@ -104,7 +104,8 @@ pub fn Incident.apply(edit self, by: Name, change: Change) -> Handover? {
   claim if succeeds { keeps_handovers(old self, self, by, change) }
   claim begins_only_asked_handovers(old self, self, by, change)
 
-  // The newcomer can give any of the holder's items that they've read to any responder.
+  // The newcomer can give any of the holder's items that they've read to any responder, and that
+  // changes nothing outside the handover.
   claim if change is :decide(id, owner) { succeeds == (old self).can_decide(by, id, owner) }
   claim if change is :decide(_, _) {
     identical(self, Incident { ..old self, latest: @latest, handovers: @handovers })
@@ -156,6 +157,7 @@ pub fn Incident.apply(edit self, by: Name, change: Change) -> Handover? {
     (old @items).get(id) == now or every reader: Name { reader == by or @is_unread(reader, now) }
   }
 
+  // It also gets a number that no earlier page can have reached.
   claim every id, now in @items { (old @items).get(id) == now or now.changed == @latest }
 
   // **Retractions.** Whoever else had read the finding has to read it again.

@@ -15,6 +15,7 @@ proof fn changes_count(
     )
 }
 
+// In a sorted list, at most `at` numbers are below the one at `at`, and more than that reach it.
 proof fn counts_around(numbers: [EntryNumber], at: Size) {
   require numbers.is_sorted()
   claim if numbers.get(at) is some(middle) {
@@ -22,10 +23,7 @@ proof fn counts_around(numbers: [EntryNumber], at: Size) {
   }
 
   if numbers.get(at) is some(middle) {
-    count_join(numbers[..at], numbers[at..], number => number <= middle - 1)
-    count_join(numbers[..at + 1], numbers[at + 1..], number => number <= middle)
     prove numbers[at..].count(number => number <= middle - 1) == 0
-    prove numbers[..at + 1].count(number => number <= middle) == at + 1
   }
 }
 
