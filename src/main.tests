@@ -66,6 +66,9 @@ test "a mistyped line is refused, and the console stays open until quit" {
     for (line, code) in [
       ("opne db Down", "unknown_command"),
       ("open db", "bad_arguments"),
+      ("join", "bad_arguments"),
+      ("ack seven", "bad_arguments"),
+      ("ack -1", "bad_arguments"),
       ("incidents now", "bad_arguments"),
       ("open d/b Down", "bad_name"),
       ("open {"d".repeat(33)} Down", "bad_name"),
@@ -79,6 +82,8 @@ test "a mistyped line is refused, and the console stays open until quit" {
       expect outcome("ann", line) == code
     }
 
+    not_utf8 = concat(["open dns ", [u8(0xff)], "\n"])
+    expect write_bytes("ann", not_utf8, 1s).contains("error bad_text")
     expect send("ann", "incidents").contains("db (open, commander ann): Zürich is down\n")
     expect write_bytes("ann", "quit\n", 1s).is_closed()
   })

@@ -72,6 +72,13 @@ test "a change can't alter what anybody has read, unless it's one reader's ackno
   expect broken_rule(state => state.incidents.put("db", with_finding().incident("db")))
     .contains("as read")
 
+  // A change forgets that bob was ever there, so he'd never be reminded of a retraction.
+  expect broken_rule(state => {
+    var without_bob = Incident("Down", "ann")
+    for _ in 2..=4 { _ = without_bob.apply("ann", :add_finding("x")) }
+    _ = state.save("db", without_bob, Entry { at, by: "ann", change: :add_finding("x") })
+  }).contains("as read")
+
   // A new incident starts with something read.
   expect broken_rule(state => {
     state.acknowledge("dns", "bob", state.apply("dns", "ann", :open("Down too"), at))
