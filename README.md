@@ -64,11 +64,29 @@ Nothing changes hands before `confirm`. If bob is cut off, or the server restart
 
 ## What's proved
 These hold for the rules in src/incident.stet, src/handover.stet and src/briefing.stet, whatever commands they're given.
-- Every open action and temporary fix has exactly one owner, who is on the incident. No item is lost, and one changes only when a command names it or a handover is confirmed. A refused change leaves the incident as it was.
-- A handover can be confirmed exactly when the newcomer has nothing unread, and has chosen a current responder for each of the outgoing person's open items. The role and those items then move together, as chosen, and nobody else's items do.
-- A retracted finding is unread for everyone but the person who retracted it, and stays so until they acknowledge that far. A briefing's page has exactly the items that acknowledging it would mark as read.
-- A closed incident has no temporary fix, and a fix stops being temporary only by being removed or adopted.
+- **Owners.** Every open action and temporary fix has exactly one owner, who is on the incident. No item is lost, and one changes only when a command names it or a handover is confirmed. Each command ends only its own kind of item, so an action has an owner until it's done. A refused change leaves the incident as it was.
+- **Handovers.** One can be confirmed exactly when the newcomer has nothing unread, and has chosen a current responder for each of the outgoing person's open items. The role and those items then move together, as chosen, and nobody else's items do. Until that role is confirmed or canceled, no command ends the handover, and only its newcomer can change its decisions.
+- **Read-backs.** The next step is the briefing while anything is unread, then an item that still needs an owner, and a confirm exactly when one would work. From any point, a newcomer who follows those steps is never refused and ends up with the role, if nobody else acts meanwhile.
+- **Briefings.** A page has exactly the items that acknowledging it would mark as read, and its count of unread items is right. It has at least 25 items, or all that are unread, and only its last entry can make it longer.
+- **Retractions.** A retracted finding is unread for everyone but the person who retracted it, and stays so until they acknowledge that far. Whatever happens between a page and its acknowledgment, that marks as read only items that were on the page and haven't changed since.
+- **Closing.** A closed incident has no temporary fix, and a fix stops being temporary only by being removed or adopted.
 
-Two rules are checked on every save, and nothing is saved if one is broken. An entry in the record is never changed or removed, and each change to roles, items or handovers adds one.
+These hold for the way from a console to the saved data. They take the store and the library's check of a token on trust.
+- A session begins only after a valid token, under its owner's name. The code that signs a client in can't read the saved data.
+- A session makes changes and acknowledgments only under its own name, and no other code makes any. It acknowledges only on its current incident, and no further than its own mark of how far it has briefed.
+- A command is saved exactly when the incident's rules accept it, unless the store fails. What's saved is what those rules made of it, with one entry that says who did what. No other incident is touched.
 
-The rest is only tested. That includes sign-in, parsing, all that the console prints, that it lets you acknowledge only what it has shown you, and that confirmed changes survive a crash. The tests compare the rules with a plain model, simulate races, power cuts and a full disk, and run the built server with 5,000 items and 100 consoles.
+Four rules are proved for every command, and are also checked on every save, where nothing is saved if one is broken.
+- An entry in the record is never changed or removed.
+- Each change to an incident adds an entry, unless it only changes who has read what.
+- An entry is added only by its incident's next change.
+- Only an acknowledgment marks anything as read, for one reader, and none is taken back. This check isn't told who is asking, so that it's the right reader rests on the proof above.
+
+## What's only tested
+The proofs stop at the console's text. So these are only tested:
+- Parsing, and all that the console prints, including that a page or a prompt is printed whole and when it's due.
+- That a console's mark of how far it has briefed moves only with a page that it prints, and starts again when it moves or reconnects. Rule 4 in NOTES.md rests on this.
+- That confirmed changes survive a crash.
+- Most of who may do what, and that valid commands are accepted. That's proved only for ending an item, deciding, confirming, acknowledging and closing.
+
+The tests compare the rules with a plain model. They also run five whole consoles against it on drawn steps, with long briefings, read-backs, two consoles for one person, moves between incidents, cuts and power failures. Others simulate races, crashes and a full disk, and run the built server with 5,000 items and 100 consoles.
