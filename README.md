@@ -72,15 +72,15 @@ These hold for the rules in src/incident.stet, src/handover.stet and src/briefin
 - **Closing.** A closed incident has no temporary fix, and a fix stops being temporary only by being removed or adopted.
 
 These hold for the way from a console to the saved data. They take the store and the library's check of a token on trust.
-- A session begins only after a valid token, under its owner's name. The code that signs a client in can't read the saved data.
+- A session begins only after a valid token, under its owner's name, and keeps that name. The code that signs a client in can't read the saved data.
 - A session makes changes and acknowledgments only under its own name, and no other code makes any. It acknowledges only on its current incident, and no further than its own mark of how far it has briefed.
-- A command is saved exactly when the incident's rules accept it, unless the store fails. What's saved is what those rules made of it, with one entry that says who did what. No other incident is touched.
+- src/state.stet accepts a change exactly when the incident's rules do. It stores what those rules made of it, with one entry that says who did what. No other incident is touched.
 
 Four rules are proved for every command, and are also checked on every save, where nothing is saved if one is broken.
 - An entry in the record is never changed or removed.
 - Each change to an incident adds an entry, unless it only changes who has read what.
 - An entry is added only by its incident's next change.
-- Only an acknowledgment marks anything as read, for one reader, and none is taken back. This check isn't told who is asking, so that it's the right reader rests on the proof above.
+- Only an acknowledgment changes how far anybody has acknowledged, for one reader, and never backward. This check isn't told who is asking, so only the proof above says that it's the right reader.
 
 ## What's only tested
 The proofs stop at the console's text. So these are only tested:

@@ -23,8 +23,11 @@ pub type Session {
   output: Output = Output(),
   pub readonly has_quit: Bool = false,
 }
+  claim every method { @name == old @name }
 
 pub fn Session.new(name: Name) -> Session {
+  claim result.name == name
+
   var session = Session { name }
   session.show_text(views.live_incidents(database.state(), name))
   session.output.add_line("ok signed in as {name}")
