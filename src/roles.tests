@@ -66,3 +66,13 @@ test "when several take a role at once, one gets it" {
     expect outcomes.sorted() == ["ok", "role_held", "role_held"]
   })
 }
+
+test "whoever opens an incident that exists is told so, even if they aren't on it" {
+  with_incident(() => {
+    sign_in("dee")
+    run("ann", ["handover commander bob"])
+    for name in ["dee", "bob", "cy"] {
+      expect (name, outcome(name, "open db Orders are failing")) == (name, "incident_exists")
+    }
+  })
+}
