@@ -105,11 +105,5 @@ fn Desk.take_prompt(edit self, model: Model, asked: Asked) {
 pub fn due_prompt(model: Model, person: Name) -> Asked? {
   offer = try model.offer_to(person)
   if not model.unread_by(person).is_empty() { return :acknowledge }
-  for id in model.owned_by(offer.from).sorted() {
-    if not (offer.choices.get(id) is some(owner) and model.present.has(owner)) {
-      return :decide(id)
-    }
-  }
-
-  :confirm
+  :decide(model.undecided(offer).first() else return :confirm)
 }

@@ -43,8 +43,9 @@ fn run_against_model(seed: u64) -> Int {
       }
       else => {
         change = random_change(edit rng, model, by)
-        completed = incident.apply(by, change) catch _ {
+        completed = incident.apply(by, change) catch reason {
           expect not model.allows(by, change)
+          expect model.is_obstacle(by, change, reason)
           continue
         }
 

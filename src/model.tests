@@ -3,6 +3,7 @@
 import random
 import ./change { Change, ItemId }
 import ./item { Status }
+import ./rejection { Rejection }
 import ./words { Name }
 
 pub const people: List<Name> = ["ann", "bob", "cy", "dee"]
@@ -55,10 +56,19 @@ pub fn Model.offer_to(self, person: Name) -> Offer? {
   @offers.first_where(offer => offer.to == person)
 }
 
+pub fn Model.undecided(self, offer: Offer) -> List<Int> {
+  @owned_by(offer.from).sorted().filter(id => {
+    not (offer.choices.get(id) is some(owner) and @present.has(owner))
+  })
+}
+
+fn Model.is_busy(self, person: Name) -> Bool {
+  @offers.any(offer => offer.from == person or offer.to == person)
+}
+
 fn Model.can_start(self, role: Name, to: Name) -> Bool {
   from = @holders.get(role) else return false
-  busy = @offers.map(offer => offer.from) + @offers.map(offer => offer.to)
-  from != to and @present.has(to) and not busy.has(from) and not busy.has(to)
+  from != to and @present.has(to) and not @is_busy(from) and not @is_busy(to)
 }
 
 pub fn Model.allows(self, by: Name, change: Change) -> Bool {
@@ -93,6 +103,48 @@ fn Model.read_back_allows(self, offer: Offer, change: Change) -> Bool {
     :confirm(role) => role == offer.role
       and @unread.keys().all(pair => pair.0 != offer.to)
       and agenda.all(id => offer.choices.get(id) is some(owner) and @present.has(owner))
+    else => false
+  }
+}
+
+// The reason for a refusal has to be true, and has to be something that this change needs.
+pub fn Model.is_obstacle(self, by: Name, change: Change, reason: Rejection) -> Bool {
+  if change is :open(_) { return reason is :incident_exists }
+  if change is :join { return reason is :already_joined }
+
+  offer = @offer_to(by)
+  match (reason, change) {
+    (:not_joined, _) => not @present.has(by)
+    (:in_read_back, :decide(_, _) | :confirm(_) | :cancel(_)) => false
+    (:in_read_back, _) => offer is not none
+    (:closed, :close | :add_finding(_) | :add_action(_, _) | :add_fix(_)) => @is_closed
+    (:not_commander, :close) => @holders["commander"] != by
+    (:fixes_remain, :close) => not @with_status(:temporary_fix).is_empty()
+    (:holds_role, :leave) => @holders.values().has(by)
+    (:owns_items, :leave) => not @owned_by(by).is_empty()
+    (:role_held, :take_role(role)) => @holders.has(role)
+    (:role_vacant, :take_over(role)) => not @holders.has(role)
+    (:not_holder, :release_role(role) | :offer(role, _)) => @holders.get(role) != by
+    (:needs_commander, :release_role(role)) => role == "commander"
+    (:not_a_responder, :add_action(to, _) | :assign(_, to) | :offer(_, to) | :decide(_, to)) =>
+      not @present.has(to)
+    (:not_open, :assign(id, _)) => not @owners.has(id)
+    (:already_owner, :assign(id, owner)) => @owners.get(id) == owner
+    (:not_a_finding, :retract(id, _)) => @statuses.get(id) != :finding
+    (:not_an_action, :finish_action(id, _)) => @statuses.get(id) != :open_action
+    (:not_a_fix, :remove_fix(id, _) | :adopt_fix(id, _)) => @statuses.get(id) != :temporary_fix
+    (:already_holder, :offer(role, to)) => @holders.get(role) == to
+    (:already_holder, :take_over(role)) => @holders.get(role) == by
+    (:in_handover, :release_role(role)) => @offers.any(other => other.role == role)
+    (:in_handover, :offer(_, to)) => @is_busy(by) or @is_busy(to)
+    (:in_handover, :take_over(role)) => @is_busy(by) or @is_busy(@holders[role])
+    (:no_handover, :cancel(role)) => @offers.all(other => other.role != role)
+    (:no_handover, :confirm(role)) => offer?.role != role
+    (:no_handover, :decide(_, _)) => offer is none
+    (:not_in_handover, :decide(id, _)) => @owners.get(id) != offer?.from
+    (:unread, :decide(id, _)) => @unread.has((by, id))
+    (:unread, :confirm(_)) => not @unread_by(by).is_empty()
+    (:undecided, :confirm(_)) => offer is some(own) and not @undecided(own).is_empty()
     else => false
   }
 }
