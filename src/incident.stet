@@ -186,9 +186,11 @@ pub fn Incident.apply(edit self, by: Name, change: Change) -> Handover? {
 
   claim @is_closed == (old @is_closed or (succeeds and change is :close))
 
-  if change is not :join { @check_joined(by) }
-  if @handovers.has(by) and change is not :join | :decide(_, _) | :confirm(_) | :cancel(_) {
-    fail Rejection.in_read_back
+  if change is not :open(_) | :join {
+    @check_joined(by)
+    if @handovers.has(by) and change is not :decide(_, _) | :confirm(_) | :cancel(_) {
+      fail Rejection.in_read_back
+    }
   }
 
   match change {
