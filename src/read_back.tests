@@ -1,6 +1,6 @@
 // How the console walks a newcomer through a handover.
 import server/scenarios { power_loss, start }
-import ./console { holdings, prompt, receive, reconnect, run, send, with_incident }
+import ./console { holdings, prompt, receive, reconnect, run, send, token, with_incident }
 
 with scenarios
 
@@ -101,5 +101,25 @@ test "a handover that's replaced by another starts a new read-back" {
     _ = receive("bob")
     _ = send("cy", "cancel commander\nhandover comms bob")
     expect prompt(receive("bob")).starts_with("read-back of comms from cy")
+  })
+}
+
+fn open_second_console() { run("bob-phone", ["login {token("bob")}", "join db"]) }
+
+test "when a newcomer acknowledges on one console, their other one moves on too" {
+  with_offer(() => {
+    open_second_console()
+    next = prompt(send("bob", "ack 8"))
+    expect next.ends_with("accept 5, or reassign 5 OWNER")
+    expect prompt(receive("bob-phone")).ends_with("accept 5, or reassign 5 OWNER")
+  })
+}
+
+test "when a newcomer changes a decision, no console still offers to confirm the old one" {
+  with_offer(() => {
+    run("bob", ["ack 8", "accept 5", "accept 6"])
+    open_second_console()
+    run("bob", ["reassign 5 cy"])
+    expect prompt(receive("bob-phone")).contains("#5 open action, going to cy")
   })
 }
