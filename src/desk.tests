@@ -14,6 +14,7 @@ pub data Desk {
   briefed: Int = 0,  // How far the briefings of this incident have gone, on this connection.
   offered: Int = 0,  // The last `ack N` that it was given, whatever has happened since.
   asked: Asked? = none,
+  prompt: List<Text> = [],  // The lines of its last prompt, after the heading.
 }
 
 // The model has to be as it stood when this was printed.
@@ -21,6 +22,12 @@ pub fn Desk.read(edit self, edit model: Model, output: Str) {
   var listed = List<Text>()
   for line in output.lines() {
     words = line.words().list()
+    if line.starts_with("> read-back") {
+      @prompt.clear()
+    } else if line.strip_prefix("> ") is some(rest) {
+      @prompt.push(rest)
+    }
+
     if line.starts_with("* #") or line.starts_with("ok #") {
       @heard += 1
       expect words[1] == "#{@heard}"
@@ -102,7 +109,23 @@ fn Desk.take_prompt(edit self, model: Model, asked: Asked) {
   expect @asked == due_prompt(model, @person)
 }
 
-pub fn due_prompt(model: Model, person: Name) -> Asked? {
+// However long ago a newcomer's last prompt was printed, it has to be one that they can act on now.
+pub fn Desk.expect_true_prompt(self, model: Model) {
+  offer = model.offer_to(@person) else return
+  expect @asked == due_prompt(model, @person)
+
+  (listed, instruction) = (@prompt[..@prompt.size - 1], @prompt[@prompt.size - 1])
+  match @asked else panic("a newcomer always has a prompt due") {
+    :acknowledge => {
+      unread = model.unread_by(@person).map(id => "#{id}")
+      for line in listed { expect unread.has("{line.cut(' ').0}") }
+    }
+    :decide(_) => expect instruction.starts_with("{model.undecided(offer).size} item")
+    :confirm => @expect_outlook(model, listed)
+  }
+}
+
+fn due_prompt(model: Model, person: Name) -> Asked? {
   offer = try model.offer_to(person)
   if not model.unread_by(person).is_empty() { return :acknowledge }
   :decide(model.undecided(offer).first() else return :confirm)

@@ -5,7 +5,7 @@ import random
 import server/scenarios
 import ./change { ItemId }
 import ./console { receive, send, token, with_server }
-import ./desk { Desk, due_prompt, unread_retractions }
+import ./desk { Desk, unread_retractions }
 import ./model { Model, pick, random_change }
 
 with scenarios
@@ -45,12 +45,11 @@ fn Room.type_line(edit self, at: Int, line: Str) -> Bool {
 fn Room.expect_up_to_date(self, at: Int, incident: Name) {
   (desk, model) = (@desks[at], @models[incident])
   expect desk.heard == model.latest
-  if due_prompt(model, desk.person) is some(due) { expect desk.asked == due }
+  desk.expect_true_prompt(model)
 }
 
 fn Room.listen(edit self, at: Int) {
   incident = copy @desks[at].incident else return
-  if @desks[at].heard == @models[incident].latest { return }
   @desks[at].read(edit @models[incident], receive(@desks[at].connection))
   @expect_up_to_date(at, incident)
 }
@@ -92,6 +91,7 @@ fn Room.acknowledge(edit self, at: Int, through: Int) {
   }
 
   expect (through, @type_line(at, "ack {through}")) == (through, is_shown)
+  if is_shown { @listen_to_newcomers() }
 }
 
 // What a console has shown no longer counts once it leaves, moves or is cut off.
