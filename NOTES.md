@@ -34,6 +34,8 @@
   canceling it discards its decisions.
 - In a read-back, the newcomer can look at anything, but can change that incident only by deciding,
   confirming or canceling. Everyone else carries on, and the read-back takes in what they do.
+- A read-back can be open on several consoles. What its newcomer does on one moves the prompt on
+  all of them.
 - A decision can be changed until the handover is confirmed. It doesn't count while the person that
   it names is off the incident.
 - A briefing shows each unread item once, as it stands now, 25 to a page. A page runs longer rather

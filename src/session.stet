@@ -3,7 +3,7 @@
 import error
 import server/rules
 import server/saved_state
-import ./briefing { Briefing, Step }
+import ./briefing { Briefing }
 import ./change { Change, EntryNumber }
 import ./output { Output }
 import ./protocol { Request }
@@ -14,12 +14,20 @@ import ./words { Name }
 
 const entries_per_page = 100
 
+// A read-back's prompt is printed again whenever any of this changes. A page isn't part of it, so
+// news doesn't interrupt somebody who is reading one.
+type Prompt {
+  heading: Text,
+  read_through: EntryNumber,
+  question: List<Line>?,  // It's none while there's a briefing to read.
+}
+
 pub type Session {
   name: Name,
   incident: Name? = none,  // The one that commands apply to.
   announced: EntryNumber = 0,  // The console has been told of its entries up to this one.
   briefed: EntryNumber = 0,  // Its briefings have gone this far, so that much can be acknowledged.
-  prompted: (Text, Step)? = none,  // The read-back and the step that it was last shown.
+  prompted: Prompt? = none,  // The last one that it was shown.
   output: Output = Output(),
   pub readonly has_quit: Bool = false,
 }
@@ -206,7 +214,14 @@ fn Session.acknowledge(self, through: EntryNumber) {
 
 // Returns a watch that's due once `announce` has something to say.
 pub fn Session.watch(self) -> saved_state.Watch {
-  database.watch(state => @incident is some(incident) and state.has_entry(incident, @announced + 1))
+  database.watch(state => {
+    incident = @incident else return false
+    if state.has_entry(incident, @announced + 1) { return true }
+
+    // An acknowledgment on another console moves a read-back on, without adding an entry.
+    shown = @prompted else return false
+    state.incidents.get(incident)?.read_through(@name) != shown.read_through
+  })
 }
 
 // Notices come from the record and aren't queued, so a slow client holds up nobody and misses none.
@@ -229,19 +244,25 @@ fn Session.prompt(edit self, view: View) {
     return
   }
 
-  heading = "read-back of {handover.role} from {handover.from}"
-  step = briefing.next_step(view.incident, @name, handover)
-  if @prompted == (heading, step) { return }
-  @prompted = (heading, step)
-  lines = match step {
-    :read_briefing => {
-      page = @turn_page(view)
-      views.briefing_lines(page) + [Line.text(page.instruction())]
-    }
-    :decide(id) => view.ask_to_decide(handover, id)
-    :confirm => view.ask_to_confirm(handover)
+  due = Prompt {
+    heading: "read-back of {handover.role} from {handover.from}",
+    read_through: view.incident.read_through(@name),
+    question: match briefing.next_step(view.incident, @name, handover) {
+      :read_briefing => none
+      :decide(id) => view.ask_to_decide(handover, id)
+      :confirm => view.ask_to_confirm(handover)
+    },
   }
 
-  @output.add_line("> {heading}")
-  @output.add_listing("> ", view, lines)
+  if @prompted == due { return }
+
+  @output.add_line("> {due.heading}")
+  if due.question is some(lines) {
+    @output.add_listing("> ", view, lines)
+  } else {
+    page = @turn_page(view)
+    @output.add_listing("> ", view, views.briefing_lines(page) + [Line.text(page.instruction())])
+  }
+
+  @prompted = due
 }
