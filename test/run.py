@@ -1,68 +1,15 @@
 #!/usr/bin/env python3
-"""Runs the built server at its largest sizes, with many consoles, and kills it in a handover.
-
-The test runner sets PROGRAM and PORT, and starts this in an empty folder.
-"""
-import os
-import socket
-import subprocess
+"""Runs the built server at its largest sizes, with many consoles, and kills it in a handover."""
 import time
 from concurrent.futures import ThreadPoolExecutor
 
+from console import Console, start_server
+
 MAX_ITEMS = 5000
 WRITERS = 8
-PORT = int(os.environ["PORT"])
 ANN, BOB, CY = (name * 32 for name in "abc")
 WATCHERS = [f"watcher-{number}" for number in range(100)]
-
-
-def token(name):
-    return f"{name}-0123456789abcdef"
-
-
-def start_server():
-    tokens = ",".join(f"{name}:{token(name)}" for name in [ANN, BOB, CY] + WATCHERS)
-    server = subprocess.Popen(
-        [os.environ["PROGRAM"], "--listen", f"127.0.0.1:{PORT}"],
-        env={**os.environ, "TOKENS": tokens, "DATA": "data", "STET_MEMORY": "256M"},
-        stdout=subprocess.PIPE,
-    )
-    assert server.stdout.readline().startswith(b"listening"), "the server didn't start"
-    return server
-
-
-class Console:
-    def __init__(self, name):
-        self.socket = socket.create_connection(("127.0.0.1", PORT), timeout=60)
-        self.lines = self.socket.makefile("r", encoding="utf-8")
-        self.ask(f"login {token(name)}")
-
-    def read_through(self, is_last):
-        lines = []
-        while not lines or not is_last(lines[-1]):
-            line = self.lines.readline()
-            assert line, "the server closed the connection"
-            lines.append(line.rstrip("\n"))
-        return lines
-
-    def read_reply(self):
-        return self.read_through(lambda line: line.startswith(("ok ", "error ")))
-
-    def ask(self, command, expected="ok"):
-        self.socket.sendall(f"{command}\n".encode())
-        reply = self.read_reply()
-        assert reply[-1].startswith(expected), f"{command[:40]}: {reply[-1][:200]}"
-        return reply
-
-    def read_prompt(self):
-        """Returns a read-back's prompt, whose last line says what to type."""
-        return self.read_through(
-            lambda line: line.startswith("> ") and not line.startswith(("> #", "> read-back"))
-        )
-
-    def close(self):
-        self.lines.close()
-        self.socket.close()
+NAMES = [ANN, BOB, CY] + WATCHERS
 
 
 def report(step):
@@ -138,7 +85,7 @@ def owned_by(name, status):
 
 
 since = time.monotonic()
-server = start_server()
+server = start_server(NAMES, "256M")
 try:
     ann, actions = fill_incident()
     report("recording the items")
@@ -156,7 +103,7 @@ try:
 
     server.kill()
     server.wait()
-    server = start_server()
+    server = start_server(NAMES, "256M")
     report("restarting")
 
     bob = Console(BOB)
