@@ -28,7 +28,7 @@ class Console:
     def __init__(self, name):
         self.socket = socket.create_connection(("127.0.0.1", PORT), timeout=60)
         self.lines = self.socket.makefile("r", encoding="utf-8")
-        self.ask(f"login {token(name)}")
+        self.welcome = self.ask(f"login {token(name)}")
 
     def read_through(self, is_last):
         lines = []
