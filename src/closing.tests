@@ -1,7 +1,7 @@
 // Closing an incident.
 import tasks
 import server/scenarios
-import ./console { ask, outcome, run, with_incident }
+import ./console { ask, outcome, reconnect, run, with_incident }
 
 with scenarios
 
@@ -46,5 +46,19 @@ test "a fix that's recorded just as the incident closes either stops it or is re
     })
 
     expect outcomes is ("ok", "closed") | ("fixes_remain", "ok")
+  })
+}
+
+test "signing in passes over a closed incident that needs nothing, and lists those after it" {
+  with_incident(() => {
+    run("ann", ["open cdn Slow", "close", "open dns Down", "close", "open web Down"])
+    run("ann", ["open mail Late", "action ann Write the review", "close"])
+    expect reconnect("ann") == """
+        db (open, commander ann): Orders database is down
+        mail (closed, commander ann, you own 1 item): Late
+        web (open, commander ann): Down
+      ok signed in as ann
+      """
+    expect ask("ann", "incidents").ends_with("web (open, commander ann): Down\nok 5 incidents")
   })
 }

@@ -1,10 +1,17 @@
 // What a console has yet to be sent. A listing can run to megabytes, so it's put into words a chunk
 // at a time, as the client takes it.
-import ./views { Line, View }
+import ./change { EntryNumber }
+import ./views { IncidentList, Line, View }
 
 const chunk_size = 32 << 10
 
-type Piece = text(Text) | listing(mark: Text, view: View, lines: Deque<Line>)
+// An incident's items are limited, so a listing can hold a `Line` for each. Entries and incidents
+// aren't, so their pieces hold only how far they've got.
+type Piece =
+  | text(Text)
+  | listing(mark: Text, view: View, lines: Deque<Line>)
+  | entries(mark: Text, view: View, after: EntryNumber, last: EntryNumber)
+  | incidents(IncidentList)
 
 pub type Output { pieces: Deque<Piece> = Deque() }
 
@@ -19,6 +26,14 @@ pub fn Output.add_listing(edit self, mark: Str, view: View, lines: [Line]) {
   @pieces.push_back(:listing(mark, view, waiting))
 }
 
+pub fn Output.add_entries(edit self, mark: Str, view: View, after: EntryNumber, last: EntryNumber) {
+  @pieces.push_back(:entries(mark, view, after, last))
+}
+
+pub fn Output.add_incidents(edit self, take list: IncidentList) {
+  @pieces.push_back(:incidents(list))
+}
+
 pub fn Output.next_chunk(edit self) -> Text? {
   var chunk = ""
   while chunk.size < chunk_size and not @pieces.is_empty() {
@@ -26,6 +41,15 @@ pub fn Output.next_chunk(edit self) -> Text? {
       :text(text) => chunk.add(text)
       :listing(mark, view, lines) => if lines.pop_front() is some(line) {
         chunk.add("{mark}{view.words_for(line)}\n")
+        continue
+      }
+      :entries(mark, view, after, last) => if after < last {
+        after += 1
+        chunk.add("{mark}{view.entry(after)}\n")
+        continue
+      }
+      :incidents(list) => if list.next_line() is some(line) {
+        chunk.add("  {line}\n")
         continue
       }
     }

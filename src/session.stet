@@ -9,7 +9,7 @@ import ./output { Output }
 import ./protocol { Request }
 import ./rejection { Rejection }
 import ./state { database, State }
-import ./views { Line, View }
+import ./views { IncidentList, Line, View }
 import ./words { Name }
 
 const entries_per_page = 100
@@ -37,7 +37,7 @@ pub fn Session.new(name: Name) -> Session {
   claim result.name == name
 
   var session = Session { name }
-  session.show_text(views.live_incidents(database.state(), name))
+  session.output.add_incidents(IncidentList(database.state(), name, :live))
   session.output.add_line("ok signed in as {name}")
   session
 }
@@ -64,15 +64,11 @@ fn describe_failed_save(failure: error.Error) -> Text {
 
 fn Session.show(edit self, view: View, lines: [Line]) { @output.add_listing("  ", view, lines) }
 
-fn Session.show_text(edit self, lines: [Text]) {
-  for line in lines { @output.add_line("  {line}") }
-}
-
 // Returns what follows "ok".
 fn Session.run(edit self, request: Request) -> Text {
   match request {
     :help => {
-      @show_text(protocol.help.lines().map(line => "{line}"))
+      for line in protocol.help.lines() { @output.add_line("  {line}") }
       "help"
     }
     :quit => {
@@ -80,9 +76,9 @@ fn Session.run(edit self, request: Request) -> Text {
       "bye"
     }
     :incidents => {
-      lines = views.incidents(database.state(), @name)
-      @show_text(lines)
-      lines.size.with_noun("incident", "incidents")
+      current = database.state()
+      @output.add_incidents(IncidentList(current, @name, :all))
+      current.incidents.size().with_noun("incident", "incidents")
     }
     :open(incident, title) => {
       number = @save(incident, :open(title))
@@ -172,7 +168,7 @@ fn Session.join(edit self, incident: Name) -> Text {
 fn Session.show_record(edit self, after: EntryNumber) -> Text {
   view = @view()
   last = min(after + entries_per_page, view.incident.latest)
-  @show(view, views.entry_lines(after, last))
+  @output.add_entries("  ", view, after, last)
   if last < view.incident.latest { "there's more: log {last}" } else { "end of the record" }
 }
 
@@ -232,7 +228,7 @@ pub fn Session.announce(edit self) {
 }
 
 fn Session.announce_through(edit self, view: View, last: EntryNumber) {
-  @output.add_listing("* ", view, views.entry_lines(@announced, last))
+  @output.add_entries("* ", view, @announced, last)
   @announced = last
 }
 

@@ -8,21 +8,31 @@ import ./rejection { Rejection }
 import ./state { State }
 import ./words { Name, Note }
 
-pub fn incidents(state: State, reader: Name) -> List<Text> {
-  state.incidents.all().map(row => summary(row.key(), row.value(), reader))
+// With `live`, a closed incident is left out unless it still needs the reader.
+pub type Scope = all | live
+
+// The incidents as they stood at one moment, to be put into words one at a time.
+pub type IncidentList {
+  state: Frozen<State>,
+  reader: Name,
+  scope: Scope,
+  last_listed: Name? = none,
 }
 
-// What a responder sees on signing in. A closed incident is left out unless it still needs them.
-pub fn live_incidents(state: State, reader: Name) -> List<Text> {
-  var lines = List<Text>()
-  for row in state.incidents.all() {
+pub fn IncidentList.new(take state: Frozen<State>, reader: Name, scope: Scope) -> IncidentList {
+  IncidentList { state, reader, scope }
+}
+
+pub fn IncidentList.next_line(edit self) -> Text? {
+  for row in @state.incidents.all().after(@last_listed) {
     incident = row.value()
-    if not incident.is_closed or not reminders(incident, reader).is_empty() {
-      lines.push(summary(row.key(), incident, reader))
+    if @scope is :all or not incident.is_closed or not reminders(incident, @reader).is_empty() {
+      @last_listed = row.key()
+      return summary(row.key(), incident, @reader)
     }
   }
 
-  lines
+  none
 }
 
 fn summary(name: Name, incident: Incident, reader: Name) -> Text {
@@ -70,14 +80,13 @@ pub fn View.new(take state: Frozen<State>, name: Name) -> View {
 }
 
 // A line of a listing, which is small until it's put into words.
-pub type Line = text(Text) | item(ItemId) | outlook(item: ItemId, fate: Text) | entry(EntryNumber)
+pub type Line = text(Text) | item(ItemId) | outlook(item: ItemId, fate: Text)
 
 pub fn View.words_for(self, line: Line) -> Text {
   match line {
     :text(text) => text
     :item(id) => @item(id)
     :outlook(id, fate) => "#{id} {@incident.items[id].status.label}, {fate}: {@text(id)}"
-    :entry(number) => @entry(number)
   }
 }
 
@@ -177,13 +186,7 @@ pub fn View.ask_to_confirm(self, handover: Handover) -> List<Line> {
 
 // ## The record
 
-pub fn entry_lines(after: EntryNumber, last: EntryNumber) -> List<Line> {
-  var lines = List<Line>()
-  for number in after + 1..=last { lines.push(:entry(number)) }
-  lines
-}
-
-fn View.entry(self, number: EntryNumber) -> Text {
+pub fn View.entry(self, number: EntryNumber) -> Text {
   at = @state.entry(@name, number).at
   "#{number} {to_the_second(at)} {@event(number)}"
 }
