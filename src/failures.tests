@@ -70,3 +70,17 @@ test "a console that stops reading holds up nobody, and misses nothing" {
     expect numbers == List.filled_by(251, at => "#{at + 4}")
   })
 }
+
+test "a change that meets a disk error is called neither saved nor unsaved" {
+  with_incident(() => {
+    set_disk_fault(:error)
+    expect outcome("bob", "fix Cache is off") == "maybe_saved"
+    expect outcome("ann", "close") == "not_saved"
+
+    // Once the disk works, the record says what happened, and the fix can be recorded again.
+    set_disk_fault(:ok)
+    scenarios.wait(2m)
+    expect record("bob").size == 3
+    expect ask("bob", "fix Cache is off") == "ok #4 bob recorded a temporary fix: Cache is off"
+  })
+}

@@ -43,6 +43,7 @@ test "the newcomer is briefed on what they haven't seen, and then walked through
 
     heard = receive("ann")
     expect heard.contains("bob will accept #5: Fail over\n") and prompt(heard) == ""
+    expect heard.contains("bob will reassign #6 to cy: Cache is off\n")
   })
 }
 
