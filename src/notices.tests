@@ -42,3 +42,13 @@ test "a notice doesn't disturb a line that's half typed" {
     expect send("ann", "mms") == "ok #5 ann took role comms"
   })
 }
+
+test "somebody who is called away in the middle of a line still hears of a retraction" {
+  with_incident(() => {
+    run("bob", ["finding Disk is full"])
+    _ = scenarios.write_bytes("ann", "take co", 1s)
+    scenarios.wait(6m)
+    run("bob", ["retract 4 wrong host"])
+    expect receive("ann").contains("RETRACTED finding #4")
+  })
+}
