@@ -102,6 +102,17 @@ test "a quiet responder stays connected, and a shutdown doesn't wait for them" {
   })
 }
 
+test "a console gets the same reply however long it's silent, wherever in a line that is" {
+  (line, code) = each(("open db Down", "ok"), ("open db {"x".repeat(5_000)}", "too_long"))
+  typed = each(0, 1, line.size / 2, line.size)
+  with_server(() => {
+    sign_in("ann")
+    _ = write_bytes("ann", line[..typed], 1s)
+    wait(72h, jumps: 10)
+    expect outcome("ann", line[typed..]) == code
+  })
+}
+
 test "the server won't start with a responder whose name couldn't be typed" {
   scenarios.run(main, autostart: false, settings: ["TOKENS=Ann Lee:{token("ann")}"], () => {
     expect scenarios.run_command("--listen 127.0.0.1:8090").exit_code == 2
