@@ -27,9 +27,8 @@ pub fn handle_connection(edit connection: listener.Connection, tokens: config.To
   connection.send("* incident console; sign in with: login TOKEN\n")
   var session = Session(sign_in(edit connection, tokens) else return)
 
-  // A responder may only watch for hours. TCP keepalive drops a dead connection.
+  // A responder may only watch for hours, even in mid-line. TCP keepalive drops a dead connection.
   connection.idle_timeout = forever
-  connection.read_timeout = 5m
   loop {
     session.announce()
     while session.next_output() is some(chunk) { connection.send(chunk) }
