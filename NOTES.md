@@ -10,6 +10,19 @@
   fix in a handover doesn't adopt it.
 - **Do open actions stop an incident from closing?** No, the spec names only temporary fixes. They
   stay open as follow-ups, and keep their owners.
+- **Should a retraction or an offer reach somebody whose console is on another incident?** It waits
+  until they sign in, type `incidents` or join again, which may be hours. The alternative is a
+  notice on every console that they have open.
+- **How long is the record kept?** Forever, in memory. Once that's full, every change to every
+  incident is refused until the server is given more, though reading still works. The alternatives
+  are to keep the record on disk, or to archive closed incidents.
+- **Should a full incident still take a temporary fix?** Its 5,000 items include finished ones, and
+  after that a fix can't be recorded, so it can't stop the incident from closing either. The
+  alternative is to keep some room for fixes and actions.
+- **May a repeated command be recorded twice?** Yes, `finding`, `action` and `fix` make a new item
+  each time, even after a lost reply. The alternative is to refuse a copy of an open item.
+- **Does the connection have to be encrypted?** It isn't, so that `nc` works, and anybody who can
+  watch the network can take a token. The alternative is TLS, with a certificate to look after.
 
 ## Rules that must always hold
 1. Every open action and temporary fix has exactly one owner, who is still on the incident.
@@ -47,4 +60,4 @@
 - A name is 1 to 32 of a-z, 0-9, dot, dash and underscore, and may be typed in either case. Text is
   at most 1,000 bytes, and a line 4,096. An incident has at most 5,000 items and 100 roles.
 - A wrong token, or any other line before `login`, closes the connection. Once signed in, a console
-  may stay silent for any length of time.
+  may stay silent for any length of time, but it's closed if its output is stuck for a minute.

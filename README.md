@@ -9,6 +9,8 @@ A TCP console that tracks who owns each role and action during an outage. Respon
 
 TOKENS lists the responders, and DATA is the folder for the record. Connect with any line client, such as `nc 127.0.0.1 7400`, and type `login` and your token. Nothing is encrypted, so reach it through an SSH tunnel or a private network.
 
+The whole record stays in memory, at about 1.5 KB for each entry with the longest text. Changes are refused with `error not_saved` once three quarters of the memory is in use, and the log then says that it's full. STET_MEMORY sets the limit, as in `STET_MEMORY=2G`.
+
 ## A handover
 Ann has typed this, and bob has typed `join db` after her first line:
 
@@ -87,6 +89,7 @@ The proofs stop at the console's text. So these are only tested:
 - Parsing, and all that the console prints, including that a page or a prompt is printed whole and when it's due.
 - That a console's mark of how far it has briefed moves only with a page that it prints, and starts again when it moves or reconnects. Rule 4 in NOTES.md rests on this.
 - That confirmed changes survive a crash.
+- That no command panics, which would end its console. The proofs are about calls that return.
 - Most of who may do what, and that valid commands are accepted. That's proved only for ending an item, deciding, confirming, acknowledging and closing.
 
-The tests compare the rules with a plain model. They also run five whole consoles against it on drawn steps, with long briefings, read-backs, two consoles for one person, moves between incidents, cuts and power failures. Others simulate races, crashes and a full disk, and run the built server with 5,000 items and 100 consoles.
+The tests compare the rules with a plain model. They also run five whole consoles against it on drawn steps, with long briefings, read-backs, two consoles for one person, moves between incidents, cuts and power failures. Others simulate races, crashes and a full disk, and run the built server with 5,000 items, with 100 consoles and with its memory full.
