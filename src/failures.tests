@@ -1,7 +1,7 @@
 // `simulate` runs a test many times, with a crash, a power loss, a full disk or a failed sync at
 // each write in turn.
 import server/scenarios { set_disk_fault, write_bytes_until }
-import ./console { ask, holdings, outcome, reconnect, record, run, with_incident }
+import ./console { ask, holdings, outcome, receive, reconnect, record, run, with_incident }
 
 with scenarios
 
@@ -9,6 +9,9 @@ fn rejoin(name: Str) -> Text {
   _ = reconnect(name)
   ask(name, "join db")
 }
+
+// A change may still be on its way to a slow disk when its console is cut off.
+fn let_saves_finish() { scenarios.wait(5s) }
 
 test "whatever fails, a handover happens whole or not at all, and a confirmed one is kept" {
   with_incident(() => {
@@ -19,6 +22,7 @@ test "whatever fails, a handover happens whole or not at all, and a confirmed on
       outcome("bob", "confirm commander")
     })
 
+    let_saves_finish()
     _ = rejoin("cy")
     if record("cy").last() == "bob took over commander from ann: #4 to bob, #5 to cy" {
       expect reply != "not_saved"
@@ -41,9 +45,25 @@ test "whatever fails, a retraction that was saved is shown to somebody who had r
       outcome("ann", "retract 4 wrong host")
     })
 
+    let_saves_finish()
     is_shown = rejoin("bob").contains("#4 RETRACTED finding")
     expect is_shown == (record("bob").size == 5)
     expect is_shown or reply != "ok"
+  })
+}
+
+test "a retraction that's still being saved when its reader rejoins is announced, and stays unread" {
+  with_incident(() => {
+    run("ann", ["finding Disk is full"])
+    run("bob", ["brief", "ack 4"])
+    set_disk_fault(:slow(3s))
+    _ = scenarios.write_bytes("ann", "retract 4 wrong host\n", 10ms)
+    scenarios.close("ann")
+    expect not rejoin("bob").contains("RETRACTED")
+
+    let_saves_finish()
+    expect receive("bob").contains("ann RETRACTED finding #4")
+    expect rejoin("bob").contains("#4 RETRACTED finding")
   })
 }
 
