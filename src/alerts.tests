@@ -1,6 +1,8 @@
 // What a console is told of its person's other incidents.
+import random
 import server/scenarios
 import ./console { ask, outcome, receive, reconnect, run, send, token, with_incident }
+import ./model { pick }
 
 with scenarios
 
@@ -81,22 +83,28 @@ fn hears_nothing_after_leaving() {
   expect reconnect("dee").contains("3 unread retractions")
 }
 
-// Records and retracts long findings, the first of them as entry `first`. Returns the number of
-// each retraction, as it's printed.
-fn retract_many(connection: Str, first: Int, count: Int) -> List<Text> {
-  findings = List.filled_by(count, at => first + 2 * at)
-  lines = findings.map(id => "finding {"x".repeat(1_000)}\nretract {id} wrong\n")
-  retractions = findings.map(id => "#{id + 1}")
-  for batch in lines.chunks(20) {
-    reply = scenarios.write_bytes(connection, batch.join(""), 10s)
-    expect reply.body.lines().count(line => line.starts_with("ok #")) == 2 * batch.size
-  }
+// Like `run`, but it doesn't wait for each reply.
+fn run_at_once(connection: Str, lines: [Text]) {
+  for batch in lines.chunks(40) {
+    typed = "{batch.join("\n")}\n"
+    reply = scenarios.write_bytes_until(connection, typed, 10s, so_far => {
+      count_confirmed(so_far.body) == batch.size
+    })
 
-  retractions
+    expect count_confirmed(reply.body) == batch.size
+  }
 }
 
+fn count_confirmed(output: Str) -> Int { output.lines().count(line => line.starts_with("ok #")) }
+
 fn catches_up_after_a_stall() {
-  retractions = retract_many("cy", 23, 500)
+  var changes = List<Text>(), retractions = List<Text>()
+  for id in 23..1_023 by 2 {
+    changes += ["finding {"x".repeat(1_000)}", "retract {id} wrong"]
+    retractions.push("#{id + 1}")
+  }
+
+  run_at_once("cy", changes)
   lines =
     "{send("bob", "open dns Lookups fail")}\n{receive("bob")}".trim().lines().map(line => "{line}")
   expect lines.filter(line => not line.starts_with("* db #"))
@@ -114,4 +122,103 @@ test "somebody whose console is on another incident hears of just what concerns 
     hears_nothing_after_leaving()
     catches_up_after_a_stall()
   })
+}
+
+// ## Moving while others act
+
+const findings_each = 120
+const writers: List<(Text, Text)> = [("ann", "db"), ("cy", "cdn")]
+
+// Returns the finding that a line says was retracted on this incident, which is also the reason.
+fn retracted_in(line: Str, incident: Str) -> Int? {
+  words = line.words().list()
+  if not words.has("({incident}):") { return none }
+  at = try words.find("RETRACTED")
+  (if words[at + 1] == "finding" { words[at + 2] } else { words[0] }).trim_prefix("#").to_int()
+}
+
+// Returns the findings that the record says were retracted while bob was on the incident.
+fn retractions_due(connection: Str, incident: Str) -> List<Int> {
+  var due = List<Int>(), is_on = false, command = "log"
+  loop {
+    reply = ask(connection, command)
+    for line in reply.lines() {
+      if line.ends_with(" bob joined") { is_on = true }
+      if line.ends_with(" bob left") { is_on = false }
+      if is_on and retracted_in(line, incident) is some(id) { due.push(id) }
+    }
+
+    command = reply.cut_text("ok there's more: ").1 else return due
+  }
+}
+
+// Checks all that bob's console has printed since it joined db. Findings are retracted in order.
+fn expect_each_once(output: Str, incident: Str, due: [Int]) {
+  var own: Text? = "db", announced = List<Int>(), shown_by_join = Set<Int>()
+  for line in output.lines() {
+    words = line.words().list()
+    if line.starts_with("ok joined ") { own = words[2].trim_suffix(",") }
+    if line.starts_with("ok #1 bob opened ") { own = words[4] }
+    if line.starts_with("ok #") and line.ends_with(" bob left") { own = none }
+
+    id = retracted_in(line, incident) else continue
+    if line.starts_with("  #") {
+      shown_by_join.add(id)
+      continue
+    }
+
+    expect id > (announced.last() else 0)
+    if own == incident {
+      expect line.starts_with("* #")
+    } else {
+      expect line.starts_with("* {incident} #") and due.has(id)
+    }
+
+    announced.push(id)
+  }
+
+  expect due.filter(id => not announced.has(id) and not shown_by_join.has(id)) == []
+}
+
+// Nobody waits for a reply, and the disk is slow, so bob moves while retractions are being saved.
+// He doesn't read during a long burst of them, which is more than his connection holds.
+test "a console that moves and stalls hears of each retraction once, in order" (seed: u64) {
+  set_time_limit(120s)
+  with_incident(() => {
+    run("cy", ["open cdn Images are slow"])
+    for name in ["ann", "bob"] { run(name, ["join cdn", "join db"]) }
+    for (writer, _) in writers {
+      run_at_once(writer, List.filled(findings_each, "finding {"x".repeat(1_000)}"))
+    }
+
+    var rng = random.new(seed), output = "", next_finding = [4, 4]
+    scenarios.set_disk_fault(:slow(10ms))
+    for step in 1..=18 {
+      at = rng.below(2)
+      (writer, incident) = writers[at]
+      count = min(pick(edit rng, [1, 1, 2, 3, 5, 80]), 4 + findings_each - next_finding[at])
+      lines = List.filled_by(count, offset => "retract {next_finding[at] + offset} {incident}\n")
+      next_finding[at] += count
+      _ = scenarios.write_bytes(writer, lines.join(""), 1ms)
+      if count > 5 { scenarios.wait(3s) }
+
+      moves: List<Text> = ["join db", "join cdn", "join no", "open db X", "open i{step} X", "leave"]
+      output.add(scenarios.write_bytes("bob", "{pick(edit rng, moves)}\n", 1ms).body)
+
+      // It's checked as it goes, or a later join would make up for anything.
+      if step % 3 == 0 { expect_all_heard(edit output) }
+    }
+  })
+}
+
+fn expect_all_heard(edit output: Text) {
+  for _ in 0..2 {
+    for (writer, _) in writers { _ = receive(writer) }
+    scenarios.wait(3s)
+  }
+
+  output.add(scenarios.write_bytes("bob", "", 1s).body)
+  for (writer, incident) in writers {
+    expect_each_once(output, incident, retractions_due(writer, incident))
+  }
 }

@@ -14,7 +14,20 @@ pub data Desk {
   briefed: Int = 0,  // How far the briefings of this incident have gone, on this connection.
   offered: Int = 0,  // The last `ack N` that it was given, whatever has happened since.
   asked: Asked? = none,
-  prompt: List<Text> = [],  // The lines of its last prompt, after the heading.
+  prompt: List<Text> = [],       // The lines of its last prompt, after the heading.
+  owed: List<(Name, Int)> = [],  // Entries on other incidents that it has yet to be told of.
+}
+
+// The output has to tell of each entry that's owed, and of nothing else on another incident.
+pub fn Desk.read_alerts(edit self, output: Str) {
+  alerts = output.lines().filter_map(line => {
+    words = (try line.strip_prefix("* ")).words().list()
+    number = try words[1].strip_prefix("#")
+    "{words[0]} {number}"
+  })
+
+  expect (@connection, alerts) == (@connection, @owed.map(entry => "{entry.0} {entry.1}"))
+  @owed.clear()
 }
 
 // The model has to be as it stood when this was printed.

@@ -80,6 +80,27 @@ test "while the disk is full, changes are refused and responders can still get i
   })
 }
 
+test "a console on another incident is told of just what was saved, through a failing disk" {
+  fault: scenarios.DiskFault = each(:full, :error)
+  with_incident(() => {
+    run("bob", ["open cdn Images are slow"])
+    run("ann", ["action bob First"])
+    expect receive("bob").ends_with("bob: First")
+
+    set_disk_fault(fault)
+    expect outcome("ann", "action bob Second") != "ok"
+    expect receive("bob") == ""
+
+    set_disk_fault(:ok)
+    scenarios.wait(2m)
+    expect ask("ann", "action bob Third").starts_with("ok #5 ")
+    notice = receive("bob")
+    expect notice.starts_with("* db #5 ")
+      and notice.ends_with("Z ann recorded an action for bob: Third")
+    expect notice.lines().size == 1
+  })
+}
+
 test "a console that stops reading holds up nobody, and misses nothing" {
   with_incident(() => {
     for _ in 0..250 { run("ann", ["finding {"x".repeat(1_000)}"]) }

@@ -149,6 +149,23 @@ pub fn Model.is_obstacle(self, by: Name, change: Change, reason: Rejection) -> B
   }
 }
 
+// Whether a person has to hear of a change that's about to be made, wherever their console is.
+pub fn Model.concerns(self, person: Name, by: Name, change: Change) -> Bool {
+  if person == by or not @present.has(person) { return false }
+
+  match change {
+    :retract(_, _) => true
+    :add_action(owner, _) | :assign(_, owner) => owner == person
+    :offer(_, to) => to == person
+    :take_over(role) => @holders[role] == person
+    :cancel(role) =>
+      @offers.any(offer => offer.role == role and (offer.from == person or offer.to == person))
+    :confirm(_) => @offer_to(by) is some(offer)
+      and (offer.from == person or @owned_by(offer.from).any(id => offer.choices[id] == person))
+    else => false
+  }
+}
+
 pub fn Model.record(edit self, by: Name, change: Change) {
   @latest += 1
   match change {

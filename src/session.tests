@@ -21,7 +21,14 @@ const seats: List<(Name, Name)> = [
 ]
 
 // What a run has to reach now and then, to show much.
-type Sight = later_page | refused_ack | retraction_of_read | confirm | resumed_read_back
+type Sight =
+  | later_page
+  | refused_ack
+  | retraction_of_read
+  | confirm
+  | resumed_read_back
+  | alert
+  | alert_before_joining
 
 type Room {
   rng: random.Rng,
@@ -33,6 +40,7 @@ type Room {
 // Types a line, checks what's printed, and returns whether the line was accepted.
 fn Room.type_line(edit self, at: Int, line: Str) -> Bool {
   output = send(@desks[at].connection, line)
+  @desks[at].read_alerts(output)
   if copy @desks[at].incident is some(incident) {
     @desks[at].read(edit @models[incident], output)
     @expect_up_to_date(at, incident)
@@ -49,8 +57,14 @@ fn Room.expect_up_to_date(self, at: Int, incident: Name) {
 }
 
 fn Room.listen(edit self, at: Int) {
-  incident = copy @desks[at].incident else return
-  @desks[at].read(edit @models[incident], receive(@desks[at].connection))
+  output = receive(@desks[at].connection)
+  @desks[at].read_alerts(output)
+  incident = copy @desks[at].incident else {
+    expect output.lines().all(line => line.starts_with("* ") and not line.starts_with("* #"))
+    return
+  }
+
+  @desks[at].read(edit @models[incident], output)
   @expect_up_to_date(at, incident)
 }
 
@@ -71,6 +85,7 @@ fn Room.change(edit self, at: Int, change: Change) {
       @sights.push(:retraction_of_read)
     }
 
+    @owe_alerts(incident, person, change)
     @models[incident].record(person, change)
   }
 
@@ -78,6 +93,16 @@ fn Room.change(edit self, at: Int, change: Change) {
   expect (line, @type_line(at, line)) == (line, is_allowed)
   if is_allowed and change is :leave { @look_away(at) }
   @listen_to_newcomers()
+}
+
+fn Room.owe_alerts(edit self, incident: Name, by: Name, change: Change) {
+  model = @models[incident]
+  for edit desk in @desks {
+    if desk.incident != incident and model.concerns(desk.person, by, change) {
+      desk.owed.push((incident, model.latest + 1))
+      @sights.push(if desk.incident is none { :alert_before_joining } else { :alert })
+    }
+  }
 }
 
 fn Room.acknowledge(edit self, at: Int, through: Int) {
