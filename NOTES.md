@@ -10,9 +10,6 @@
   fix in a handover doesn't adopt it.
 - **Do open actions stop an incident from closing?** No, the spec names only temporary fixes. They
   stay open as follow-ups, and keep their owners.
-- **Should a retraction or an offer reach somebody whose console is on another incident?** It waits
-  until they sign in, type `incidents` or join again, which may be hours. The alternative is a
-  notice on every console that they have open.
 - **How long is the record kept?** Forever, in memory. Once that's full, every change to every
   incident is refused until the server is given more, though reading still works. The alternatives
   are to keep the record on disk, or to archive closed incidents.
@@ -33,6 +30,9 @@
 4. If a finding that I've read is retracted, I'm shown it again, until I say that I've read that.
 5. An incident can't close while a temporary fix has neither been removed nor adopted.
 6. Whatever the console has confirmed stays in the record, and the record is never rewritten.
+7. While I'm signed in, I hear once of each retraction, each item given to me and each start or end
+   of my handovers that somebody else makes, on every incident that I'm on, wherever my console is.
+8. Hearing of something never counts as having read it.
 
 ## Other rules
 - Responders trust each other. Anyone with a token can open, join and read any incident. Anyone on
@@ -53,8 +53,17 @@
   it names is off the incident.
 - A briefing shows each unread item once, as it stands now, 25 to a page. A page runs longer rather
   than split the items of one handover.
-- A retraction is announced at once to the consoles on that incident. Until it's acknowledged, it's
-  also counted at each sign-in and shown at each `join`, even to somebody who had left.
+- Until a retraction is acknowledged, it's counted at each sign-in and shown at each `join`, even to
+  somebody who had left.
+- A console is told at once of every entry on its own incident. Of its person's other incidents, it's
+  told just these, and only if somebody else made them: a retraction; an `action`, `assign` or
+  `confirm` that gives them an item; and the start, confirm or cancel of a handover in which they're
+  the newcomer or the outgoing person. That includes a console that has joined none.
+- Who is told of an entry on another incident depends on who was on it when the entry was made.
+  Those made before a console signed in aren't replayed. The rest reach it in each incident's order,
+  however slowly it reads, but a `join` stands in for that incident's that haven't been sent.
+- Such a notice allows no `ack`, and doesn't move the console, start a read-back or repeat a prompt.
+- A change takes about as long with 10,000 other incidents as with none.
 - A closed incident can't be reopened, and takes no new findings, actions or fixes. Everything else
   still works there, including retractions and handovers.
 - A name is 1 to 32 of a-z, 0-9, dot, dash and underscore, and may be typed in either case. Text is

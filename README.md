@@ -9,7 +9,7 @@ A TCP console that tracks who owns each role and action during an outage. Respon
 
 TOKENS lists the responders, and DATA is the folder for the record. Connect with any line client, such as `nc 127.0.0.1 7400`, and type `login` and your token. Nothing is encrypted, so reach it through an SSH tunnel or a private network.
 
-The whole record stays in memory, at about 1.5 KB for each entry with the longest text. Changes are refused with `error not_saved` once three quarters of the memory is in use, and the log then says that it's full. STET_MEMORY sets the limit, as in `STET_MEMORY=2G`.
+The whole record stays in memory, at about 1.5 KB for each entry with the longest text. Until the next restart, an entry also takes about 70 bytes for each person who has to hear of it wherever they are. Changes are refused with `error not_saved` once three quarters of the memory is in use, and the log then says that it's full. STET_MEMORY sets the limit, as in `STET_MEMORY=2G`.
 
 ## A handover
 Ann has typed this, and bob has typed `join db` after her first line:
@@ -62,7 +62,7 @@ Nothing changes hands before `confirm`. If bob is cut off, or the server restart
 | Read back | `accept N`, `reassign N OWNER`, `confirm ROLE`, `cancel ROLE` |
 | Finish | `close`, `leave`, `quit` |
 
-`help` explains each. A reply is any number of indented lines, and then `ok …` or `error CODE: …`. Lines that begin with `*` are news, and those with `>` are a read-back's prompt. Either can come at any time. If you get no reply, or `error maybe_saved`, look at `log` before you repeat a command.
+`help` explains each. A reply is any number of indented lines, and then `ok …` or `error CODE: …`. Lines that begin with `*` are news, and those with `>` are a read-back's prompt. Either can come at any time. News of another incident that you're on has its name first, as in `* db #5 …`. You get that for retractions, items that you're given and your own handovers, and `join` takes you there. If you get no reply, or `error maybe_saved`, look at `log` before you repeat a command.
 
 ## What's proved
 These hold for the rules in src/incident.stet, src/handover.stet and src/briefing.stet, whatever commands they're given.
@@ -88,8 +88,9 @@ Four rules are proved for every command, and are also checked on every save, whe
 The proofs stop at the console's text. So these are only tested:
 - Parsing, and all that the console prints, including that a page or a prompt is printed whole and when it's due.
 - That a console's mark of how far it has briefed moves only with a page that it prints, and starts again when it moves or reconnects. Rule 4 in NOTES.md rests on this.
+- That news of another incident reaches each console once and in order, and allows no `ack`.
 - That confirmed changes survive a crash.
 - That no command panics, which would end its console. The proofs are about calls that return.
 - Most of who may do what, and that valid commands are accepted. That's proved only for ending an item, deciding, confirming, acknowledging and closing.
 
-The tests compare the rules with a plain model. They also run five whole consoles against it on drawn steps, with long briefings, read-backs, two consoles for one person, moves between incidents, cuts and power failures. Others simulate races, crashes and a full disk, and run the built server with 5,000 items, with 100 consoles and with its memory full.
+The tests compare the rules with a plain model. They also run five whole consoles against it on drawn steps, with long briefings, read-backs, two consoles for one person, moves between incidents, cuts and power failures. Others simulate races, crashes and a full disk, and run the built server with 5,000 items, with 100 consoles among 10,000 incidents, and with its memory full.

@@ -1,17 +1,18 @@
 // What a console has yet to be sent. A listing can run to megabytes, so it's put into words a chunk
 // at a time, as the client takes it.
 import ./change { EntryNumber }
-import ./views { IncidentList, Line, View }
+import ./views { AlertList, IncidentList, Line, View }
 
 const chunk_size = 32 << 10
 
-// An incident's items are limited, so a listing can hold a `Line` for each. Entries and incidents
-// aren't, so their pieces hold only how far they've got.
+// An incident's items are limited, so a listing can hold a `Line` for each. Entries, incidents and
+// alerts aren't, so their pieces hold only how far they've got.
 type Piece =
   | text(Text)
   | listing(mark: Text, view: View, lines: Deque<Line>)
   | entries(mark: Text, view: View, after: EntryNumber, last: EntryNumber)
   | incidents(IncidentList)
+  | alerts(AlertList)
 
 pub type Output { pieces: Deque<Piece> = Deque() }
 
@@ -34,6 +35,8 @@ pub fn Output.add_incidents(edit self, take list: IncidentList) {
   @pieces.push_back(:incidents(list))
 }
 
+pub fn Output.add_alerts(edit self, take list: AlertList) { @pieces.push_back(:alerts(list)) }
+
 pub fn Output.next_chunk(edit self) -> Text? {
   var chunk = ""
   while chunk.size < chunk_size and not @pieces.is_empty() {
@@ -50,6 +53,10 @@ pub fn Output.next_chunk(edit self) -> Text? {
       }
       :incidents(list) => if list.next_line() is some(line) {
         chunk.add("  {line}\n")
+        continue
+      }
+      :alerts(list) => if list.next_line() is some(line) {
+        chunk.add("* {line}\n")
         continue
       }
     }

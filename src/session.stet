@@ -9,7 +9,7 @@ import ./output { Output }
 import ./protocol { Request }
 import ./rejection { Rejection }
 import ./state { database, State }
-import ./views { IncidentList, Line, View }
+import ./views { AlertList, IncidentList, Line, View }
 import ./words { Name }
 
 const entries_per_page = 100
@@ -28,6 +28,7 @@ pub type Session {
   announced: EntryNumber = 0,  // The console has been told of its entries up to this one.
   briefed: EntryNumber = 0,  // Its briefings have gone this far, so that much can be acknowledged.
   prompted: Prompt? = none,  // The last one that it was shown.
+  next_alert: Int,  // The first of its responder's alerts that it hasn't dealt with.
   output: Output = Output(),
   pub readonly has_quit: Bool = false,
 }
@@ -36,8 +37,9 @@ pub type Session {
 pub fn Session.new(name: Name) -> Session {
   claim result.name == name
 
-  var session = Session { name }
-  session.output.add_incidents(IncidentList(database.state(), name, :live))
+  current = database.state()
+  var session = Session { name, next_alert: current.alert_count(name) }
+  session.output.add_incidents(IncidentList(current, name, :live))
   session.output.add_line("ok signed in as {name}")
   session
 }
@@ -146,7 +148,11 @@ fn Session.change(edit self, change: Change) -> Text {
   @announce_through(view, number - 1)
   @announced = number
   if change is :close { @show(view, view.open_items()) }  // These are left as follow-ups.
-  if change is :leave { @incident = none }
+  if change is :leave {
+    @announce_alerts(view.state)  // Or else what was just announced would come again as alerts.
+    @incident = none
+  }
+
   "#{number} {view.event(number)}"
 }
 
@@ -211,6 +217,8 @@ fn Session.acknowledge(self, through: EntryNumber) {
 // Returns a watch that's due once `announce` has something to say.
 pub fn Session.watch(self) -> saved_state.Watch {
   database.watch(state => {
+    if state.alert(@name, @next_alert) is not none { return true }
+
     incident = @incident else return false
     if state.has_entry(incident, @announced + 1) { return true }
 
@@ -221,10 +229,25 @@ pub fn Session.watch(self) -> saved_state.Watch {
 }
 
 // Notices come from the record and aren't queued, so a slow client holds up nobody and misses none.
+// Call this after every reply. It catches up with one state, so if the console then moves, an alert
+// that's left over is one that it hasn't been told of.
 pub fn Session.announce(edit self) {
-  view = @view() catch _ { return }  // The console isn't on an incident.
-  @announce_through(view, min(@announced + entries_per_page, view.incident.latest))
-  if @announced == view.incident.latest { @prompt(view) }
+  view = @view() catch _ { return @announce_alerts(database.state()) }  // It isn't on an incident.
+  @announce_through(view, view.incident.latest)
+  @announce_alerts(view.state)
+  @prompt(view)
+}
+
+fn Session.announce_alerts(edit self, state: Frozen<State>) {
+  @output.add_alerts(AlertList {
+    state,
+    reader: @name,
+    next: @next_alert,
+    own: @incident,
+    announced: @announced,
+  })
+
+  @next_alert = state.alert_count(@name)
 }
 
 fn Session.announce_through(edit self, view: View, last: EntryNumber) {

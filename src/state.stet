@@ -1,6 +1,7 @@
 // The stored data, and the rules that every change to it has to follow.
 import server/saved_state
 import server/store
+import ./alerts { Alert, concerned }
 import ./change { Change, Entry, EntryNumber, Handover }
 import ./incident { Incident }
 import ./rejection { Rejection }
@@ -10,6 +11,10 @@ pub type State {
   // Each console reads its incident at each change, so they share it instead of copying it.
   pub readonly incidents: store.Table<Name, Frozen<Incident>> = store.Table(),
   record: store.Table<(Name, EntryNumber), Entry> = store.Table(),
+
+  // Each person's alerts, numbered from 0. They aren't saved, since a console is told only of those
+  // that are made while it's signed in.
+  alerts: store.Table<(Name, Int), Alert, store.Unsaved> = store.Table(),
 }
 
 pub State is store.Tables
@@ -136,8 +141,11 @@ pub fn State.apply(edit self, name: Name, by: Name, change: Change, at: Moment) 
     return @save(name, Incident(title, by), Entry { at, by, change })
   }
 
-  var incident = @incident(name).into_owned()
+  before = @incident(name)
+  var incident = before.into_owned()
   completed = incident.apply(by, change)
+  people = concerned(before, by, change, completed)
+  @add_alerts(people, Alert { incident: name, number: incident.latest })
   @save(name, incident, Entry { at, by, change, completed })
 }
 
@@ -151,6 +159,16 @@ fn State.save(edit self, name: Name, take incident: Incident, take entry: Entry)
 pub fn State.entry(self, name: Name, number: EntryNumber) -> Entry {
   @record.get((name, number)) else panic("the record has every entry up to the latest")
 }
+
+// ## Alerts
+
+fn State.add_alerts(edit self, people: Set<Name>, alert: Alert) {
+  for person in people { @alerts.insert((person, @alert_count(person)), alert) }
+}
+
+pub fn State.alert_count(self, person: Name) -> Int { @alerts.count_under(person) }
+
+pub fn State.alert(self, person: Name, index: Int) -> Alert? { @alerts.get((person, index)) }
 
 // ## Terms for the claims
 

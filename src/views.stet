@@ -67,9 +67,30 @@ fn phase(incident: Incident) -> Str {
   if incident.is_closed { "closed" } else { "open" }
 }
 
+// A reader's alerts as they stood at one moment, to be put into words one at a time.
+pub data AlertList {
+  state: Frozen<State>,
+  reader: Name,
+  next: Int,
+  own: Name?,              // The console's own incident.
+  announced: EntryNumber,  // That one needs no alerts up to this entry.
+}
+
+pub fn AlertList.next_line(edit self) -> Text? {
+  while @state.alert(@reader, @next) is some(alert) {
+    @next += 1
+    if alert.incident != @own or alert.number > @announced {
+      view = View(@state, alert.incident) catch _ { panic("an incident is never removed") }
+      return "{alert.incident} {view.entry(alert.number)}"
+    }
+  }
+
+  none
+}
+
 // One incident, as it stood at one moment.
 pub type View {
-  state: Frozen<State>,
+  pub readonly state: Frozen<State>,
   pub readonly name: Name,
   pub readonly incident: Frozen<Incident>,
 }
