@@ -5,6 +5,9 @@ import ./console { ask, holdings, outcome, receive, reconnect, record, run, with
 
 with scenarios
 
+const server_full =
+  "error server_full: nothing changed; whoever runs the server must give it more memory or disk"
+
 fn rejoin(name: Str) -> Text {
   _ = reconnect(name)
   ask(name, "join db")
@@ -71,7 +74,7 @@ test "while the disk is full, changes are refused and responders can still get i
   with_incident(() => {
     run("bob", ["fix Cache is off"])
     set_disk_fault(:full)
-    expect outcome("bob", "remove 4") == "not_saved"
+    expect ask("bob", "remove 4") == server_full
     expect rejoin("ann").contains("#4 temporary fix, owner bob")
 
     set_disk_fault(:ok)

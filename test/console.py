@@ -7,6 +7,9 @@ import socket
 import subprocess
 
 PORT = int(os.environ["PORT"])
+SERVER_FULL = (
+    "error server_full: nothing changed; whoever runs the server must give it more memory or disk"
+)
 
 
 def token(name):

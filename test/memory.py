@@ -6,7 +6,7 @@ for any reply that's built in memory, if it grows with the incidents, their item
 """
 from concurrent.futures import ThreadPoolExecutor
 
-from console import Console, start_server
+from console import SERVER_FULL, Console, start_server
 
 MAX_ITEMS = 5000
 WRITERS = 16
@@ -34,7 +34,7 @@ def open_until_full(writer):
     ann, opened = writers[writer], []
     while True:
         name = f"outage-{writer}-{len(opened)}"
-        ending = ann.ask(f"open {name} {LONGEST}", ("ok", "error not_saved"))[-1]
+        ending = ann.ask(f"open {name} {LONGEST}", ("ok", SERVER_FULL))[-1]
         if not ending.startswith("ok"):
             ann.close()
             return opened
