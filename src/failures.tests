@@ -1,7 +1,8 @@
 // `simulate` runs a test many times, with a crash, a power loss, a full disk or a failed sync at
 // each write in turn.
+import tasks
 import server/scenarios { set_disk_fault, write_bytes_until }
-import ./console { ask, holdings, outcome, receive, reconnect, record, run, with_incident }
+import ./console { ask, holdings, outcome, receive, reconnect, record, run, sign_in, with_incident }
 
 with scenarios
 
@@ -80,6 +81,59 @@ test "while the disk is full, changes are refused and responders can still get i
     set_disk_fault(:ok)
     expect outcome("ann", "close") == "fixes_remain"
     run("bob", ["remove 4"])
+  })
+}
+
+test "any change that meets a full disk is told so, changes nothing, and works once there's room" {
+  (name, line) = each(
+    ("ann", "open dns Lookups fail"),
+    ("dee", "join db"),
+    ("ann", "retract 4 wrong host"),
+    ("ann", "action cy Page the vendor"),
+    ("ann", "done 5"),
+    ("ann", "take ops"),
+    ("cy", "leave"),
+    ("cy", "ack 6"),
+    ("cy", "cancel commander"),
+    ("bob", "reassign 5 cy"),
+    ("bob", "confirm commander"),
+  )
+  with_incident(() => {
+    run("ann", ["finding Disk is full", "action ann Fail over", "handover commander bob"])
+    run("bob", ["brief", "ack 6", "accept 5"])
+    run("cy", ["brief"])
+    sign_in("dee")
+    before = seen_by("cy")
+
+    set_disk_fault(:full)
+    for _ in 0..3 { expect ask(name, line) == server_full }
+    expect seen_by("cy") == before
+
+    set_disk_fault(:ok)
+    let_saves_finish()
+    expect seen_by("cy") == before
+    run(name, [line])
+  })
+}
+
+fn seen_by(name: Str) -> List<Text> {
+  ["incidents", "status", "log", "brief"].map(line => ask(name, line))
+}
+
+test "whatever fails while several act at once, a change that's told nothing changed isn't saved" {
+  with_incident(() => {
+    names: List<Text> = ["ann", "bob", "cy"]
+    replies = simulate(() => tasks.map(names, name => ask(name, "finding by {name}")))
+
+    let_saves_finish()
+    scenarios.power_loss()
+    scenarios.start([])
+    _ = rejoin("cy")
+    for at, name in names {
+      is_saved = record("cy").has("{name} recorded a finding: by {name}")
+      if replies[at].contains("nothing changed") { expect not is_saved }
+      if replies[at].starts_with("ok ") { expect is_saved }
+    }
   })
 }
 
