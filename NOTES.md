@@ -33,6 +33,7 @@
 7. While I'm signed in, I hear once of each retraction, each item given to me and each start or end
    of my handovers that somebody else makes, on every incident that I'm on, wherever my console is.
 8. Hearing of something never counts as having read it.
+9. When the console says "nothing changed", nothing did.
 
 ## Other rules
 - Responders trust each other. Anyone with a token can open, join and read any incident. Anyone on
@@ -68,5 +69,8 @@
   still works there, including retractions and handovers.
 - A name is 1 to 32 of a-z, 0-9, dot, dash and underscore, and may be typed in either case. Text is
   at most 1,000 bytes, and a line 4,096. An incident has at most 5,000 items and 100 roles.
+- A change that's refused for lack of memory or disk gets `server_full`, one that may have been saved
+  gets `maybe_saved`, and any other failure to save gets `not_saved`. On a full server, people can
+  still sign in, and read the incidents that they're on. An `ack` or a first `join` is a change.
 - A wrong token, or any other line before `login`, closes the connection. Once signed in, a console
   may stay silent for any length of time, but it's closed if its output is stuck for a minute.

@@ -9,7 +9,7 @@ A TCP console that tracks who owns each role and action during an outage. Respon
 
 TOKENS lists the responders, and DATA is the folder for the record. Connect with any line client, such as `nc 127.0.0.1 7400`, and type `login` and your token. Nothing is encrypted, so reach it through an SSH tunnel or a private network.
 
-The whole record stays in memory, at about 1.5 KB for each entry with the longest text. Until the next restart, an entry also takes about 70 bytes for each person who has to hear of it wherever they are. Changes are refused with `error not_saved` once three quarters of the memory is in use, and the log then says that it's full. STET_MEMORY sets the limit, as in `STET_MEMORY=2G`.
+The whole record stays in memory, at about 1.5 KB for each entry with the longest text. Until the next restart, an entry also takes about 70 bytes for each person who has to hear of it wherever they are. Changes are refused with `error server_full` once about three quarters of the memory is in use, or the disk is full. STET_MEMORY sets the limit, as in `STET_MEMORY=2G`. Give it at least 64M, or a full server may not have the room to list a large incident.
 
 ## A handover
 Ann has typed this, and bob has typed `join db` after her first line:
@@ -89,7 +89,7 @@ The proofs stop at the console's text. So these are only tested:
 - Parsing, and all that the console prints, including that a page or a prompt is printed whole and when it's due.
 - That a console's mark of how far it has briefed moves only with a page that it prints, and starts again when it moves or reconnects. Rule 4 in NOTES.md rests on this.
 - That news of another incident reaches each console once and in order, and allows no `ack`.
-- That confirmed changes survive a crash.
+- That confirmed changes survive a crash, and that one which gets "nothing changed" wasn't saved.
 - That no command panics, which would end its console. The proofs are about calls that return.
 - Most of who may do what, and that valid commands are accepted. That's proved only for ending an item, deciding, confirming, acknowledging and closing.
 

@@ -1,6 +1,7 @@
 // One signed-in responder's console. It carries out each request, and writes what they should see.
 // A change is confirmed only once it's on disk, and a view shows only what's on disk.
 import error
+import tasks
 import server/rules
 import server/saved_state
 import ./briefing { Briefing }
@@ -13,6 +14,7 @@ import ./views { AlertList, IncidentList, Line, View }
 import ./words { Name }
 
 const entries_per_page = 100
+const no_room_status = 507  // The store fails with this if memory or the disk is full.
 
 // A read-back's prompt is printed again whenever any of this changes. A page isn't part of it, so
 // news doesn't interrupt somebody who is reading one.
@@ -52,6 +54,7 @@ pub fn Session.respond(edit self, line: [u8]) {
     match e {
       Rejection(reason) => "error {reason.name}: {reason.message}"
       error.Error(failure) => describe_failed_save(failure)
+      tasks.StopReport(report) => describe_stopped_save(report)
     }
   }
 
@@ -60,8 +63,24 @@ pub fn Session.respond(edit self, line: [u8]) {
 
 fn describe_failed_save(failure: error.Error) -> Text {
   Log.line("can't save a change: {failure}")
-  if failure.had_no_effect() { return "error not_saved: nothing changed; try again" }
-  "error maybe_saved: that may have been saved; check before you repeat it"
+  describe_unconfirmed(not failure.had_no_effect(), failure.status == no_room_status)
+}
+
+// Near the memory limit, the runtime stops a change to a large incident before the store can refuse
+// it. So each change is isolated, or that would end its console without a reply.
+fn describe_stopped_save(report: tasks.StopReport) -> Text {
+  Log.line("can't save a change: {report}")
+  if report.reason is :panic { panic("a change panicked") }
+  describe_unconfirmed(report.had_side_effect, report.reason is :memory)
+}
+
+fn describe_unconfirmed(may_be_saved: Bool, lacks_room: Bool) -> Text {
+  if may_be_saved {
+    return "error maybe_saved: that may have been saved; check before you repeat it"
+  }
+
+  if not lacks_room { return "error not_saved: nothing changed; try again" }
+  "error server_full: nothing changed; whoever runs the server must give it more memory or disk"
 }
 
 fn Session.show(edit self, view: View, lines: [Line]) { @output.add_listing("  ", view, lines) }
@@ -129,7 +148,9 @@ fn Session.save(self, incident: Name, change: Change) -> EntryNumber {
 
   claim if succeeds { saved_state.Database.change returned _ }
 
-  database.change(rules.no_caller(), (state, tx) => state.apply(incident, @name, change, tx.now))
+  tasks.isolated(count_frozen: false, () => {
+    database.change(rules.no_caller(), (state, tx) => state.apply(incident, @name, change, tx.now))
+  })
 }
 
 fn Session.change(edit self, change: Change) -> Text {
@@ -209,7 +230,9 @@ fn Session.acknowledge(self, through: EntryNumber) {
 
   incident = @incident else fail Rejection.not_joined
   if through > @briefed { fail Rejection.not_shown }
-  database.change(rules.no_caller(), (state, _) => state.acknowledge(incident, @name, through))
+  tasks.isolated(count_frozen: false, () => {
+    database.change(rules.no_caller(), (state, _) => state.acknowledge(incident, @name, through))
+  })
 }
 
 // ## Notices
