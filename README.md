@@ -65,12 +65,13 @@ Nothing changes hands before `confirm`. If bob is cut off, or the server restart
 `help` explains each. A reply is any number of indented lines, and then `ok …` or `error CODE: …`. Lines that begin with `*` are news, and those with `>` are a read-back's prompt. Either can come at any time. News of another incident that you're on has its name first, as in `* db #5 …`. You get that for retractions, items that you're given and your own handovers, and `join` takes you there. If you get no reply, or `error maybe_saved`, look at `log` before you repeat a command.
 
 ## What's proved
-These hold for the rules in src/incident.stet, src/handover.stet and src/briefing.stet, whatever commands they're given.
+These hold for the rules in src/incident.stet, src/handover.stet, src/briefing.stet and src/alerts.stet, whatever commands they're given.
 - **Owners.** Every open action and temporary fix has exactly one owner, who is on the incident. No item is lost, and one changes only when a command names it or a handover is confirmed. Each command ends only its own kind of item, so an action has an owner until it's done. A refused change leaves the incident as it was.
 - **Handovers.** One can be confirmed exactly when the newcomer has nothing unread, and has chosen a current responder for each of the outgoing person's open items. The role and those items then move together, as chosen, and nobody else's items do. Until that role is confirmed or canceled, no command ends the handover, and only its newcomer can change its decisions.
 - **Read-backs.** The next step is the briefing while anything is unread, then an item that still needs an owner, and a confirm exactly when one would work. From any point, a newcomer who follows those steps is never refused and ends up with the role, if nobody else acts meanwhile.
 - **Briefings.** A page has exactly the items that acknowledging it would mark as read, and its count of unread items is right. It has at least 25 items, or all that are unread, and only its last entry can make it longer.
 - **Retractions.** A retracted finding is unread for everyone but the person who retracted it, and stays so until they acknowledge that far. Whatever happens between a page and its acknowledgment, that marks as read only items that were on the page and haven't changed since.
+- **Who is told.** If a change retracts a finding, gives a responder an item, or begins or ends a handover of theirs, they're among those chosen to hear of it wherever they are. Whoever made the change never is. That nobody else is chosen, and that the news arrives, are only tested.
 - **Closing.** A closed incident has no temporary fix, and a fix stops being temporary only by being removed or adopted.
 
 These hold for the way from a console to the saved data. They take the store and the library's check of a token on trust.

@@ -1,4 +1,6 @@
 // An alert tells somebody of an entry that concerns them, wherever their console is.
+part proofs/hearing
+
 import ./change { Change, EntryNumber, Handover }
 import ./incident { Incident }
 import ./words { Name }
@@ -8,22 +10,28 @@ pub data Alert { incident: Name, number: EntryNumber }
 // Returns who has to hear of a change. `before` is the incident that accepted it, and `completed`
 // is what that returned.
 pub fn concerned(before: Incident, by: Name, change: Change, completed: Handover?) -> Set<Name> {
-  var people = Set<Name>()
-  match change {
-    :retract(_, _) => people.add_all(before.responders)
-    :add_action(owner, _) | :assign(_, owner) => people.add(owner)
-    :offer(_, newcomer) => people.add(newcomer)
-    :take_over(role) => people.add(before.roles[role])
-    :confirm(_) => if completed is some(handover) {
-      people.add(handover.from)
-      people.extend(handover.owners.values())
-    }
-    :cancel(role) => for newcomer, handover in before.handovers {
-      if handover.role == role { people.extend([newcomer, handover.from]) }
-    }
-    else => {}
+  claim if change is :confirm(_) and completed is some(handover) {
+    every _, owner in handover.owners { owner == by or result.has(owner) }
   }
 
-  people.swap_remove(by)
-  people
+  people: List<Name> = match change {
+    :retract(_, _) => before.responders.keys()
+    :add_action(owner, _) | :assign(_, owner) => [owner]
+    :offer(_, newcomer) => [newcomer]
+    :take_over(role) => [before.roles[role]]
+    :confirm(_) => {
+      handover = completed else panic("a confirm returns its handover")
+      handover.owners.values() + [handover.from]
+    }
+    :cancel(role) => {
+      newcomers: List<Name> = before.handovers.filter_map((newcomer, handover) => {
+        if handover.role == role { newcomer } else { none }
+      })
+
+      newcomers + [before.roles[role]]
+    }
+    else => []
+  }
+
+  Set.of(people.filter(person => person != by))
 }

@@ -1,0 +1,50 @@
+// A proof that no alert is left out, judged by the incident before and after a change, whatever
+// the command was. The server never calls this code.
+part of alerts
+
+// Each responder whom a change affects is told of it, apart from the one who made it.
+pub fn alerts_reach_the_affected(
+  edit incident: Incident,
+  by: Name,
+  change: Change,
+  person: Name,
+) -> ProofOnly<Bool> {
+  claim succeeds and result
+
+  before = copy incident
+  completed = incident.apply(by, change) catch _ { return proof_only(true) }
+  is_told = concerned(before, by, change, completed).has(person)
+  if person == by { return proof_only(not is_told) }
+  if not incident.responders.has(person) { return proof_only(true) }
+
+  prove if has_new_retraction(before, incident) { is_told }
+  prove if has_new_item(before, incident, person) { is_told }
+  prove if has_other_handover(incident, before, person) { is_told }
+  prove if has_other_handover(before, incident, person) { is_told }
+  proof_only(is_told or not is_affected(before, incident, person))
+}
+
+// A finding was retracted, they got an item, or a handover of theirs began or ended.
+spec fn is_affected(before: Incident, after: Incident, person: Name) -> Bool {
+  has_new_retraction(before, after)
+    or has_new_item(before, after, person)
+    or has_other_handover(after, before, person)
+    or has_other_handover(before, after, person)
+}
+
+spec fn has_new_retraction(before: Incident, after: Incident) -> Bool {
+  after.items.any(
+    (id, now) => now.status is :retracted and before.items.get(id)?.status != :retracted
+  )
+}
+
+spec fn has_new_item(before: Incident, after: Incident, person: Name) -> Bool {
+  after.items.any((id, now) => now.owner == person and before.items.get(id)?.owner != person)
+}
+
+// They're in a handover in `one` that isn't in `other`.
+spec fn has_other_handover(one: Incident, other: Incident, person: Name) -> Bool {
+  one.handovers.any((newcomer, handover) => {
+    (newcomer == person or handover.from == person) and not other.handovers.has(newcomer)
+  })
+}
