@@ -1,25 +1,9 @@
 # Notes
 
 ## Open questions about the spec
-- **Which items does a handover cover?** Every open action and temporary fix that the outgoing
-  person owns, even if they keep another role. Other people's open items are shown to the newcomer,
-  but stay with their owners.
-- **What counts as read?** Only what a person has acknowledged, or wrote themselves. Sending a line
-  doesn't count, since the connection may have been cut before it arrived.
-- **What does it mean to adopt a fix?** To keep it for good, under the adopter's name. Accepting a
-  fix in a handover doesn't adopt it.
-- **Do open actions stop an incident from closing?** No, the spec names only temporary fixes. They
-  stay open as follow-ups, and keep their owners.
-- **How long is the record kept?** Forever, in memory. Once that's full, every change to every
-  incident is refused until the server is given more, though reading still works. The alternatives
-  are to keep the record on disk, or to archive closed incidents.
-- **Should a full incident still take a temporary fix?** Its 5,000 items include finished ones, and
-  after that a fix can't be recorded, so it can't stop the incident from closing either. The
-  alternative is to keep some room for fixes and actions.
-- **May a repeated command be recorded twice?** Yes, `finding`, `action` and `fix` make a new item
-  each time, even after a lost reply. The alternative is to refuse a copy of an open item.
-- **Does the connection have to be encrypted?** It isn't, so that `nc` works, and anybody who can
-  watch the network can take a token. The alternative is TLS, with a certificate to look after.
+- **Should somebody be able to read an incident that they can't join?** Joining for the first time
+  is a change, so on a full server a newcomer can list the incidents but can't look inside one. The
+  alternative is to let `join` point the console at it anyway.
 
 ## Rules that must always hold
 1. Every open action and temporary fix has exactly one owner, who is still on the incident.
@@ -44,6 +28,9 @@
 - An item or a role can be given only to somebody who has joined, and nobody can leave while they
   hold either. Losing a connection isn't leaving.
 - Somebody who is given an item by `action`, `assign` or `reassign` is told, but isn't asked.
+- A handover covers every open action and temporary fix that the outgoing person owns, even if they
+  keep another role. Other people's open items are shown to the newcomer, but stay with their
+  owners.
 - A person can be in one handover at a time on each incident. A handover never expires, and
   canceling it discards its decisions.
 - In a read-back, the newcomer can look at anything, but can change that incident only by deciding,
@@ -52,12 +39,13 @@
   all of them.
 - A decision can be changed until the handover is confirmed. It doesn't count while the person that
   it names is off the incident.
+- A person has read only what they've acknowledged, or wrote themselves.
 - A briefing shows each unread item once, as it stands now, 25 to a page. A page runs longer rather
   than split the items of one handover.
 - Until a retraction is acknowledged, it's counted at each sign-in and shown at each `join`, even to
   somebody who had left.
-- A console is told at once of every entry on its own incident. Of its person's other incidents, it's
-  told just these, and only if somebody else made them: a retraction; an `action`, `assign` or
+- A console is told at once of every entry on its own incident. Of its person's other incidents,
+  it's told just these, and only if somebody else made them: a retraction; an `action`, `assign` or
   `confirm` that gives them an item; and the start, confirm or cancel of a handover in which they're
   the newcomer or the outgoing person. That includes a console that has joined none.
 - Who is told of an entry on another incident depends on who was on it when the entry was made.
@@ -65,12 +53,19 @@
   however slowly it reads, but a `join` stands in for that incident's that haven't been sent.
 - Such a notice allows no `ack`, and doesn't move the console, start a read-back or repeat a prompt.
 - A change takes about as long with 10,000 other incidents as with none.
+- To adopt a fix is to keep it for good, under the adopter's name. Accepting it in a handover
+  doesn't.
+- Open actions don't stop an incident from closing. They stay open, and keep their owners.
 - A closed incident can't be reopened, and takes no new findings, actions or fixes. Everything else
   still works there, including retractions and handovers.
 - A name is 1 to 32 of a-z, 0-9, dot, dash and underscore, and may be typed in either case. Text is
   at most 1,000 bytes, and a line 4,096. An incident has at most 5,000 items and 100 roles.
-- A change that's refused for lack of memory or disk gets `server_full`, one that may have been saved
-  gets `maybe_saved`, and any other failure to save gets `not_saved`. On a full server, people can
-  still sign in, and read the incidents that they're on. An `ack` or a first `join` is a change.
+- The 5,000 include finished items, and an incident that has that many can't record a fix either.
+- `finding`, `action` and `fix` make a new item each time, even when repeated after a lost reply.
+- The record is kept forever, in memory.
+- A change that's refused for lack of memory or disk gets `server_full`, one that may have been
+  saved gets `maybe_saved`, and any other failure to save gets `not_saved`. On a full server, people
+  can still sign in, and read the incidents that they're on. An `ack` or a first `join` is a change.
+- The connection isn't encrypted.
 - A wrong token, or any other line before `login`, closes the connection. Once signed in, a console
   may stay silent for any length of time, but it's closed if its output is stuck for a minute.
