@@ -50,7 +50,7 @@
   the newcomer or the outgoing person. That includes a console that has joined none.
 - Who is told of an entry on another incident depends on who was on it when the entry was made.
   Those made before a console signed in aren't replayed. The rest reach it in each incident's order,
-  however slowly it reads, but a `join` stands in for that incident's that haven't been sent.
+  however slowly it reads, but joining an incident stands in for those of it not yet sent.
 - Such a notice allows no `ack`, and doesn't move the console, start a read-back or repeat a prompt.
 - A change takes about as long with 10,000 other incidents as with none.
 - To adopt a fix is to keep it for good, under the adopter's name. Accepting it in a handover

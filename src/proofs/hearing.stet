@@ -17,6 +17,7 @@ pub fn alerts_reach_the_affected(
   if person == by { return proof_only(not is_told) }
   if not incident.responders.has(person) { return proof_only(true) }
 
+  // There is one step for each way of being affected.
   prove if has_new_retraction(before, incident) { is_told }
   prove if has_new_item(before, incident, person) { is_told }
   prove if has_other_handover(incident, before, person) { is_told }

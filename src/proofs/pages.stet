@@ -21,10 +21,6 @@ proof fn counts_around(numbers: [EntryNumber], at: Size) {
   claim if numbers.get(at) is some(middle) {
     numbers.count(number => number <= middle - 1) <= at < numbers.count(number => number <= middle)
   }
-
-  if numbers.get(at) is some(middle) {
-    prove numbers[at..].count(number => number <= middle - 1) == 0
-  }
 }
 
 proof fn unread_after_page(
