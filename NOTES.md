@@ -1,9 +1,9 @@
 # Notes
 
 ## Open questions about the spec
-- **Should somebody be able to read an incident that they can't join?** Joining for the first time
-  is a change, so on a full server a newcomer can list the incidents but can't look inside one. The
-  alternative is to let `join` point the console at it anyway.
+- **Should an entry that gives somebody an item say that it's in doubt?** Only listings mark doubt,
+  so the notice of an `assign` or a `confirm` doesn't, and the new owner sees it in their next
+  `brief`, `status` or `join`. The alternative is for those entries to name the doubt too.
 
 ## Rules that must always hold
 1. Every open action and temporary fix has exactly one owner, who is still on the incident.
@@ -14,15 +14,19 @@
 4. If a finding that I've read is retracted, I'm shown it again, until I say that I've read that.
 5. An incident can't close while a temporary fix has neither been removed nor adopted.
 6. Whatever the console has confirmed stays in the record, and the record is never rewritten.
-7. While I'm signed in, I hear once of each retraction, each item given to me and each start or end
-   of my handovers that somebody else makes, on every incident that I'm on, wherever my console is.
+7. While I'm signed in, I hear once of each retraction, each item given to me, each link from my
+   item to a retracted finding and each start or end of my handovers that somebody else makes, on
+   every incident that I'm on, wherever my console is.
 8. Hearing of something never counts as having read it.
 9. When the console says "nothing changed", nothing did.
+10. Open work that rests on a retracted finding is marked as in doubt wherever it's listed, until
+    somebody ends it or gives a reason for unlinking it.
+11. No fix is adopted while it's in doubt.
 
 ## Other rules
 - Responders trust each other. Anyone with a token can open, join and read any incident. Anyone on
-  one can retract, assign, finish, remove or adopt any item, start a takeover or cancel a handover.
-  The record says who did.
+  one can retract, assign, link, unlink, finish, drop, remove or adopt any item, start a takeover or
+  cancel a handover. The record says who did.
 - Whoever opens an incident is its commander. Only the commander can close it, and command can be
   handed over but not released. Any other role exists while somebody holds it.
 - An item or a role can be given only to somebody who has joined, and nobody can leave while they
@@ -39,15 +43,29 @@
   all of them.
 - A decision can be changed until the handover is confirmed. It doesn't count while the person that
   it names is off the incident.
-- A person has read only what they've acknowledged, or wrote themselves.
+- A person has read only what they've acknowledged, or wrote themselves. Whoever assigns, links or
+  unlinks an item has read it, even if it's in doubt.
+- A retraction makes each open item that rests on that finding unread for everyone, including
+  whoever retracted it. Its entry names the lowest ten of them and counts the rest, including any
+  that were in doubt already, and reads the same ever after.
+- An open action or temporary fix can rest on five findings at once, standing or retracted. `link`
+  is refused with the first that applies of `not_open`, `not_a_finding`, `already_linked` and
+  `too_many_links`, and `unlink` with `not_open` and then `not_linked`.
+- A link's entry says RETRACTED only if the finding was already retracted when it was linked.
+- An item keeps its links through `assign`, handovers and restarts, and loses them when it ends.
+- `done` needs a note for an action in doubt. Doubt doesn't stop `drop`, `remove`, a confirm or a
+  close, changes no owner and discards no read-back's decision.
+- `drop` ends an open action that won't be carried out, and nothing else.
+- Sign-in and `incidents` say how many of a person's items are in doubt, if any are.
 - A briefing shows each unread item once, as it stands now, 25 to a page. A page runs longer rather
-  than split the items of one handover.
+  than split the items of one handover or one retraction.
 - Until a retraction is acknowledged, it's counted at each sign-in and shown at each `join`, even to
   somebody who had left.
 - A console is told at once of every entry on its own incident. Of its person's other incidents,
   it's told just these, and only if somebody else made them: a retraction; an `action`, `assign` or
-  `confirm` that gives them an item; and the start, confirm or cancel of a handover in which they're
-  the newcomer or the outgoing person. That includes a console that has joined none.
+  `confirm` that gives them an item; a `link` of their item to a retracted finding; and the start,
+  confirm or cancel of a handover in which they're the newcomer or the outgoing person. That
+  includes a console that has joined none.
 - Who is told of an entry on another incident depends on who was on it when the entry was made.
   Those made before a console signed in aren't replayed. The rest reach it in each incident's order,
   however slowly it reads, but joining an incident stands in for those of it not yet sent.
@@ -57,7 +75,7 @@
   doesn't.
 - Open actions don't stop an incident from closing. They stay open, and keep their owners.
 - A closed incident can't be reopened, and takes no new findings, actions or fixes. Everything else
-  still works there, including retractions and handovers.
+  still works there, including retractions, links, drops and handovers.
 - A name is 1 to 32 of a-z, 0-9, dot, dash and underscore, and may be typed in either case. Text is
   at most 1,000 bytes, and a line 4,096. An incident has at most 5,000 items and 100 roles.
 - The 5,000 include finished items, and an incident that has that many can't record a fix either.
@@ -65,7 +83,9 @@
 - The record is kept forever, in memory.
 - A change that's refused for lack of memory or disk gets `server_full`, one that may have been
   saved gets `maybe_saved`, and any other failure to save gets `not_saved`. On a full server, people
-  can still sign in, and read the incidents that they're on. An `ack` or a first `join` is a change.
+  can still sign in, and read the incidents that they're on. An `ack` is a change.
+- A first `join` is a change, so a full server can refuse it. A newcomer can then list the
+  incidents, but can't look inside one.
 - The connection isn't encrypted.
 - A wrong token, or any other line before `login`, closes the connection. Once signed in, a console
   may stay silent for any length of time, but it's closed if its output is stuck for a minute.
