@@ -20,6 +20,7 @@ pub type Change =
   | add_fix(text: Note)
   | assign(item: ItemId, owner: Name)
   | finish_action(item: ItemId, note: Note?)
+  | drop_action(item: ItemId, reason: Note)
   | remove_fix(item: ItemId, note: Note?)
   | adopt_fix(item: ItemId, note: Note)
   | offer(role: Name, newcomer: Name)

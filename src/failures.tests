@@ -91,6 +91,7 @@ test "any change that meets a full disk is told so, changes nothing, and works o
     ("ann", "retract 4 wrong host"),
     ("ann", "action cy Page the vendor"),
     ("ann", "done 5"),
+    ("ann", "drop 5 not needed"),
     ("ann", "take ops"),
     ("cy", "leave"),
     ("cy", "ack 6"),

@@ -120,10 +120,10 @@ pub fn Incident.apply(edit self, by: Name, change: Change) -> Handover? {
 
   claim if (old self).is_free_to_act(by) and (old self).names_its_own_kind(change) { succeeds }
 
-  // An action has an owner until somebody says that it's done.
+  // An action has an owner until somebody says that it's done, or drops it.
   claim every id, was in old @items {
     if was.status is :open_action and @items.get(id)?.owner is none {
-      change is :finish_action(finished, _) and finished == id
+      change is :finish_action(ended, _) | :drop_action(ended, _) and ended == id
     }
   }
 
@@ -206,6 +206,7 @@ pub fn Incident.apply(edit self, by: Name, change: Change) -> Handover? {
     :add_fix(_) => @add_item(by, :temporary_fix, by)
     :assign(id, owner) => @assign(by, id, owner)
     :finish_action(id, _) => @end_item(by, id, :open_action, :done_action, :not_an_action)
+    :drop_action(id, _) => @end_item(by, id, :open_action, :dropped_action, :not_an_action)
     :remove_fix(id, _) => @end_item(by, id, :temporary_fix, :removed_fix, :not_a_fix)
     :adopt_fix(id, _) => @end_item(by, id, :temporary_fix, :adopted_fix, :not_a_fix)
     :offer(role, newcomer) => @offer(by, role, newcomer)
@@ -222,6 +223,7 @@ spec fn is_named(id: ItemId, change: Change) -> Bool {
   change is :retract(named, _)
       | :assign(named, _)
       | :finish_action(named, _)
+      | :drop_action(named, _)
       | :remove_fix(named, _)
       | :adopt_fix(named, _)
     and named == id
@@ -232,6 +234,7 @@ spec fn is_status_as_asked(id: ItemId, was: Status, now: Status, change: Change)
   match change {
     :retract(_, _) => was is :finding and now is :retracted
     :finish_action(_, _) => was is :open_action and now is :done_action
+    :drop_action(_, _) => was is :open_action and now is :dropped_action
     :remove_fix(_, _) => was is :temporary_fix and now is :removed_fix
     :adopt_fix(_, _) => was is :temporary_fix and now is :adopted_fix
     else => was is :open_action | :temporary_fix and now == was
@@ -246,7 +249,7 @@ spec fn Incident.is_free_to_act(self, name: Name) -> Bool {
 spec fn Incident.names_its_own_kind(self, change: Change) -> Bool {
   match change {
     :retract(id, _) => @items.get(id)?.status == :finding
-    :finish_action(id, _) => @items.get(id)?.status == :open_action
+    :finish_action(id, _) | :drop_action(id, _) => @items.get(id)?.status == :open_action
     :remove_fix(id, _) | :adopt_fix(id, _) => @items.get(id)?.status == :temporary_fix
     else => false
   }

@@ -8,6 +8,7 @@ pub table Status | label: Str          | is_open: Bool {
   retracted      | "RETRACTED finding" | false
   open_action    | "open action"       | true
   done_action    | "done action"       | false
+  dropped_action | "dropped action"    | false
   temporary_fix  | "temporary fix"     | true
   removed_fix    | "removed fix"       | false
   adopted_fix    | "adopted fix"       | false

@@ -20,6 +20,21 @@ test "an action has one owner until it's done" {
   })
 }
 
+test "an action that won't be carried out can be dropped with a reason, even after closing" {
+  with_incident(() => {
+    run("ann", ["action bob Fail over", "finding Disk is full", "fix Cache is off"])
+    for id in [1, 5, 6, 99] { expect outcome("cy", "drop {id} no") == "not_an_action" }
+    expect outcome("cy", "drop 4") == "bad_arguments"
+
+    run("ann", ["remove 6", "close"])
+    expect ask("cy", "drop 4 not needed") == "ok #9 cy dropped action #4 (not needed): Fail over"
+    expect ask("bob", "brief").starts_with("  #4 dropped action, by cy (not needed): Fail over\n")
+    expect not ask("ann", "status").contains("Fail over")
+    for line in ["drop 4 again", "done 4"] { expect outcome("cy", line) == "not_an_action" }
+    run("bob", ["leave"])
+  })
+}
+
 test "nothing can be given to somebody who isn't on the incident" {
   with_incident(() => {
     run("cy", ["leave"])

@@ -88,7 +88,7 @@ pub fn Model.allows(self, by: Name, change: Change) -> Bool {
     :add_action(owner, _) => not @is_closed and @present.has(owner)
     :retract(id, _) => @statuses.get(id) == :finding
     :assign(id, owner) => @owners.has(id) and @owners[id] != owner and @present.has(owner)
-    :finish_action(id, _) => @statuses.get(id) == :open_action
+    :finish_action(id, _) | :drop_action(id, _) => @statuses.get(id) == :open_action
     :remove_fix(id, _) | :adopt_fix(id, _) => @statuses.get(id) == :temporary_fix
     :offer(role, to) => @holders.get(role) == by and @can_start(role, to)
     :take_over(role) => @can_start(role, by)
@@ -131,7 +131,8 @@ pub fn Model.is_obstacle(self, by: Name, change: Change, reason: Rejection) -> B
     (:not_open, :assign(id, _)) => not @owners.has(id)
     (:already_owner, :assign(id, owner)) => @owners.get(id) == owner
     (:not_a_finding, :retract(id, _)) => @statuses.get(id) != :finding
-    (:not_an_action, :finish_action(id, _)) => @statuses.get(id) != :open_action
+    (:not_an_action, :finish_action(id, _) | :drop_action(id, _)) =>
+      @statuses.get(id) != :open_action
     (:not_a_fix, :remove_fix(id, _) | :adopt_fix(id, _)) => @statuses.get(id) != :temporary_fix
     (:already_holder, :offer(role, to)) => @holders.get(role) == to
     (:already_holder, :take_over(role)) => @holders.get(role) == by
@@ -184,6 +185,7 @@ pub fn Model.record(edit self, by: Name, change: Change) {
     :assign(id, owner) => @set_item(by, id, @statuses[id], owner)
     :retract(id, _) => @set_item(by, id, :retracted, none)
     :finish_action(id, _) => @set_item(by, id, :done_action, none)
+    :drop_action(id, _) => @set_item(by, id, :dropped_action, none)
     :remove_fix(id, _) => @set_item(by, id, :removed_fix, none)
     :adopt_fix(id, _) => @set_item(by, id, :adopted_fix, none)
     :offer(role, to) => @offers.push(Offer { role, from: @holders[role], to })
@@ -233,6 +235,7 @@ pub fn random_change(edit rng: random.Rng, model: Model, by: Name) -> Change {
     :add_fix("x"),
     :assign(id, other),
     :finish_action(id, none),
+    :drop_action(id, "x"),
     :remove_fix(id, none),
     :adopt_fix(id, "x"),
     :offer(role, other),

@@ -35,6 +35,7 @@ pub const help = """
   fix TEXT                  record a temporary fix, which you own
   assign N OWNER            give an open action or fix to somebody else
   done N [NOTE]             finish an action
+  drop N REASON             end an action that won't be carried out
   remove N [NOTE]           say that a fix has been taken out
   adopt N NOTE              keep a fix for good, under your name
   handover ROLE NEWCOMER    offer a role, with all of your open items
@@ -76,6 +77,7 @@ pub fn parse(line: [u8]) -> Request {
     "fix" => :change(:add_fix(arguments.note()))
     "assign" => :change(:assign(arguments.number(), arguments.name()))
     "done" => :change(:finish_action(arguments.number(), arguments.optional_note()))
+    "drop" => :change(:drop_action(arguments.number(), arguments.note()))
     "remove" => :change(:remove_fix(arguments.number(), arguments.optional_note()))
     "adopt" => :change(:adopt_fix(arguments.number(), arguments.note()))
     "handover" => :change(:offer(arguments.name(), arguments.name()))

@@ -232,6 +232,7 @@ fn command(change: Change, by: Name, incident: Name) -> Text {
     :add_fix(_) => "fix {incident}"
     :assign(id, owner) => "assign {id} {owner}"
     :finish_action(id, _) => "done {id}"
+    :drop_action(id, reason) => "drop {id} {reason}"
     :remove_fix(id, _) => "remove {id}"
     :adopt_fix(id, note) => "adopt {id} {note}"
     :offer(role, newcomer) => "handover {role} {newcomer}"

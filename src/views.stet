@@ -162,7 +162,7 @@ fn View.item(self, id: ItemId) -> Text {
   last = @state.entry(@name, item.changed)
   note: Note? = match last.change {
     :finish_action(_, optional) | :remove_fix(_, optional) => optional
-    :retract(_, reason) | :adopt_fix(_, reason) => reason
+    :retract(_, reason) | :drop_action(_, reason) | :adopt_fix(_, reason) => reason
     else => none
   }
 
@@ -241,6 +241,7 @@ pub fn View.event(self, number: EntryNumber) -> Text {
     :add_fix(text) => "recorded a temporary fix: {text}"
     :assign(id, owner) => "assigned #{id} to {owner}: {@text(id)}"
     :finish_action(id, note) => "finished action #{id}{aside(note)}: {@text(id)}"
+    :drop_action(id, reason) => "dropped action #{id}{aside(reason)}: {@text(id)}"
     :remove_fix(id, note) => "removed fix #{id}{aside(note)}: {@text(id)}"
     :adopt_fix(id, note) => "adopted fix #{id}{aside(note)}: {@text(id)}"
     :offer(role, newcomer) => "began to hand over {role} to {newcomer}"
