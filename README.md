@@ -57,6 +57,7 @@ Nothing changes hands before `confirm`. If bob is cut off, or the server restart
 | Catch up | `brief`, and then the `ack N` that it gives |
 | Record | `finding TEXT`, `action OWNER TEXT`, `fix TEXT` |
 | Change an item | `retract N REASON`, `assign N OWNER`, `done N [NOTE]`, `drop N REASON`, `remove N [NOTE]`, `adopt N NOTE` |
+| Say what an action or a fix rests on | `link N FINDING`, `unlink N FINDING REASON` |
 | Hold a role | `take ROLE`, `release ROLE` |
 | Start a handover | `handover ROLE NEWCOMER`, or `takeover ROLE` if its holder can't be reached |
 | Read back | `accept N`, `reassign N OWNER`, `confirm ROLE`, `cancel ROLE` |

@@ -19,6 +19,8 @@ pub type Change =
   | add_action(owner: Name, text: Note)
   | add_fix(text: Note)
   | assign(item: ItemId, owner: Name)
+  | link(item: ItemId, finding: ItemId)
+  | unlink(item: ItemId, finding: ItemId, reason: Note)
   | finish_action(item: ItemId, note: Note?)
   | drop_action(item: ItemId, reason: Note)
   | remove_fix(item: ItemId, note: Note?)

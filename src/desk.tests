@@ -99,8 +99,20 @@ fn Desk.expect_items(self, model: Model, listed: [Text], ids: [Int]) {
     == ids.map(id => "#{id} {model.statuses[id].label}")
   for at, line in listed {
     expect line.ends_with(": {@incident else ""}")
-    if model.owners.get(ids[at]) is some(owner) { expect line.contains(", owner {owner}: ") }
+    if model.owners.get(ids[at]) is some(owner) {
+      expect line.contains(", owner {owner}{rests_on(model, ids[at])}: ")
+    } else {
+      expect not line.contains("rests on")
+    }
   }
+}
+
+fn rests_on(model: Model, id: Int) -> Text {
+  findings = model.findings_under(id).map(finding => {
+    "#{finding}{if model.statuses[finding] is :retracted { " RETRACTED" } else { "" }}"
+  })
+
+  if findings.is_empty() { "" } else { " (rests on {findings.join(", ")})" }
 }
 
 fn Desk.expect_outlook(self, model: Model, listed: [Text]) {
@@ -113,7 +125,7 @@ fn Desk.expect_outlook(self, model: Model, listed: [Text]) {
       "staying with {owner}"
     }
 
-    "#{id} {model.statuses[id].label}, {fate}: {@incident else ""}"
+    "#{id} {model.statuses[id].label}, {fate}{rests_on(model, id)}: {@incident else ""}"
   })
 }
 

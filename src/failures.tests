@@ -90,6 +90,7 @@ test "any change that meets a full disk is told so, changes nothing, and works o
     ("dee", "join db"),
     ("ann", "retract 4 wrong host"),
     ("ann", "action cy Page the vendor"),
+    ("ann", "link 5 4"),
     ("ann", "done 5"),
     ("ann", "drop 5 not needed"),
     ("ann", "take ops"),

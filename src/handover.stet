@@ -83,7 +83,7 @@ fn Incident.confirm(edit self, by: Name, role: Name) -> Handover {
   changed = @next_entry()
   for id, edit item in @items {
     if completed.owners.get(id) is some(owner) {
-      item = Item { status: item.status, owner, changed, changed_by: by }
+      item = Item { ..item, owner, changed, changed_by: by }
     }
   }
 

@@ -10,6 +10,7 @@ import ./words { Name, Note }
 pub const commander: Name = "commander"
 pub const max_roles = 100
 pub const max_items = 5_000
+pub const max_links = 5
 
 pub type Incident {
   pub readonly title: Note,
@@ -205,6 +206,8 @@ pub fn Incident.apply(edit self, by: Name, change: Change) -> Handover? {
     :add_action(owner, _) => @add_item(by, :open_action, owner)
     :add_fix(_) => @add_item(by, :temporary_fix, by)
     :assign(id, owner) => @assign(by, id, owner)
+    :link(id, finding) => @link(by, id, finding)
+    :unlink(id, finding, _) => @unlink(by, id, finding)
     :finish_action(id, _) => @end_item(by, id, :open_action, :done_action, :not_an_action)
     :drop_action(id, _) => @end_item(by, id, :open_action, :dropped_action, :not_an_action)
     :remove_fix(id, _) => @end_item(by, id, :temporary_fix, :removed_fix, :not_a_fix)
@@ -222,6 +225,8 @@ pub fn Incident.apply(edit self, by: Name, change: Change) -> Handover? {
 spec fn is_named(id: ItemId, change: Change) -> Bool {
   change is :retract(named, _)
       | :assign(named, _)
+      | :link(named, _)
+      | :unlink(named, _, _)
       | :finish_action(named, _)
       | :drop_action(named, _)
       | :remove_fix(named, _)
@@ -322,12 +327,17 @@ fn Incident.add_item(edit self, by: Name, status: Status, owner: Name?) {
   @items[id] = Item { status, owner, changed: id, changed_by: by }
 }
 
-fn Incident.assign(edit self, by: Name, id: ItemId, owner: Name) {
+fn Incident.open_item(self, id: ItemId) -> Item {
   item = @items.get(id) else fail Rejection.not_open
   if not item.status.is_open { fail Rejection.not_open }
+  item
+}
+
+fn Incident.assign(edit self, by: Name, id: ItemId, owner: Name) {
+  item = @open_item(id)
   if item.owner == owner { fail Rejection.already_owner }
   @check_responder(owner)
-  @items[id] = Item { status: item.status, owner, changed: @next_entry(), changed_by: by }
+  @items[id] = Item { ..item, owner, changed: @next_entry(), changed_by: by }
 }
 
 fn Incident.end_item(
@@ -339,12 +349,40 @@ fn Incident.end_item(
   otherwise: Rejection,
 ) {
   if @items.get(id)?.status != from { fail otherwise }
-  @items[id] = Item { status: to, owner: none, changed: @next_entry(), changed_by: by }
+  @items[id] = Item {
+    status: to,
+    owner: none,
+    changed: @next_entry(),
+    changed_by: by,
+    rests_on: [],
+  }
 }
 
 // Returns the ids in the order that their items were recorded.
 pub fn Incident.items_where(self, is_wanted: fn(Item) -> Bool) -> List<ItemId> {
   @items.filter_map((id, item) => if is_wanted(item) { id } else { none })
+}
+
+// ## Links
+
+fn Incident.link(edit self, by: Name, id: ItemId, finding: ItemId) {
+  item = @open_item(id)
+  if @items.get(finding)?.status is not some(:finding | :retracted) { fail Rejection.not_a_finding }
+  if item.rests_on.has(finding) { fail Rejection.already_linked }
+  if item.rests_on.size >= max_links { fail Rejection.too_many_links }
+  rests_on = item.rests_on + [finding]
+  @items[id] = Item { ..item, rests_on, changed: @next_entry(), changed_by: by }
+}
+
+fn Incident.unlink(edit self, by: Name, id: ItemId, finding: ItemId) {
+  item = @open_item(id)
+  if not item.rests_on.has(finding) { fail Rejection.not_linked }
+  rests_on = item.rests_on.filter(other => other != finding)
+  @items[id] = Item { ..item, rests_on, changed: @next_entry(), changed_by: by }
+}
+
+pub fn Incident.is_retracted(self, finding: ItemId) -> Bool {
+  @items.get(finding)?.status == :retracted
 }
 
 // ## Reading

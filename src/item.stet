@@ -1,6 +1,6 @@
 // The things that responders keep track of. An item's text stays in the record, so that an incident
 // is small enough to be saved whole at each change.
-import ./change { EntryNumber }
+import ./change { EntryNumber, ItemId }
 import ./words { Name }
 
 pub table Status | label: Str          | is_open: Bool {
@@ -19,4 +19,5 @@ pub data Item {
   owner: Name?,
   changed: EntryNumber,  // The entry that changed it last.
   changed_by: Name,
+  rests_on: List<ItemId> = [],  // The findings that an open item is linked to.
 } where status.is_open == (owner is not none)

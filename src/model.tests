@@ -20,6 +20,7 @@ pub data Model {
   owners: Map<Int, Name> = Map(),  // Open actions and temporary fixes.
   statuses: Map<Int, Status> = Map(),
   changed: Map<Int, Int> = Map(),  // The entry that changed each item last.
+  links: Set<(Int, Int)> = Set(),  // An open item, and a finding that it rests on.
   offers: List<Offer> = [],
   unread: Set<(Name, Int)> = Set(),
   on_screen: Set<(Name, Int)> = Set(),  // In a briefing on that screen, and unchanged since.
@@ -50,6 +51,20 @@ pub fn Model.owned_by(self, person: Name) -> List<Int> {
 
 pub fn Model.with_status(self, status: Status) -> List<Int> {
   @statuses.keys().filter(id => @statuses[id] == status)
+}
+
+pub fn Model.findings_under(self, id: Int) -> List<Int> {
+  @links.keys().filter(link => link.0 == id).map(link => link.1).sorted()
+}
+
+fn Model.findings(self) -> List<Int> { @with_status(:finding) + @with_status(:retracted) }
+
+// Returns the first reason for which the ticket refuses this link.
+fn Model.link_refusal(self, id: Int, finding: Int) -> Rejection? {
+  if not @owners.has(id) { return :not_open }
+  if not @findings().has(finding) { return :not_a_finding }
+  if @links.has((id, finding)) { return :already_linked }
+  if @findings_under(id).size == 5 { :too_many_links } else { none }
 }
 
 pub fn Model.offer_to(self, person: Name) -> Offer? {
@@ -88,6 +103,8 @@ pub fn Model.allows(self, by: Name, change: Change) -> Bool {
     :add_action(owner, _) => not @is_closed and @present.has(owner)
     :retract(id, _) => @statuses.get(id) == :finding
     :assign(id, owner) => @owners.has(id) and @owners[id] != owner and @present.has(owner)
+    :link(id, finding) => @link_refusal(id, finding) is none
+    :unlink(id, finding, _) => @links.has((id, finding))
     :finish_action(id, _) | :drop_action(id, _) => @statuses.get(id) == :open_action
     :remove_fix(id, _) | :adopt_fix(id, _) => @statuses.get(id) == :temporary_fix
     :offer(role, to) => @holders.get(role) == by and @can_start(role, to)
@@ -128,7 +145,9 @@ pub fn Model.is_obstacle(self, by: Name, change: Change, reason: Rejection) -> B
     (:needs_commander, :release_role(role)) => role == "commander"
     (:not_a_responder, :add_action(to, _) | :assign(_, to) | :offer(_, to) | :decide(_, to)) =>
       not @present.has(to)
-    (:not_open, :assign(id, _)) => not @owners.has(id)
+    (:not_open, :assign(id, _) | :unlink(id, _, _)) => not @owners.has(id)
+    (:not_linked, :unlink(id, finding, _)) => @owners.has(id) and not @links.has((id, finding))
+    (_, :link(id, finding)) => @link_refusal(id, finding) == reason
     (:already_owner, :assign(id, owner)) => @owners.get(id) == owner
     (:not_a_finding, :retract(id, _)) => @statuses.get(id) != :finding
     (:not_an_action, :finish_action(id, _) | :drop_action(id, _)) =>
@@ -183,6 +202,14 @@ pub fn Model.record(edit self, by: Name, change: Change) {
     :add_action(owner, _) => @set_item(by, @latest, :open_action, owner)
     :add_fix(_) => @set_item(by, @latest, :temporary_fix, by)
     :assign(id, owner) => @set_item(by, id, @statuses[id], owner)
+    :link(id, finding) => {
+      @links.add((id, finding))
+      @touch(by, id)
+    }
+    :unlink(id, finding, _) => {
+      @links.swap_remove((id, finding))
+      @touch(by, id)
+    }
     :retract(id, _) => @set_item(by, id, :retracted, none)
     :finish_action(id, _) => @set_item(by, id, :done_action, none)
     :drop_action(id, _) => @set_item(by, id, :dropped_action, none)
@@ -206,6 +233,7 @@ pub fn Model.record(edit self, by: Name, change: Change) {
 fn Model.set_item(edit self, by: Name, id: Int, status: Status, owner: Name?) {
   @statuses[id] = status
   if owner is some(name) { @owners[id] = name } else { _ = @owners.swap_remove(id) }
+  @links.retain(link => @owners.has(link.0))
   @touch(by, id)
 }
 
@@ -221,6 +249,8 @@ pub fn random_change(edit rng: random.Rng, model: Model, by: Name) -> Change {
     if rng.below(4) == 0 { return :confirm(offer.role) }
     return :decide(ItemId(undecided else return :confirm(offer.role)), other)
   }
+
+  if rng.below(5) == 0 { return random_link_change(edit rng, model, id) }
 
   changes: List<Change> = [
     :open("again"),
@@ -245,4 +275,12 @@ pub fn random_change(edit rng: random.Rng, model: Model, by: Name) -> Change {
     :cancel(role),
   ]
   if rng.below(100) == 0 { :close } else { pick(edit rng, changes) }
+}
+
+// These mostly name an open item and a finding, or few would be accepted. `other` may be anything.
+pub fn random_link_change(edit rng: random.Rng, model: Model, other: ItemId) -> Change {
+  item = ItemId(pick(edit rng, model.owners.keys().first_items(3) + [other]))
+  finding = ItemId(pick(edit rng, model.findings() + [other]))
+  linked = ItemId(pick(edit rng, model.findings_under(item) + [other]))
+  if rng.below(4) == 0 { :unlink(item, linked, "x") } else { :link(item, finding) }
 }

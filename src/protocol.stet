@@ -34,6 +34,8 @@ pub const help = """
   action OWNER TEXT         record an action
   fix TEXT                  record a temporary fix, which you own
   assign N OWNER            give an open action or fix to somebody else
+  link N FINDING            say that an open action or fix rests on a finding
+  unlink N FINDING REASON   take that link away
   done N [NOTE]             finish an action
   drop N REASON             end an action that won't be carried out
   remove N [NOTE]           say that a fix has been taken out
@@ -76,6 +78,8 @@ pub fn parse(line: [u8]) -> Request {
     "action" => :change(:add_action(arguments.name(), arguments.note()))
     "fix" => :change(:add_fix(arguments.note()))
     "assign" => :change(:assign(arguments.number(), arguments.name()))
+    "link" => :change(:link(arguments.number(), arguments.number()))
+    "unlink" => :change(:unlink(arguments.number(), arguments.number(), arguments.note()))
     "done" => :change(:finish_action(arguments.number(), arguments.optional_note()))
     "drop" => :change(:drop_action(arguments.number(), arguments.note()))
     "remove" => :change(:remove_fix(arguments.number(), arguments.optional_note()))

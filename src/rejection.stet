@@ -24,6 +24,9 @@ pub table Rejection | message: Str {
   fixes_remain      | "remove or adopt each temporary fix first"
   closed            | "the incident is closed"
   not_a_finding     | "that isn't a finding that still stands"
+  already_linked    | "that item rests on that finding already"
+  too_many_links    | "an item rests on at most five findings"
+  not_linked        | "that item doesn't rest on that finding"
   not_shown         | "this console hasn't shown you that much; try brief"
   already_holder    | "you hold that role already"
   in_handover       | "another handover has to be confirmed or canceled first"

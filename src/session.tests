@@ -231,6 +231,8 @@ fn command(change: Change, by: Name, incident: Name) -> Text {
     :add_action(owner, _) => "action {owner} {incident}"
     :add_fix(_) => "fix {incident}"
     :assign(id, owner) => "assign {id} {owner}"
+    :link(id, finding) => "link {id} {finding}"
+    :unlink(id, finding, reason) => "unlink {id} {finding} {reason}"
     :finish_action(id, _) => "done {id}"
     :drop_action(id, reason) => "drop {id} {reason}"
     :remove_fix(id, _) => "remove {id}"

@@ -107,7 +107,7 @@ pub fn View.words_for(self, line: Line) -> Text {
   match line {
     :text(text) => text
     :item(id) => @item(id)
-    :outlook(id, fate) => "#{id} {@incident.items[id].status.label}, {fate}: {@text(id)}"
+    :outlook(id, fate) => @open_item(id, fate)
   }
 }
 
@@ -156,8 +156,7 @@ fn View.items_where(self, is_wanted: fn(Item) -> Bool) -> List<Line> {
 // An open item is shown with its owner, and any other with whoever changed it last.
 fn View.item(self, id: ItemId) -> Text {
   item = @incident.items[id]
-  heading = "#{id} {item.status.label}"
-  if item.owner is some(owner) { return "{heading}, owner {owner}: {@text(id)}" }
+  if item.owner is some(owner) { return @open_item(id, "owner {owner}") }
 
   last = @state.entry(@name, item.changed)
   note: Note? = match last.change {
@@ -166,7 +165,23 @@ fn View.item(self, id: ItemId) -> Text {
     else => none
   }
 
-  "{heading}, by {last.by}{aside(note)}: {@text(id)}"
+  "#{id} {item.status.label}, by {last.by}{aside(note)}: {@text(id)}"
+}
+
+// Every listing puts an open item into words here, so that none can leave out its findings.
+fn View.open_item(self, id: ItemId, ownership: Str) -> Text {
+  item = @incident.items[id]
+  "#{id} {item.status.label}, {ownership}{@describe_links(item)}: {@text(id)}"
+}
+
+fn View.describe_links(self, item: Item) -> Text {
+  if item.rests_on.is_empty() { return "" }
+
+  findings = item.rests_on.sorted().map(finding => {
+    if @incident.is_retracted(finding) { "#{finding} RETRACTED" } else { "#{finding}" }
+  })
+
+  " (rests on {findings.join(", ")})"
 }
 
 fn View.text(self, id: ItemId) -> Note {
@@ -240,6 +255,14 @@ pub fn View.event(self, number: EntryNumber) -> Text {
     :add_action(owner, text) => "recorded an action for {owner}: {text}"
     :add_fix(text) => "recorded a temporary fix: {text}"
     :assign(id, owner) => "assigned #{id} to {owner}: {@text(id)}"
+    :link(id, finding) => {
+      // A retracted finding never changes again, so this reads the same after a later retraction.
+      was_retracted = @incident.is_retracted(finding) and @incident.items[finding].changed < number
+      kind = if was_retracted { "RETRACTED finding" } else { "finding" }
+      "linked #{id} to {kind} #{finding}: {@text(id)}"
+    }
+    :unlink(id, finding, reason) =>
+      "unlinked #{id} from finding #{finding}{aside(reason)}: {@text(id)}"
     :finish_action(id, note) => "finished action #{id}{aside(note)}: {@text(id)}"
     :drop_action(id, reason) => "dropped action #{id}{aside(reason)}: {@text(id)}"
     :remove_fix(id, note) => "removed fix #{id}{aside(note)}: {@text(id)}"

@@ -29,5 +29,11 @@ server = start_server(NAMES, "64M")
 try:
     seen = sum(map(seen_by, NAMES), [])
     assert seen == (BEFORE / "seen.txt").read_text().splitlines(), "\n".join(seen)
+
+    ann = Console("ann")
+    ann.ask("join db")
+    assert ann.ask("link 6 4") == [
+        "ok #12 ann linked #6 to RETRACTED finding #4: Backups are paused"
+    ]
 finally:
     server.kill()

@@ -1,0 +1,84 @@
+// Links from open work to findings, and the doubt that a retraction puts that work in.
+import server/scenarios
+import ./console { ask, outcome, record, run, with_incident }
+
+with scenarios
+
+// Ann has recorded two findings (#4 and #5), an action for cy (#6) and a fix (#7).
+fn with_work(scenario: fn()) {
+  with_incident(() => {
+    run("ann", ["finding Disk is full on db-1", "finding Replica lags"])
+    run("ann", ["action cy Delete old WAL files", "fix Backups are paused"])
+    scenario()
+  })
+}
+
+// Returns the items that a reply lists.
+fn listed(connection: Str, line: Str) -> List<Text> {
+  ask(connection, line).lines().filter_map(each => "#{try each.strip_prefix("  #")}")
+}
+
+fn links_work_to_findings() {
+  expect ask("ann", "link 6 5") == "ok #8 ann linked #6 to finding #5: Delete old WAL files"
+  run("ann", ["link 6 4", "link 7 4"])
+  expect listed("ann", "status") == [
+    "#6 open action, owner cy (rests on #4, #5): Delete old WAL files",
+    "#7 temporary fix, owner ann (rests on #4): Backups are paused",
+  ]
+
+  for (line, code) in [
+    ("link 6 4", "already_linked"),
+    ("link 4 5", "not_open"),
+    ("link 6 7", "not_a_finding"),
+    ("unlink 7 5 no", "not_linked"),
+    ("drop 7 no", "not_an_action"),
+  ] {
+    expect outcome("ann", line) == code
+  }
+}
+
+test "work is linked to its findings" { with_work(links_work_to_findings) }
+
+test "unlinking takes a reason and just one link, and others have to read the item again" {
+  with_work(() => {
+    run("ann", ["link 6 4", "link #6 #5"])
+    run("bob", ["brief", "ack 9"])
+    for line in ["link 6", "link 6 4 why", "unlink 6 4"] {
+      expect outcome("cy", line) == "bad_arguments"
+    }
+
+    expect outcome("cy", "unlink 4 5 no") == "not_open"
+    expect ask("cy", "unlink 6 4 we need the space anyway")
+      == "ok #10 cy unlinked #6 from finding #4 (we need the space anyway): Delete old WAL files"
+    expect listed("bob", "brief")
+      == ["#6 open action, owner cy (rests on #5): Delete old WAL files"]
+  })
+}
+
+test "an item rests on five findings at once, and any other refusal comes before that limit" {
+  with_work(() => {
+    for _ in 8..=11 { run("ann", ["finding More"]) }
+    for finding in [4, 5, 8, 9, 10] { run("ann", ["link 6 {finding}"]) }
+    for (finding, code) in [(11, "too_many_links"), (10, "already_linked"), (7, "not_a_finding")] {
+      expect outcome("ann", "link 6 {finding}") == code
+    }
+
+    run("ann", ["unlink 6 8 unrelated", "link 6 11"])
+  })
+}
+
+test "a link's entry says whether its finding had been retracted by then" {
+  with_work(() => {
+    run("ann", ["link 6 4", "retract 4 wrong host", "link 7 4"])
+    expect record("bob")[7] == "ann linked #6 to finding #4: Delete old WAL files"
+    expect record("bob")[9] == "ann linked #7 to RETRACTED finding #4: Backups are paused"
+  })
+}
+
+test "help lists the commands for links and for dropping" {
+  with_incident(() => {
+    for usage in ["link N FINDING", "unlink N FINDING REASON", "drop N REASON"] {
+      expect ask("ann", "help").contains("\n  {usage} ")
+    }
+  })
+}
