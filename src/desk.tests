@@ -95,8 +95,7 @@ pub fn unread_retractions(model: Model, person: Name) -> List<Int> {
 
 // Each item's text is its incident's name.
 fn Desk.expect_items(self, model: Model, listed: [Text], ids: [Int]) {
-  expect listed.map(line => "{line.cut(',').0}")
-    == ids.map(id => "#{id} {model.statuses[id].label}")
+  expect listed.map(line => "{line.cut(',').0}") == ids.map(id => heading(model, id))
   for at, line in listed {
     expect line.ends_with(": {@incident else ""}")
     if model.owners.get(ids[at]) is some(owner) {
@@ -105,6 +104,10 @@ fn Desk.expect_items(self, model: Model, listed: [Text], ids: [Int]) {
       expect not line.contains("rests on")
     }
   }
+}
+
+fn heading(model: Model, id: Int) -> Text {
+  "#{id} {model.statuses[id].label}{if model.is_in_doubt(id) { " IN DOUBT" } else { "" }}"
 }
 
 fn rests_on(model: Model, id: Int) -> Text {
@@ -125,7 +128,7 @@ fn Desk.expect_outlook(self, model: Model, listed: [Text]) {
       "staying with {owner}"
     }
 
-    "#{id} {model.statuses[id].label}, {fate}{rests_on(model, id)}: {@incident else ""}"
+    "{heading(model, id)}, {fate}{rests_on(model, id)}: {@incident else ""}"
   })
 }
 

@@ -1,6 +1,7 @@
 // Links from open work to findings, and the doubt that a retraction puts that work in.
+import tasks
 import server/scenarios
-import ./console { ask, outcome, record, run, with_incident }
+import ./console { ask, outcome, reconnect, record, run, with_incident }
 
 with scenarios
 
@@ -72,6 +73,57 @@ test "a link's entry says whether its finding had been retracted by then" {
     run("ann", ["link 6 4", "retract 4 wrong host", "link 7 4"])
     expect record("bob")[7] == "ann linked #6 to finding #4: Delete old WAL files"
     expect record("bob")[9] == "ann linked #7 to RETRACTED finding #4: Backups are paused"
+  })
+}
+
+// Cy's action (#6) and ann's fix (#7) rest on a finding that bob has retracted (#10).
+fn with_doubt(scenario: fn()) {
+  with_work(() => {
+    run("ann", ["link 6 4", "link 7 4"])
+    run("bob", ["retract 4 wrong host"])
+    scenario()
+  })
+}
+
+test "work in doubt is marked in every list, whoever it's assigned to" {
+  with_doubt(() => {
+    action = "#6 open action IN DOUBT, owner bob (rests on #4 RETRACTED): Delete old WAL files"
+    fix = "#7 temporary fix IN DOUBT, owner ann (rests on #4 RETRACTED): Backups are paused"
+    run("cy", ["assign 6 bob"])
+    expect reconnect("bob").contains("db (open, commander ann, you own 1 item, 1 in doubt)")
+    expect listed("bob", "join db") == [action, fix]
+    expect listed("bob", "leave") == [action]
+    expect listed("ann", "close") == [fix]
+
+    run("ann", ["remove 7"])
+    expect listed("ann", "close") == [action]
+    expect listed("cy", "brief").last() == "#7 removed fix, by ann: Backups are paused"
+  })
+}
+
+test "work in doubt can't be adopted or finished without a note, and is told what it can be" {
+  with_doubt(() => {
+    for line in ["adopt 7 fine", "done 6"] {
+      reply = ask("ann", line)
+      expect reply.starts_with("error in_doubt: ")
+      for way_out in ["unlink", "remove", "drop", "note"] { expect reply.contains(way_out) }
+    }
+
+    expect outcome("ann", "done 7") == "not_an_action"
+    expect outcome("ann", "adopt 6 fine") == "not_a_fix"
+    run("ann", [each("done 6 it was done already", "drop 6 not needed", "remove 7")])
+  })
+}
+
+test "a fix that's adopted just as its finding is retracted is adopted first, or not at all" {
+  with_work(() => {
+    run("ann", ["link 7 4"])
+    (adoption, _) = simulate(only: [], () => {
+      tasks.all(() => outcome("ann", "adopt 7 fine"), () => run("bob", ["retract 4 wrong host"]))
+    })
+
+    is_first = record("cy")[8].starts_with("ann adopted")
+    expect adoption == if is_first { "ok" } else { "in_doubt" }
   })
 }
 

@@ -208,10 +208,16 @@ pub fn Incident.apply(edit self, by: Name, change: Change) -> Handover? {
     :assign(id, owner) => @assign(by, id, owner)
     :link(id, finding) => @link(by, id, finding)
     :unlink(id, finding, _) => @unlink(by, id, finding)
-    :finish_action(id, _) => @end_item(by, id, :open_action, :done_action, :not_an_action)
+    :finish_action(id, note) => {
+      if note is none { @check_no_doubt(id, :open_action) }
+      @end_item(by, id, :open_action, :done_action, :not_an_action)
+    }
     :drop_action(id, _) => @end_item(by, id, :open_action, :dropped_action, :not_an_action)
     :remove_fix(id, _) => @end_item(by, id, :temporary_fix, :removed_fix, :not_a_fix)
-    :adopt_fix(id, _) => @end_item(by, id, :temporary_fix, :adopted_fix, :not_a_fix)
+    :adopt_fix(id, _) => {
+      @check_no_doubt(id, :temporary_fix)
+      @end_item(by, id, :temporary_fix, :adopted_fix, :not_a_fix)
+    }
     :offer(role, newcomer) => @offer(by, role, newcomer)
     :take_over(role) => @begin_handover(role, by)
     :decide(id, owner) => @decide(by, id, owner)
@@ -363,7 +369,7 @@ pub fn Incident.items_where(self, is_wanted: fn(Item) -> Bool) -> List<ItemId> {
   @items.filter_map((id, item) => if is_wanted(item) { id } else { none })
 }
 
-// ## Links
+// ## Links and doubt
 
 fn Incident.link(edit self, by: Name, id: ItemId, finding: ItemId) {
   item = @open_item(id)
@@ -383,6 +389,17 @@ fn Incident.unlink(edit self, by: Name, id: ItemId, finding: ItemId) {
 
 pub fn Incident.is_retracted(self, finding: ItemId) -> Bool {
   @items.get(finding)?.status == :retracted
+}
+
+// This isn't stored, so it can't fall behind a retraction, a link or an unlink.
+pub fn Incident.is_in_doubt(self, item: Item) -> Bool {
+  item.rests_on.any(finding => @is_retracted(finding))
+}
+
+// An item with any other status is left for `end_item` to refuse, as the wrong kind.
+fn Incident.check_no_doubt(self, id: ItemId, status: Status) {
+  item = @items.get(id) else return
+  if item.status == status and @is_in_doubt(item) { fail Rejection.in_doubt }
 }
 
 // ## Reading

@@ -19,6 +19,7 @@ fn Model.expect_same(self, incident: Incident) {
   for id, item in incident.items {
     expect (item.status, item.owner) == (@statuses[id], @owners.get(id))
     expect item.rests_on.sorted().map(finding => Int(finding)) == @findings_under(id)
+    expect incident.is_in_doubt(item) == @is_in_doubt(id)
     for person in people {
       expect incident.is_unread(person, item) == @unread.has((person, id))
     }

@@ -57,7 +57,11 @@ pub fn Model.findings_under(self, id: Int) -> List<Int> {
   @links.keys().filter(link => link.0 == id).map(link => link.1).sorted()
 }
 
-fn Model.findings(self) -> List<Int> { @with_status(:finding) + @with_status(:retracted) }
+pub fn Model.is_in_doubt(self, id: Int) -> Bool {
+  @findings_under(id).any(finding => @statuses[finding] is :retracted)
+}
+
+pub fn Model.findings(self) -> List<Int> { @with_status(:finding) + @with_status(:retracted) }
 
 // Returns the first reason for which the ticket refuses this link.
 fn Model.link_refusal(self, id: Int, finding: Int) -> Rejection? {
@@ -105,8 +109,11 @@ pub fn Model.allows(self, by: Name, change: Change) -> Bool {
     :assign(id, owner) => @owners.has(id) and @owners[id] != owner and @present.has(owner)
     :link(id, finding) => @link_refusal(id, finding) is none
     :unlink(id, finding, _) => @links.has((id, finding))
-    :finish_action(id, _) | :drop_action(id, _) => @statuses.get(id) == :open_action
-    :remove_fix(id, _) | :adopt_fix(id, _) => @statuses.get(id) == :temporary_fix
+    :finish_action(id, note) =>
+      @statuses.get(id) == :open_action and (note is not none or not @is_in_doubt(id))
+    :drop_action(id, _) => @statuses.get(id) == :open_action
+    :remove_fix(id, _) => @statuses.get(id) == :temporary_fix
+    :adopt_fix(id, _) => @statuses.get(id) == :temporary_fix and not @is_in_doubt(id)
     :offer(role, to) => @holders.get(role) == by and @can_start(role, to)
     :take_over(role) => @can_start(role, by)
     else => false
@@ -153,6 +160,8 @@ pub fn Model.is_obstacle(self, by: Name, change: Change, reason: Rejection) -> B
     (:not_an_action, :finish_action(id, _) | :drop_action(id, _)) =>
       @statuses.get(id) != :open_action
     (:not_a_fix, :remove_fix(id, _) | :adopt_fix(id, _)) => @statuses.get(id) != :temporary_fix
+    (:in_doubt, :finish_action(id, none)) => @statuses.get(id) == :open_action and @is_in_doubt(id)
+    (:in_doubt, :adopt_fix(id, _)) => @statuses.get(id) == :temporary_fix and @is_in_doubt(id)
     (:already_holder, :offer(role, to)) => @holders.get(role) == to
     (:already_holder, :take_over(role)) => @holders.get(role) == by
     (:in_handover, :release_role(role)) => @offers.any(other => other.role == role)
@@ -265,6 +274,7 @@ pub fn random_change(edit rng: random.Rng, model: Model, by: Name) -> Change {
     :add_fix("x"),
     :assign(id, other),
     :finish_action(id, none),
+    :finish_action(id, "x"),
     :drop_action(id, "x"),
     :remove_fix(id, none),
     :adopt_fix(id, "x"),
@@ -278,7 +288,7 @@ pub fn random_change(edit rng: random.Rng, model: Model, by: Name) -> Change {
 }
 
 // These mostly name an open item and a finding, or few would be accepted. `other` may be anything.
-pub fn random_link_change(edit rng: random.Rng, model: Model, other: ItemId) -> Change {
+fn random_link_change(edit rng: random.Rng, model: Model, other: ItemId) -> Change {
   item = ItemId(pick(edit rng, model.owners.keys().first_items(3) + [other]))
   finding = ItemId(pick(edit rng, model.findings() + [other]))
   linked = ItemId(pick(edit rng, model.findings_under(item) + [other]))

@@ -27,6 +27,7 @@ pub table Rejection | message: Str {
   already_linked    | "that item rests on that finding already"
   too_many_links    | "an item rests on at most five findings"
   not_linked        | "that item doesn't rest on that finding"
+  in_doubt          | "that rests on a retracted finding; unlink it with a reason, remove a fix, or end an action with drop or with done and a note"
   not_shown         | "this console hasn't shown you that much; try brief"
   already_holder    | "you hold that role already"
   in_handover       | "another handover has to be confirmed or canceled first"

@@ -29,6 +29,7 @@ type Sight =
   | resumed_read_back
   | alert
   | alert_before_joining
+  | doubt_at_sign_in
 
 type Room {
   rng: random.Rng,
@@ -138,7 +139,8 @@ fn Room.join(edit self, at: Int, incident: Name) {
   @listen_to_newcomers()
 }
 
-// Signing in counts the unread retractions in each incident that the person was ever on.
+// Signing in counts the unread retractions in each incident that the person was ever on, and their
+// items that are in doubt.
 fn Room.sign_in(edit self, at: Int) {
   @look_away(at)
   desk = @desks[at]
@@ -150,6 +152,15 @@ fn Room.sign_in(edit self, at: Int) {
       expect summary.contains(", {count} unread retraction")
     } else {
       expect not summary.contains("retraction")
+    }
+
+    doubted = model.owned_by(desk.person).count(id => model.is_in_doubt(id))
+    if doubted > 0 {
+      owned = model.owned_by(desk.person).size.with_noun("item", "items")
+      expect summary.contains(", you own {owned}, {doubted} in doubt")
+      @sights.push(:doubt_at_sign_in)
+    } else {
+      expect not summary.contains("doubt")
     }
   }
 }
@@ -211,11 +222,19 @@ fn Room.step(edit self) {
     }
     45..=52 =>
       @change(at, :retract(ItemId(pick(edit @rng, model.with_status(:finding) + [1])), "x"))
+    53..=56 => @cast_doubt(at, model)
     else => match random_change(edit @rng, model, desk.person) {
       :join => @join(at, incident)
       change => @change(at, change)
     }
   }
+}
+
+// Links some open work to one finding, and retracts that if it still stands.
+fn Room.cast_doubt(edit self, at: Int, model: Model) {
+  finding = ItemId(pick(edit @rng, model.findings() + [1]))
+  for id in model.owners.keys().last_items(2) { @change(at, :link(ItemId(id), finding)) }
+  @change(at, :retract(finding, "x"))
 }
 
 fn command(change: Change, by: Name, incident: Name) -> Text {
@@ -233,7 +252,7 @@ fn command(change: Change, by: Name, incident: Name) -> Text {
     :assign(id, owner) => "assign {id} {owner}"
     :link(id, finding) => "link {id} {finding}"
     :unlink(id, finding, reason) => "unlink {id} {finding} {reason}"
-    :finish_action(id, _) => "done {id}"
+    :finish_action(id, note) => "done {id} {note else ""}"
     :drop_action(id, reason) => "drop {id} {reason}"
     :remove_fix(id, _) => "remove {id}"
     :adopt_fix(id, note) => "adopt {id} {note}"

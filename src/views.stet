@@ -51,6 +51,9 @@ fn reminders(incident: Incident, reader: Name) -> List<Text> {
   owned = incident.items.count((_, item) => item.owner == reader)
   if owned > 0 { found.push("you own {owned.with_noun("item", "items")}") }
 
+  doubted = incident.items.count((_, item) => incident.is_in_doubt(item) and item.owner == reader)
+  if doubted > 0 { found.push("{doubted} in doubt") }
+
   retractions = incident.items.count((_, item) => is_unread_retraction(incident, reader, item))
   if retractions > 0 {
     found.push(retractions.with_noun("unread retraction", "unread retractions"))
@@ -168,10 +171,11 @@ fn View.item(self, id: ItemId) -> Text {
   "#{id} {item.status.label}, by {last.by}{aside(note)}: {@text(id)}"
 }
 
-// Every listing puts an open item into words here, so that none can leave out its findings.
+// Every listing puts an open item into words here, so that none can leave out its doubt.
 fn View.open_item(self, id: ItemId, ownership: Str) -> Text {
   item = @incident.items[id]
-  "#{id} {item.status.label}, {ownership}{@describe_links(item)}: {@text(id)}"
+  doubt = if @incident.is_in_doubt(item) { " IN DOUBT" } else { "" }
+  "#{id} {item.status.label}{doubt}, {ownership}{@describe_links(item)}: {@text(id)}"
 }
 
 fn View.describe_links(self, item: Item) -> Text {
