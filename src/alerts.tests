@@ -1,21 +1,10 @@
 // What a console is told of its person's other incidents.
 import random
 import server/scenarios
-import ./console { ask, outcome, receive, reconnect, run, send, token, with_incident }
+import ./console { ask, heard, outcome, receive, reconnect, run, send, token, with_incident }
 import ./model { pick }
 
 with scenarios
-
-// Returns each line that has arrived, with TIME in place of an entry's time.
-fn heard(connection: Str) -> List<Text> {
-  receive(connection).lines().map(line => without_time(line))
-}
-
-fn without_time(line: Str) -> Text {
-  line.words()
-    .map(word => if word.size == 20 and word.ends_with("Z") { "TIME" } else { word })
-    .join(" ")
-}
 
 // Bob has read ann's finding on db (#4), and then opened cdn.
 fn with_bob_elsewhere(scenario: fn()) {

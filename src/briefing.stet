@@ -20,8 +20,8 @@ pub fn Briefing.instruction(self) -> Text {
   "{@items.size} of {@unread} unread; once you've read this: ack {@through}"
 }
 
-// The oldest changes come first. A handover changes many items in one entry, and a page runs long
-// rather than split them.
+// The oldest changes come first. A handover or a retraction changes many items in one entry, and a
+// page runs long rather than split them.
 pub fn next_page(incident: Incident, reader: Name) -> Briefing {
   // The page has exactly the items that acknowledging it would mark as read.
   claim every id, item in incident.items {

@@ -97,3 +97,21 @@ test "a page runs long to keep a handover's items together, and the next change 
   page = next_page(incident, "ann")
   expect (page.items.size, page.through, page.unread) == (30, confirmed, 31)
 }
+
+test "a page runs long to keep a retraction's items together, and the next change waits" {
+  var incident = Incident("Down", "ann")
+  _ = incident.apply("ann", :add_finding("x"))
+  for _ in 0..30 {
+    _ = incident.apply("ann", :add_fix("x"))
+    _ = incident.apply("ann", :link(incident.latest, 2))
+  }
+
+  _ = incident.apply("ann", :retract(2, "x"))
+  retracted = incident.latest
+  _ = incident.apply("ann", :add_finding("x"))
+
+  for (reader, shown, unread) in [("ann", 30, 30), ("bob", 31, 32)] {
+    page = next_page(incident, reader)
+    expect (page.items.size, page.through, page.unread) == (shown, retracted, unread)
+  }
+}

@@ -42,4 +42,5 @@ pub data Entry {
   by: Name,
   change: Change,
   completed: Handover? = none,  // What changed hands, if the change confirmed a handover.
+  doubted: List<ItemId> = [],   // What rested on the finding, if the change was a retraction.
 }

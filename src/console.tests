@@ -24,6 +24,17 @@ pub fn receive(connection: Str) -> Text {
   write_bytes(connection, "", 1s).bytes().utf8_lossy().trim_end()
 }
 
+// Returns each line that has arrived, with TIME in place of an entry's time.
+pub fn heard(connection: Str) -> List<Text> {
+  receive(connection).lines().map(line => without_time(line))
+}
+
+fn without_time(line: Str) -> Text {
+  line.words()
+    .map(word => if word.size == 20 and word.ends_with("Z") { "TIME" } else { word })
+    .join(" ")
+}
+
 // Sends a line, and returns "ok" or the error's code. It's empty if there was no reply.
 pub fn outcome(connection: Str, line: Str) -> Text {
   for reply in send(connection, line).lines() {

@@ -1,7 +1,9 @@
 // Links from open work to findings, and the doubt that a retraction puts that work in.
 import tasks
 import server/scenarios
-import ./console { ask, outcome, reconnect, record, run, with_incident }
+import ./console {
+  ask, heard, outcome, prompt, receive, reconnect, record, run, send, with_incident,
+}
 
 with scenarios
 
@@ -17,6 +19,10 @@ fn with_work(scenario: fn()) {
 // Returns the items that a reply lists.
 fn listed(connection: Str, line: Str) -> List<Text> {
   ask(connection, line).lines().filter_map(each => "#{try each.strip_prefix("  #")}")
+}
+
+fn briefed_on(connection: Str) -> List<Text> {
+  listed(connection, "brief").map(line => "{line.cut(' ').0}")
 }
 
 fn links_work_to_findings() {
@@ -38,7 +44,120 @@ fn links_work_to_findings() {
   }
 }
 
-test "work is linked to its findings" { with_work(links_work_to_findings) }
+fn retraction_reaches_everyone() {
+  for name in ["bob", "cy"] { run(name, ["brief", "ack 10"]) }
+  run("cy", ["open cdn Images are slow"])
+
+  event = "bob RETRACTED finding #4 (that was a staging host), putting #6, #7 in doubt: "
+    + "Disk is full on db-1"
+  expect ask("bob", "retract 4 that was a staging host") == "ok #11 {event}"
+  expect heard("cy") == ["* db #11 TIME {event}"]
+  expect ask("cy", "incidents")
+    .contains("db (open, commander ann, you own 1 item, 1 in doubt, 1 unread retraction)")
+
+  run("cy", ["join db"])
+  expect briefed_on("cy") == ["#4", "#6", "#7"]
+  expect briefed_on("bob") == ["#6", "#7"]
+}
+
+fn read_back_shows_doubt() {
+  expect outcome("ann", "adopt 7 fine") == "in_doubt"
+  expect outcome("cy", "done 6") == "in_doubt"
+
+  run("ann", ["handover commander bob"])
+  _ = receive("bob")
+  expect prompt(send("bob", "ack 12")) == """
+    read-back of commander from ann
+    #7 temporary fix IN DOUBT, owner ann (rests on #4 RETRACTED): Backups are paused
+    1 item left to decide: accept 7, or reassign 7 OWNER
+    """
+  expect outcome("bob", "unlink 7 4 no") == "in_read_back"
+  expect prompt(send("bob", "accept 7")) == """
+    read-back of commander from ann
+    #6 open action IN DOUBT, staying with cy (rests on #4 RETRACTED, #5): Delete old WAL files
+    #7 temporary fix IN DOUBT, going to bob (rests on #4 RETRACTED): Backups are paused
+    nothing else is open: confirm commander, or cancel commander
+    """
+}
+
+fn doubt_outlasts_a_handover_and_a_restart() {
+  expect ask("ann", "retract 5 an old graph")
+    == "ok #14 ann RETRACTED finding #5 (an old graph), putting #6 in doubt: Replica lags"
+
+  action = "#6 open action IN DOUBT, owner cy (rests on #4 RETRACTED, #5 RETRACTED): "
+    + "Delete old WAL files"
+  _ = receive("bob")
+  reply = send("bob", "confirm commander")
+  expect reply.starts_with("error unread")
+  expect prompt(reply).lines()[1..3]
+    == ["#5 RETRACTED finding, by ann (an old graph): Replica lags", action]
+
+  run("bob", ["ack 14"])
+  expect ask("bob", "confirm commander") == "ok #15 bob took over commander from ann: #7 to bob"
+
+  scenarios.power_loss()
+  scenarios.start([])
+  for name in ["ann", "bob", "cy"] {
+    _ = reconnect(name)
+    run(name, ["join db"])
+  }
+
+  expect listed("ann", "status")
+    == [action, "#7 temporary fix IN DOUBT, owner bob (rests on #4 RETRACTED): Backups are paused"]
+}
+
+fn dropping_leaves_the_record_alone() {
+  expect ask("cy", "unlink 6 4 we need the space anyway").starts_with("ok #16 ")
+  expect listed("cy", "status")[0]
+    == "#6 open action IN DOUBT, owner cy (rests on #5 RETRACTED): Delete old WAL files"
+
+  expect ask("cy", "drop 6 not needed").starts_with("ok #17 ")
+  expect not ask("cy", "status").contains("#6")
+  expect listed("bob", "brief") == ["#6 dropped action, by cy (not needed): Delete old WAL files"]
+
+  entries = record("ann")
+  expect entries[10].contains(", putting #6, #7 in doubt: ")
+  expect entries[8] == "ann linked #6 to finding #4: Delete old WAL files"
+}
+
+fn retraction_names_ten_items() {
+  run("ann", ["open big Everything is down"])
+  for _ in 2..=7 { run("ann", ["finding Something"]) }
+  for _ in 8..=19 { run("ann", ["action ann Mend it"]) }
+  for id in 8..=19 { run("ann", ["link {id} 2"]) }
+  for finding in 3..=6 { run("ann", ["link 8 {finding}"]) }
+  expect outcome("ann", "link 8 7") == "too_many_links"
+  run("ann", ["done 9"])
+
+  ten = "#8, #10, #11, #12, #13, #14, #15, #16, #17, #18"
+  expect ask("ann", "retract 2 wrong")
+    == "ok #37 ann RETRACTED finding #2 (wrong), putting {ten} and 1 more in doubt: Something"
+  expect briefed_on("ann").join(", ") == "{ten}, #19"
+  expect ask("ann", "retract 7 wrong") == "ok #38 ann RETRACTED finding #7 (wrong): Something"
+}
+
+test "work stays in doubt from a retraction until it's ended or unlinked" {
+  with_work(() => {
+    links_work_to_findings()
+    retraction_reaches_everyone()
+    read_back_shows_doubt()
+    doubt_outlasts_a_handover_and_a_restart()
+    dropping_leaves_the_record_alone()
+    retraction_names_ten_items()
+  })
+}
+
+test "doubt that comes after a newcomer's decision has to be read, and leaves the decision" {
+  with_work(() => {
+    run("ann", ["link 7 4", "handover commander bob"])
+    run("bob", ["brief", "ack 9", "reassign 7 cy"])
+    run("cy", ["retract 4 wrong host"])
+    expect outcome("bob", "confirm commander") == "unread"
+
+    run("bob", ["ack 11"])
+    expect ask("bob", "confirm commander").ends_with(": #7 to cy")
+  })
+}
 
 test "unlinking takes a reason and just one link, and others have to read the item again" {
   with_work(() => {

@@ -56,6 +56,19 @@ test "whatever fails, a retraction that was saved is shown to somebody who had r
   })
 }
 
+test "whatever fails, a retraction is saved along with the doubt that it casts, or not at all" {
+  with_incident(() => {
+    run("ann", ["finding Disk is full", "fix Backups are paused", "link 5 4"])
+    reply = simulate(() => outcome("ann", "retract 4 wrong host"))
+
+    let_saves_finish()
+    is_marked = rejoin("ann").contains("#5 temporary fix IN DOUBT")
+    expect is_marked or reply != "ok"
+    expect is_marked == ask("ann", "log").contains("RETRACTED finding #4 (wrong host), putting #5")
+    expect is_marked == ask("ann", "brief").contains("#5")
+  })
+}
+
 test "a retraction that's still being saved when its reader rejoins is announced, and stays unread" {
   with_incident(() => {
     run("ann", ["finding Disk is full"])

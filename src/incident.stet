@@ -202,7 +202,7 @@ pub fn Incident.apply(edit self, by: Name, change: Change) -> Handover? {
     :take_role(role) => @take_role(by, role)
     :release_role(role) => @release_role(by, role)
     :add_finding(_) => @add_item(by, :finding, none)
-    :retract(id, _) => @end_item(by, id, :finding, :retracted, :not_a_finding)
+    :retract(id, _) => @retract(by, id)
     :add_action(owner, _) => @add_item(by, :open_action, owner)
     :add_fix(_) => @add_item(by, :temporary_fix, by)
     :assign(id, owner) => @assign(by, id, owner)
@@ -387,6 +387,21 @@ fn Incident.unlink(edit self, by: Name, id: ItemId, finding: ItemId) {
   @items[id] = Item { ..item, rests_on, changed: @next_entry(), changed_by: by }
 }
 
+// The work that rests on the finding changes in the same entry, so a page never splits it.
+fn Incident.retract(edit self, by: Name, finding: ItemId) {
+  @end_item(by, finding, :finding, :retracted, :not_a_finding)
+  changed = @latest
+  for _, edit item in @items {
+    if item.rests_on.has(finding) { item = Item { ..item, changed, changed_by: none } }
+  }
+}
+
+// Returns the items that rest on the finding that this change retracts, lowest first.
+pub fn Incident.doubted_by(self, change: Change) -> List<ItemId> {
+  :retract(finding, _) = change else return []
+  @items_where(item => item.rests_on.has(finding))
+}
+
 pub fn Incident.is_retracted(self, finding: ItemId) -> Bool {
   @items.get(finding)?.status == :retracted
 }
@@ -411,7 +426,8 @@ pub fn Incident.readers(self) -> List<Name> { @acknowledged.keys() }
 
 pub fn Incident.read_through(self, reader: Name) -> EntryNumber { @acknowledged.get(reader) else 0 }
 
-// Any change to an item makes it unread again, for everyone but the person who made the change.
+// Any change to an item makes it unread again, for everyone but the person who made the change. A
+// retraction that puts it in doubt makes no such exception.
 pub fn Incident.is_unread(self, reader: Name, item: Item) -> Bool {
   item.changed > @read_through(reader) and item.changed_by != reader
 }

@@ -53,6 +53,10 @@ fn run_against_model(seed: u64) -> Int {
 
         expect model.allows(by, change)
         model.record(by, change)
+        if change is :retract(id, _) {
+          expect incident.doubted_by(change).map(work => Int(work)) == model.work_on(id)
+        }
+
         handed_over += completed?.owners.size else 0
       }
     }

@@ -18,6 +18,6 @@ pub data Item {
   status: Status,
   owner: Name?,
   changed: EntryNumber,  // The entry that changed it last.
-  changed_by: Name,
+  changed_by: Name?,  // It's none if a retraction put it in doubt, since that's news to everyone.
   rests_on: List<ItemId> = [],  // The findings that an open item is linked to.
-} where status.is_open == (owner is not none)
+} where status.is_open == (owner is not none) and (status.is_open or rests_on.is_empty())

@@ -57,6 +57,10 @@ pub fn Model.findings_under(self, id: Int) -> List<Int> {
   @links.keys().filter(link => link.0 == id).map(link => link.1).sorted()
 }
 
+pub fn Model.work_on(self, finding: Int) -> List<Int> {
+  @owners.keys().filter(id => @links.has((id, finding))).sorted()
+}
+
 pub fn Model.is_in_doubt(self, id: Int) -> Bool {
   @findings_under(id).any(finding => @statuses[finding] is :retracted)
 }
@@ -219,7 +223,13 @@ pub fn Model.record(edit self, by: Name, change: Change) {
       @links.swap_remove((id, finding))
       @touch(by, id)
     }
-    :retract(id, _) => @set_item(by, id, :retracted, none)
+    :retract(id, _) => {
+      @set_item(by, id, :retracted, none)
+      for work in @work_on(id) {
+        @touch(by, work)
+        @unread.add((by, work))
+      }
+    }
     :finish_action(id, _) => @set_item(by, id, :done_action, none)
     :drop_action(id, _) => @set_item(by, id, :dropped_action, none)
     :remove_fix(id, _) => @set_item(by, id, :removed_fix, none)

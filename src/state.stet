@@ -2,7 +2,7 @@
 import server/saved_state
 import server/store
 import ./alerts { Alert, concerned }
-import ./change { Change, Entry, EntryNumber, Handover }
+import ./change { Change, Entry, EntryNumber, Handover, ItemId }
 import ./incident { Incident }
 import ./rejection { Rejection }
 import ./words { Name }
@@ -116,7 +116,7 @@ pub fn State.has_entry(self, name: Name, number: EntryNumber) -> Bool {
 // Makes a change and records it. Returns the number of its entry.
 pub fn State.apply(edit self, name: Name, by: Name, change: Change, at: Moment) -> EntryNumber {
   // It accepts just what the incident's rules do, and saves what they make of it. Its entry says
-  // who did what, and what changed hands.
+  // who did what, what changed hands and what was put in doubt.
   claim succeeds == (outcome_of((old @incidents).row(name), by, change) is not none)
   claim if succeeds {
     outcome_of((old @incidents).row(name), by, change) is some(outcome)
@@ -125,7 +125,7 @@ pub fn State.apply(edit self, name: Name, by: Name, change: Change, at: Moment) 
       and result == now.latest
       and identical(
         @record.row((name, result)),
-        some(Entry { at, by, change, completed: outcome.completed }),
+        some(Entry { at, by, change, completed: outcome.completed, doubted: outcome.doubted }),
       )
   }
 
@@ -146,7 +146,7 @@ pub fn State.apply(edit self, name: Name, by: Name, change: Change, at: Moment) 
   completed = incident.apply(by, change)
   people = concerned(before, by, change, completed)
   @add_alerts(people, Alert { incident: name, number: incident.latest })
-  @save(name, incident, Entry { at, by, change, completed })
+  @save(name, incident, Entry { at, by, change, completed, doubted: before.doubted_by(change) })
 }
 
 fn State.save(edit self, name: Name, take incident: Incident, take entry: Entry) -> EntryNumber {
@@ -172,7 +172,7 @@ pub fn State.alert(self, person: Name, index: Int) -> Alert? { @alerts.get((pers
 
 // ## Terms for the claims
 
-data Outcome { incident: Incident, completed: Handover? = none }
+data Outcome { incident: Incident, completed: Handover? = none, doubted: List<ItemId> = [] }
 
 // Returns none if the change is refused.
 fn outcome_of(row: Frozen<Incident>?, by: Name, change: Change) -> Outcome? {
@@ -183,7 +183,7 @@ fn outcome_of(row: Frozen<Incident>?, by: Name, change: Change) -> Outcome? {
 
   var incident = copy was.value
   completed = incident.apply(by, change) catch _ { return none }
-  Outcome { incident, completed }
+  Outcome { incident, completed, doubted: was.doubted_by(change) }
 }
 
 fn acknowledged(was: Incident, reader: Name, through: EntryNumber) -> Incident {

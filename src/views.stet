@@ -8,6 +8,8 @@ import ./rejection { Rejection }
 import ./state { State }
 import ./words { Name, Note }
 
+const max_named_items = 10  // In a retraction's entry.
+
 // With `live`, a closed incident is left out unless it still needs the reader.
 pub type Scope = all | live
 
@@ -255,7 +257,8 @@ pub fn View.event(self, number: EntryNumber) -> Text {
         "recorded a finding: {text}"
       }
     }
-    :retract(id, reason) => "RETRACTED finding #{id}{aside(reason)}: {@text(id)}"
+    :retract(id, reason) =>
+      "RETRACTED finding #{id}{aside(reason)}{describe_doubted(entry.doubted)}: {@text(id)}"
     :add_action(owner, text) => "recorded an action for {owner}: {text}"
     :add_fix(text) => "recorded a temporary fix: {text}"
     :assign(id, owner) => "assigned #{id} to {owner}: {@text(id)}"
@@ -281,6 +284,16 @@ pub fn View.event(self, number: EntryNumber) -> Text {
 
   "{entry.by} {deed}"
 }
+
+fn describe_doubted(ids: [ItemId]) -> Text {
+  if ids.is_empty() { return "" }
+
+  named = ids.first_items(max_named_items).map(id => "#{id}")
+  rest: Text = if ids.size > named.size { " and {ids.size - named.size} more" } else { "" }
+  ", putting {named.join(", ")}{rest} in doubt"
+}
+
+expect describe_doubted([1, 2, 3, 4, 5, 6, 7, 8, 9, 10]).ends_with(" #9, #10 in doubt")
 
 fn describe_completed(handover: Handover) -> Text {
   moves = handover.owners.keys().sorted().map(id => "#{id} to {handover.owners[id]}")
