@@ -63,7 +63,7 @@ Nothing changes hands before `confirm`. If bob is cut off, or the server restart
 | Read back | `accept N`, `reassign N OWNER`, `confirm ROLE`, `cancel ROLE` |
 | Finish | `close`, `leave`, `quit` |
 
-`help` explains each. A reply is any number of indented lines, and then `ok …` or `error CODE: …`. Lines that begin with `*` are news, and those with `>` are a read-back's prompt. Either can come at any time. News of another incident that you're on has its name first, as in `* db #5 …`. You get that for retractions, items that you're given and your own handovers, and `join` takes you there. If you get no reply, or `error maybe_saved`, look at `log` before you repeat a command.
+`help` explains each. A reply is any number of indented lines, and then `ok …` or `error CODE: …`. Lines that begin with `*` are news, and those with `>` are a read-back's prompt. Either can come at any time. News of another incident that you're on has its name first, as in `* db #5 …`. You get that for retractions, items that you're given, links from your items to retracted findings and your own handovers, and `join` takes you there. If you get no reply, or `error maybe_saved`, look at `log` before you repeat a command.
 
 ## What's proved
 These hold for the rules in src/incident.stet, src/handover.stet, src/briefing.stet and src/alerts.stet, whatever commands they're given.

@@ -17,6 +17,9 @@ pub fn concerned(before: Incident, by: Name, change: Change, completed: Handover
   people: List<Name> = match change {
     :retract(_, _) => before.responders.keys()
     :add_action(owner, _) | :assign(_, owner) => [owner]
+    :link(id, finding) if before.is_retracted(finding) => [
+      before.items[id].owner else panic("only an open item can be linked"),
+    ]
     :offer(_, newcomer) => [newcomer]
     :take_over(role) => [before.roles[role]]
     :confirm(_) => {

@@ -2,7 +2,7 @@
 import tasks
 import server/scenarios
 import ./console {
-  ask, heard, outcome, prompt, receive, reconnect, record, run, send, with_incident,
+  ask, heard, outcome, prompt, receive, reconnect, record, run, send, token, with_incident,
 }
 
 with scenarios
@@ -120,6 +120,20 @@ fn dropping_leaves_the_record_alone() {
   expect entries[8] == "ann linked #6 to finding #4: Delete old WAL files"
 }
 
+fn late_link_reaches_the_owner() {
+  run("bob", ["unlink 7 4 backups slow the failover"])
+  expect listed("bob", "status") == ["#7 temporary fix, owner bob: Backups are paused"]
+  run("bob", ["adopt 7 moved to the replica", "action cy Resize the disk", "close"])
+
+  run("cy", ["join cdn"])
+  run("bob", ["link 20 4"])
+  expect heard("cy") == ["* db #22 TIME bob linked #20 to RETRACTED finding #4: Resize the disk"]
+
+  run("cy", ["join db"])
+  expect outcome("cy", "done 20") == "in_doubt"
+  run("cy", ["done 20 it was done already"])
+}
+
 fn retraction_names_ten_items() {
   run("ann", ["open big Everything is down"])
   for _ in 2..=7 { run("ann", ["finding Something"]) }
@@ -143,6 +157,7 @@ test "work stays in doubt from a retraction until it's ended or unlinked" {
     read_back_shows_doubt()
     doubt_outlasts_a_handover_and_a_restart()
     dropping_leaves_the_record_alone()
+    late_link_reaches_the_owner()
     retraction_names_ten_items()
   })
 }
@@ -243,6 +258,16 @@ test "a fix that's adopted just as its finding is retracted is adopted first, or
 
     is_first = record("cy")[8].starts_with("ann adopted")
     expect adoption == if is_first { "ok" } else { "in_doubt" }
+  })
+}
+
+test "no other link, unlink or drop reaches somebody on another incident" {
+  with_doubt(() => {
+    run("cy", ["open cdn Images are slow"])
+    run("ann", ["link 6 5", "unlink 6 4 unrelated", "unlink 7 4 unrelated", "link 7 4"])
+    run("cy-2", ["login {token("cy")}", "join db", "link 6 4"])
+    run("ann", ["drop 6 not needed"])
+    expect heard("cy") == []
   })
 }
 

@@ -189,6 +189,7 @@ pub fn Model.concerns(self, person: Name, by: Name, change: Change) -> Bool {
   match change {
     :retract(_, _) => true
     :add_action(owner, _) | :assign(_, owner) => owner == person
+    :link(id, finding) => @owners[id] == person and @statuses[finding] is :retracted
     :offer(_, to) => to == person
     :take_over(role) => @holders[role] == person
     :cancel(role) =>

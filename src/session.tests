@@ -29,6 +29,7 @@ type Sight =
   | resumed_read_back
   | alert
   | alert_before_joining
+  | alert_of_link
   | doubt_at_sign_in
 
 type Room {
@@ -102,6 +103,7 @@ fn Room.owe_alerts(edit self, incident: Name, by: Name, change: Change) {
     if desk.incident != incident and model.concerns(desk.person, by, change) {
       desk.owed.push((incident, model.latest + 1))
       @sights.push(if desk.incident is none { :alert_before_joining } else { :alert })
+      if change is :link(_, _) { @sights.push(:alert_of_link) }
     }
   }
 }
@@ -222,7 +224,7 @@ fn Room.step(edit self) {
     }
     45..=52 =>
       @change(at, :retract(ItemId(pick(edit @rng, model.with_status(:finding) + [1])), "x"))
-    53..=56 => @cast_doubt(at, model)
+    53..=58 => @cast_doubt(at, model)
     else => match random_change(edit @rng, model, desk.person) {
       :join => @join(at, incident)
       change => @change(at, change)
@@ -230,11 +232,12 @@ fn Room.step(edit self) {
   }
 }
 
-// Links some open work to one finding, and retracts that if it still stands.
+// Links some open work to a finding before it's retracted, and some afterward.
 fn Room.cast_doubt(edit self, at: Int, model: Model) {
   finding = ItemId(pick(edit @rng, model.findings() + [1]))
-  for id in model.owners.keys().last_items(2) { @change(at, :link(ItemId(id), finding)) }
+  for id in model.owners.keys().last_items(1) { @change(at, :link(ItemId(id), finding)) }
   @change(at, :retract(finding, "x"))
+  for id in model.owners.keys().first_items(2) { @change(at, :link(ItemId(id), finding)) }
 }
 
 fn command(change: Change, by: Name, incident: Name) -> Text {
