@@ -9,7 +9,7 @@ const chunk_size = 32 << 10
 // alerts aren't, so their pieces hold only how far they've got.
 type Piece =
   | text(Text)
-  | listing(mark: Text, view: View, lines: Deque<Line>)
+  | listing(mark: Text, view: View, lines: List<Line>, next: Size)
   | entries(mark: Text, view: View, after: EntryNumber, last: EntryNumber)
   | incidents(IncidentList)
   | alerts(AlertList)
@@ -21,10 +21,9 @@ pub fn Output.new() -> Output { Output {} }
 pub fn Output.add_line(edit self, line: Str) { @pieces.push_back(:text("{line}\n")) }
 
 // Each line is sent after `mark`, and says what was true when `view` was made.
-pub fn Output.add_listing(edit self, mark: Str, view: View, lines: [Line]) {
-  var waiting = Deque<Line>()
-  for line in lines { waiting.push_back(line) }
-  @pieces.push_back(:listing(mark, view, waiting))
+// It keeps the caller's list, since a full server has no room for a copy of a long one.
+pub fn Output.add_listing(edit self, mark: Str, view: View, take lines: List<Line>) {
+  @pieces.push_back(:listing(mark, view, lines, 0))
 }
 
 pub fn Output.add_entries(edit self, mark: Str, view: View, after: EntryNumber, last: EntryNumber) {
@@ -42,7 +41,8 @@ pub fn Output.next_chunk(edit self) -> Text? {
   while chunk.size < chunk_size and not @pieces.is_empty() {
     match edit @pieces[0] {
       :text(text) => chunk.add(text)
-      :listing(mark, view, lines) => if lines.pop_front() is some(line) {
+      :listing(mark, view, lines, next) => if lines.get(next) is some(line) {
+        next += 1
         chunk.add("{mark}{view.words_for(line)}\n")
         continue
       }

@@ -83,7 +83,9 @@ fn describe_unconfirmed(may_be_saved: Bool, lacks_room: Bool) -> Text {
   "error server_full: nothing changed; whoever runs the server must give it more memory or disk"
 }
 
-fn Session.show(edit self, view: View, lines: [Line]) { @output.add_listing("  ", view, lines) }
+fn Session.show(edit self, view: View, take lines: List<Line>) {
+  @output.add_listing("  ", view, lines)
+}
 
 // Returns what follows "ok".
 fn Session.run(edit self, request: Request) -> Text {
@@ -115,8 +117,9 @@ fn Session.run(edit self, request: Request) -> Text {
     :findings => {
       view = @view()
       lines = view.findings()
+      count = lines.size
       @show(view, lines)
-      lines.size.with_noun("finding", "findings")
+      count.with_noun("finding", "findings")
     }
     :brief => @brief(@view())
     :acknowledge(through) => {
@@ -303,7 +306,8 @@ fn Session.prompt(edit self, view: View) {
     @output.add_listing("> ", view, lines)
   } else {
     page = @turn_page(view)
-    @output.add_listing("> ", view, views.briefing_lines(page) + [Line.text(page.instruction())])
+    @output.add_listing("> ", view, views.briefing_lines(page))
+    @output.add_line("> {page.instruction()}")
   }
 
   @prompted = due
