@@ -49,6 +49,19 @@ Bob's console switches to read-back mode. The lines with no mark are his, apart 
 
 Nothing changes hands before `confirm`. If bob is cut off, or the server restarts, ann keeps everything, and his next `join db` goes on from where he was.
 
+## Doubt
+An open action or temporary fix can rest on up to five findings. While any of them is retracted, it's in doubt:
+
+    link 6 4
+    ok #8 ann linked #6 to finding #4: Delete old WAL files
+    retract 4 that was a staging host
+    ok #9 ann RETRACTED finding #4 (that was a staging host), putting #6 in doubt: Disk is full on db-1
+    brief
+      #6 open action IN DOUBT, owner cy (rests on #4 RETRACTED): Delete old WAL files
+    ok 1 of 1 unread; once you've read this: ack 9
+
+A fix in doubt can't be adopted, and an action in doubt can be done only with a note. You can `drop` the action or `remove` the fix. If the work is still right, `unlink` it and say why.
+
 ## Commands
 | To | Type |
 |-|-|
@@ -67,18 +80,19 @@ Nothing changes hands before `confirm`. If bob is cut off, or the server restart
 
 ## What's proved
 These hold for the rules in src/incident.stet, src/handover.stet, src/briefing.stet and src/alerts.stet, whatever commands they're given.
-- **Owners.** Every open action and temporary fix has exactly one owner, who is on the incident. No item is lost, and one changes only when a command names it or a handover is confirmed. Each command ends only its own kind of item, so an action has an owner until it's done. A refused change leaves the incident as it was.
+- **Owners.** Every open action and temporary fix has exactly one owner, who is on the incident. No item is lost, and its status, owner and findings change only when a command names it or a handover is confirmed. Each command ends only its own kind of item, so an action has an owner until it's done or dropped. A refused change leaves the incident as it was.
 - **Handovers.** One can be confirmed exactly when the newcomer has nothing unread, and has chosen a current responder for each of the outgoing person's open items. The role and those items then move together, as chosen, and nobody else's items do. Until that role is confirmed or canceled, no command ends the handover, and only its newcomer can change its decisions.
 - **Read-backs.** The next step is the briefing while anything is unread, then an item that still needs an owner, and a confirm exactly when one would work. From any point, a newcomer who follows those steps is never refused and ends up with the role, if nobody else acts meanwhile.
 - **Briefings.** A page has exactly the items that acknowledging it would mark as read, and its count of unread items is right. It has at least 25 items, or all that are unread, and only its last entry can make it longer.
 - **Retractions.** A retracted finding is unread for everyone but the person who retracted it, and stays so until they acknowledge that far. Whatever happens between a page and its acknowledgment, that marks as read only items that were on the page and haven't changed since.
-- **Who is told.** If a change retracts a finding, gives a responder an item, or begins or ends a handover of theirs, they're among those chosen to hear of it wherever they are. Whoever made the change never is. That nobody else is chosen, and that the news arrives, are only tested.
+- **Doubt.** An item that rests on a retracted finding is in doubt, and stays so until it ends or that link is taken away with a reason. Meanwhile it's never adopted, and is done only with a note. Doubt stops no other way of ending it. An open item's findings change only by `link` and `unlink`, one at a time. A retraction makes all that rests on the finding unread for everyone, and changes no owner or decision. That each listing prints the mark is only tested.
+- **Who is told.** If a change retracts a finding, gives a responder an item, links an item of theirs to a retracted finding, or begins or ends a handover of theirs, they're among those chosen to hear of it wherever they are. Whoever made the change never is. That nobody else is chosen, and that the news arrives, are only tested.
 - **Closing.** A closed incident has no temporary fix, and a fix stops being temporary only by being removed or adopted.
 
 These hold for the way from a console to the saved data. They take the store and the library's check of a token on trust.
 - A session begins only after a valid token, under its owner's name, and keeps that name. The code that signs a client in can't read the saved data.
 - A session makes changes and acknowledgments only under its own name, and no other code makes any. It acknowledges only on its current incident, and no further than its own mark of how far it has briefed.
-- src/state.stet accepts a change exactly when the incident's rules do. It stores what those rules made of it, with one entry that says who did what. No other incident is touched.
+- src/state.stet accepts a change exactly when the incident's rules do. It stores what those rules made of it, with one entry that says who did what, and which items a retraction put in doubt. No other incident is touched.
 
 Four rules are proved for every command, and are also checked on every save, where nothing is saved if one is broken.
 - An entry in the record is never changed or removed.
@@ -93,6 +107,8 @@ The proofs stop at the console's text. So these are only tested:
 - That news of another incident reaches each console once and in order, and allows no `ack`.
 - That confirmed changes survive a crash, and that one which gets "nothing changed" wasn't saved.
 - That no command panics, which would end its console. The proofs are about calls that return.
+- When `link` and `unlink` are refused, including the limit of five.
+- That data from before there were links still opens, and reads the same.
 - Most of who may do what, and that valid commands are accepted. That's proved only for ending an item, deciding, confirming, acknowledging and closing.
 
-The tests compare the rules with a plain model. They also run five whole consoles against it on drawn steps, with long briefings, read-backs, two consoles for one person, moves between incidents, cuts and power failures. Others simulate races, crashes and a full disk, and run the built server with 5,000 items, with 100 consoles among 10,000 incidents, and with its memory full.
+The tests compare the rules with a plain model. They also run five whole consoles against it on drawn steps, with long briefings, read-backs, two consoles for one person, moves between incidents, cuts and power failures. Others simulate races, crashes and a full disk, and run the built server with 5,000 items, with 100 consoles among 10,000 incidents, and with its memory full. One puts 4,999 items in doubt at once, and slow/doubt.sh does that with five links on every item.

@@ -137,6 +137,7 @@ spec fn is_handed_over(
       after.items.get(id) is some(now)
         and if was.owner == completed.from {
           now.status == was.status
+            and now.rests_on == was.rests_on
             and now.owner == handover.owners.get(id)
             and now.owner == completed.owners.get(id)
         } else {

@@ -1,5 +1,5 @@
 // One incident, and the rules for changing it. Other modules can't write its fields.
-part handover
+part handover, proofs/doubt
 
 import server/store
 import ./change { Change, EntryNumber, Handover, ItemId }
@@ -72,10 +72,14 @@ pub fn Incident.apply(edit self, by: Name, change: Change) -> Handover? {
   claim if fails { identical(self, old self) }
   claim if succeeds { @latest == old @latest + 1 }
 
-  // No item is lost, and one changes only when a change names it or a handover is confirmed. So
-  // starting, deciding and canceling move nothing.
+  // No item is lost, and one changes only when a change names it, a handover is confirmed or a
+  // finding that it rests on is retracted. So starting, deciding and canceling move nothing.
   claim every id, was in old @items {
-    @items.get(id) is some(now) and (now == was or is_named(id, change) or change is :confirm(_))
+    @items.get(id) is some(now)
+      and (now == was
+        or is_named(id, change)
+        or change is :confirm(_)
+        or (change is :retract(finding, _) and is_put_in_doubt(was, now, finding)))
   }
 
   claim every role, holder in old @roles {
@@ -112,14 +116,17 @@ pub fn Incident.apply(edit self, by: Name, change: Change) -> Handover? {
     identical(self, Incident { ..old self, latest: @latest, handovers: @handovers })
   }
 
-  // **Items.** Each command ends only its own kind of item, and can always end that kind.
+  // **Items.** Each command ends only its own kind of item, and can always end that kind,
+  // unless doubt forbids it.
   claim if succeeds {
     every id, was in old @items {
       @items.get(id) is some(now) and is_status_as_asked(id, was.status, now.status, change)
     }
   }
 
-  claim if (old self).is_free_to_act(by) and (old self).names_its_own_kind(change) { succeeds }
+  claim if (old self).is_free_to_act(by) and (old self).names_its_own_kind(change) {
+    succeeds == not (old self).ignores_doubt(change)
+  }
 
   // An action has an owner until somebody says that it's done, or drops it.
   claim every id, was in old @items {
@@ -171,6 +178,24 @@ pub fn Incident.apply(edit self, by: Name, change: Change) -> Handover? {
   // No change takes a retraction back, or marks it as read.
   claim every id, was in old @items {
     if was.status is :retracted { @items.get(id) == was }
+  }
+
+  // **Doubt.** An item's findings change only by a link or an unlink, or when it ends.
+  claim if succeeds {
+    every id, was in old @items {
+      @items.get(id) is some(now) and are_links_as_asked(id, was, now, change)
+    }
+  }
+
+  claim every id, item in @items { (old @items).has(id) or item.rests_on.is_empty() }
+
+  // All the work that rests on a retracted finding has to be read again, even by whoever did that.
+  claim if succeeds and change is :retract(finding, _) {
+    every _, item in @items {
+      if item.rests_on.has(finding) {
+        item.changed == @latest and every reader: Name { @is_unread(reader, item) }
+      }
+    }
   }
 
   claim every reader: Name { @read_through(reader) == (old self).read_through(reader) }
@@ -250,6 +275,31 @@ spec fn is_status_as_asked(id: ItemId, was: Status, now: Status, change: Change)
     :adopt_fix(_, _) => was is :temporary_fix and now is :adopted_fix
     else => was is :open_action | :temporary_fix and now == was
   }
+}
+
+// Nothing about the item changes, apart from who has read it.
+spec fn is_put_in_doubt(was: Item, now: Item, finding: ItemId) -> Bool {
+  was.rests_on.has(finding)
+    and now.status == was.status
+    and now.owner == was.owner
+    and now.rests_on == was.rests_on
+}
+
+spec fn are_links_as_asked(id: ItemId, was: Item, now: Item, change: Change) -> Bool {
+  match change {
+    :link(named, finding) if named == id => now.rests_on == was.rests_on + [finding]
+    :unlink(named, finding, _) if named == id => every other: ItemId {
+      now.rests_on.has(other) == (was.rests_on.has(other) and other != finding)
+    }
+    else => now.rests_on == was.rests_on or not now.status.is_open
+  }
+}
+
+// The change would adopt an item in doubt, or finish one without saying why.
+spec fn Incident.ignores_doubt(self, change: Change) -> Bool {
+  change is :adopt_fix(id, _) | :finish_action(id, none)
+    and @items.get(id) is some(item)
+    and any finding in item.rests_on { @items.get(finding)?.status == :retracted }
 }
 
 spec fn Incident.is_free_to_act(self, name: Name) -> Bool {
@@ -398,6 +448,10 @@ fn Incident.retract(edit self, by: Name, finding: ItemId) {
 
 // Returns the items that rest on the finding that this change retracts, lowest first.
 pub fn Incident.doubted_by(self, change: Change) -> List<ItemId> {
+  claim every id, item in @items {
+    result.has(id) == (change is :retract(finding, _) and item.rests_on.has(finding))
+  }
+
   :retract(finding, _) = change else return []
   @items_where(item => item.rests_on.has(finding))
 }

@@ -20,15 +20,18 @@ pub fn alerts_reach_the_affected(
   // There is one step for each way of being affected.
   prove if has_new_retraction(before, incident) { is_told }
   prove if has_new_item(before, incident, person) { is_told }
+  prove if has_new_doubt(before, incident, person) { is_told }
   prove if has_other_handover(incident, before, person) { is_told }
   prove if has_other_handover(before, incident, person) { is_told }
   proof_only(is_told or not is_affected(before, incident, person))
 }
 
-// A finding was retracted, they got an item, or a handover of theirs began or ended.
+// A finding was retracted, they got an item, an item of theirs came to rest on a retracted finding,
+// or a handover of theirs began or ended.
 spec fn is_affected(before: Incident, after: Incident, person: Name) -> Bool {
   has_new_retraction(before, after)
     or has_new_item(before, after, person)
+    or has_new_doubt(before, after, person)
     or has_other_handover(after, before, person)
     or has_other_handover(before, after, person)
 }
@@ -41,6 +44,14 @@ spec fn has_new_retraction(before: Incident, after: Incident) -> Bool {
 
 spec fn has_new_item(before: Incident, after: Incident, person: Name) -> Bool {
   after.items.any((id, now) => now.owner == person and before.items.get(id)?.owner != person)
+}
+
+spec fn has_new_doubt(before: Incident, after: Incident, person: Name) -> Bool {
+  any id, now in after.items {
+    now.owner == person and before.items.get(id) is some(was) and any finding in now.rests_on {
+      not was.rests_on.has(finding) and before.items.get(finding)?.status == :retracted
+    }
+  }
 }
 
 // They're in a handover in `one` that isn't in `other`.
