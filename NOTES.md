@@ -1,9 +1,13 @@
 # Notes
 
 ## Open questions about the spec
-- **Should an entry that gives somebody an item say that it's in doubt?** Only listings mark doubt,
-  so the notice of an `assign` or a `confirm` doesn't, and the new owner sees it in their next
-  `brief`, `status` or `join`. The alternative is for those entries to name the doubt too.
+- **Should a fix be reopened on a closed incident?** `reopen` is meant to work there, but that would
+  leave a closed incident with a temporary fix, which rule 5 is there to prevent. So a fix gets
+  `closed`, and only an action can be reopened there. The alternatives are to open the incident
+  again along with the fix, or to have rule 5 hold only at the moment of closing.
+- **Who gets a reopened item whose last owner has left?** It's meant to go back to them, but rule 1
+  forbids that. So it gets `not_a_responder` until they join again. The alternative is to give it to
+  whoever reopens it.
 
 ## Rules that must always hold
 1. Every open action and temporary fix has exactly one owner, who is still on the incident.
@@ -22,16 +26,19 @@
 10. Open work that rests on a retracted finding is marked as in doubt wherever it's listed, until
     somebody ends it or gives a reason for unlinking it.
 11. No fix is adopted while it's in doubt.
+12. Ending an item and reopening it never clears its doubt.
+13. An entry that gives somebody an item in doubt says so.
 
 ## Other rules
 - Responders trust each other. Anyone with a token can open, join and read any incident. Anyone on
-  one can retract, assign, link, unlink, finish, drop, remove or adopt any item, start a takeover or
-  cancel a handover. The record says who did.
+  one can retract, assign, link, unlink, finish, drop, remove, adopt or reopen any item, start a
+  takeover or cancel a handover. The record says who did.
 - Whoever opens an incident is its commander. Only the commander can close it, and command can be
   handed over but not released. Any other role exists while somebody holds it.
 - An item or a role can be given only to somebody who has joined, and nobody can leave while they
   hold either. Losing a connection isn't leaving.
-- Somebody who is given an item by `action`, `assign` or `reassign` is told, but isn't asked.
+- Somebody who is given an item by `action`, `assign`, `reassign` or `reopen` is told, but isn't
+  asked.
 - A handover covers every open action and temporary fix that the outgoing person owns, even if they
   keep another role. Other people's open items are shown to the newcomer, but stay with their
   owners.
@@ -42,9 +49,10 @@
 - A read-back can be open on several consoles. What its newcomer does on one moves the prompt on
   all of them.
 - A decision can be changed until the handover is confirmed. It doesn't count while the person that
-  it names is off the incident.
-- A person has read only what they've acknowledged, or wrote themselves. Whoever assigns, links or
-  unlinks an item has read it, even if it's in doubt.
+  it names is off the incident. It outlasts its item's being ended and reopened, though the newcomer
+  has to read that item again.
+- A person has read only what they've acknowledged, or wrote themselves. Whoever assigns, links,
+  unlinks or reopens an item has read it, even if it's in doubt.
 - A retraction makes each open item that rests on that finding unread for everyone, including
   whoever retracted it. Its entry names the lowest ten of them and counts the rest, including any
   that were in doubt already, and reads the same ever after.
@@ -52,7 +60,17 @@
   is refused with the first that applies of `not_open`, `not_a_finding`, `already_linked` and
   `too_many_links`, and `unlink` with `not_open` and then `not_linked`.
 - A link's entry says RETRACTED only if the finding was already retracted when it was linked.
-- An item keeps its links through `assign`, handovers and restarts, and loses them when it ends.
+- An item keeps its links through `assign`, handovers and restarts. While it's ended, they aren't
+  shown, and a retraction neither names it nor makes it unread.
+- `reopen` makes a done or dropped action an open action again, and a removed or adopted fix a
+  temporary fix again, any number of times. It gets the owner and the links that it had when it last
+  ended, so it's in doubt if any of those findings is retracted by now.
+- `reopen` is refused with the first that applies of `not_ended`, `too_old` (it was ended before
+  there was a `reopen`), `closed` (a fix on a closed incident) and `not_a_responder` (its last owner
+  has left).
+- An `assign`, `confirm` or `reopen` entry puts ` (IN DOUBT)` after each item that it gives, if that
+  item is in doubt at that moment, and reads the same ever after. Entries from before there was a
+  `reopen` have no such mark.
 - `done` needs a note for an action in doubt. Doubt doesn't stop `drop`, `remove`, a confirm or a
   close, changes no owner and discards no read-back's decision.
 - `drop` ends an open action that won't be carried out, and nothing else.
@@ -62,10 +80,10 @@
 - Until a retraction is acknowledged, it's counted at each sign-in and shown at each `join`, even to
   somebody who had left.
 - A console is told at once of every entry on its own incident. Of its person's other incidents,
-  it's told just these, and only if somebody else made them: a retraction; an `action`, `assign` or
-  `confirm` that gives them an item; a `link` of their item to a retracted finding; and the start,
-  confirm or cancel of a handover in which they're the newcomer or the outgoing person. That
-  includes a console that has joined none.
+  it's told just these, and only if somebody else made them: a retraction; an `action`, `assign`,
+  `reopen` or `confirm` that gives them an item; a `link` of their item to a retracted finding; and
+  the start, confirm or cancel of a handover in which they're the newcomer or the outgoing person.
+  That includes a console that has joined none.
 - Who is told of an entry on another incident depends on who was on it when the entry was made.
   Those made before a console signed in aren't replayed. The rest reach it in each incident's order,
   however slowly it reads, but joining an incident stands in for those of it not yet sent.
@@ -74,8 +92,9 @@
 - To adopt a fix is to keep it for good, under the adopter's name. Accepting it in a handover
   doesn't.
 - Open actions don't stop an incident from closing. They stay open, and keep their owners.
-- A closed incident can't be reopened, and takes no new findings, actions or fixes. Everything else
-  still works there, including retractions, links, drops and handovers.
+- A closed incident can't be reopened, takes no new findings, actions or fixes, and lets no fix be
+  reopened. Everything else still works there, including retractions, links, drops, handovers and
+  reopening an action.
 - A name is 1 to 32 of a-z, 0-9, dot, dash and underscore, and may be typed in either case. Text is
   at most 1,000 bytes, and a line 4,096. An incident has at most 5,000 items and 100 roles.
 - The 5,000 include finished items, and an incident that has that many can't record a fix either.
