@@ -1,15 +1,17 @@
 #!/usr/bin/env python3
-"""Starts the built server on data that was written before items had links.
+"""Starts the built server on data that earlier builds wrote.
 
-before_links/ has that data, with a retraction, a fix and a read-back under way, and what the build
-that wrote it showed to each person. Don't make either again with a later build.
+Each folder has such data, and what the build that wrote it showed to each person. Don't make either
+again with a later build.
+- before_links/ has a retraction, a fix and a read-back under way.
+- before_reopen/ has ended and open work, and an `assign` and a `confirm` of items in doubt.
 """
+import shutil
 import tarfile
 from pathlib import Path
 
 from console import Console, start_server
 
-BEFORE = Path(__file__).parent / "before_links"
 NAMES = ["ann", "bob", "cy"]
 
 
@@ -22,18 +24,30 @@ def seen_by(name):
     return lines
 
 
-with tarfile.open(BEFORE / "data.tar.gz") as archive:
-    archive.extractall()
-
-server = start_server(NAMES, "64M")
-try:
-    seen = sum(map(seen_by, NAMES), [])
-    assert seen == (BEFORE / "seen.txt").read_text().splitlines(), "\n".join(seen)
-
-    ann = Console("ann")
-    ann.ask("join db")
+def before_links(ann):
     assert ann.ask("link 6 4") == [
         "ok #12 ann linked #6 to RETRACTED finding #4: Backups are paused"
     ]
-finally:
-    server.kill()
+
+
+def before_reopen(ann):
+    ann.ask("done 6 they're gone")
+
+
+for carry_on in [before_links, before_reopen]:
+    folder = Path(__file__).parent / carry_on.__name__
+    with tarfile.open(folder / "data.tar.gz") as archive:
+        archive.extractall()
+
+    server = start_server(NAMES, "64M")
+    try:
+        seen = sum(map(seen_by, NAMES), [])
+        assert seen == (folder / "seen.txt").read_text().splitlines(), "\n".join(seen)
+
+        ann = Console("ann")
+        ann.ask("join db")
+        carry_on(ann)
+    finally:
+        server.kill()
+        server.wait()
+    shutil.rmtree("data")
