@@ -17,6 +17,7 @@ pub fn concerned(before: Incident, by: Name, change: Change, completed: Handover
   people: List<Name> = match change {
     :retract(_, _) => before.responders.keys()
     :add_action(owner, _) | :assign(_, owner) => [owner]
+    :reopen(_, _) => [before.reopens_for(change) else panic("a reopened item has an owner")]
     :link(id, finding) if before.is_retracted(finding) => [
       before.items[id].owner else panic("only an open item can be linked"),
     ]

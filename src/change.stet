@@ -25,6 +25,7 @@ pub type Change =
   | drop_action(item: ItemId, reason: Note)
   | remove_fix(item: ItemId, note: Note?)
   | adopt_fix(item: ItemId, note: Note)
+  | reopen(item: ItemId, reason: Note)
   | offer(role: Name, newcomer: Name)
   | take_over(role: Name)  // The newcomer starts it, as when the holder can't be reached.
   | decide(item: ItemId, owner: Name)  // The newcomer accepts an item by naming themselves.
@@ -43,4 +44,5 @@ pub data Entry {
   change: Change,
   completed: Handover? = none,  // What changed hands, if the change confirmed a handover.
   doubted: List<ItemId> = [],   // What rested on the finding, if the change was a retraction.
+  reopened_for: Name? = none,   // Who got the item back, if the change reopened one.
 }

@@ -3,7 +3,7 @@ part handover, proofs/doubt
 
 import server/store
 import ./change { Change, EntryNumber, Handover, ItemId }
-import ./item { Item, Status }
+import ./item { Ending, Item, reopened, Status }
 import ./rejection { Rejection }
 import ./words { Name, Note }
 
@@ -243,6 +243,7 @@ pub fn Incident.apply(edit self, by: Name, change: Change) -> Handover? {
       @check_no_doubt(id, :temporary_fix)
       @end_item(by, id, :temporary_fix, :adopted_fix, :not_a_fix)
     }
+    :reopen(id, _) => @reopen(by, id)
     :offer(role, newcomer) => @offer(by, role, newcomer)
     :take_over(role) => @begin_handover(role, by)
     :decide(id, owner) => @decide(by, id, owner)
@@ -404,14 +405,41 @@ fn Incident.end_item(
   to: Status,
   otherwise: Rejection,
 ) {
-  if @items.get(id)?.status != from { fail otherwise }
+  item = @items.get(id) else fail otherwise
+  if item.status != from { fail otherwise }
+  ending = item.owner.map(owner => Frozen.of(Ending { owner, rests_on: copy item.rests_on }))
   @items[id] = Item {
     status: to,
     owner: none,
     changed: @next_entry(),
     changed_by: by,
     rests_on: [],
+    ending,
   }
+}
+
+fn Incident.reopen(edit self, by: Name, id: ItemId) {
+  item = @items.get(id) else fail Rejection.not_ended
+  status = reopened(item.status) else fail Rejection.not_ended
+  ending = item.ending else fail Rejection.too_old
+
+  // A closed incident has no temporary fix, and an open item's owner is on the incident.
+  if @is_closed and status is :temporary_fix { fail Rejection.closed }
+  @check_responder(ending.owner)
+  @items[id] = Item {
+    status,
+    owner: ending.owner,
+    changed: @next_entry(),
+    changed_by: by,
+    rests_on: ending.rests_on,
+    ending: none,
+  }
+}
+
+// Returns who gets an item back, if this incident accepts a change that reopens one.
+pub fn Incident.reopens_for(self, change: Change) -> Name? {
+  :reopen(id, _) = change else return none
+  @items.get(id)?.ending?.owner
 }
 
 // Returns the ids in the order that their items were recorded.

@@ -14,10 +14,24 @@ pub table Status | label: Str          | is_open: Bool {
   adopted_fix    | "adopted fix"       | false
 }
 
+// Returns what an ended action or fix becomes when it's reopened, and none for any other item.
+pub table reopened(status: Status) -> Status? {
+  :done_action or :dropped_action => :open_action
+  :removed_fix or :adopted_fix    => :temporary_fix
+  else                            => none
+}
+
+// What an action or a fix had when it ended, and gets back if it's reopened.
+pub data Ending { owner: Name, rests_on: List<ItemId> }
+
 pub data Item {
   status: Status,
   owner: Name?,
   changed: EntryNumber,  // The entry that changed it last.
   changed_by: Name?,  // It's none if a retraction put it in doubt, since that's news to everyone.
   rests_on: List<ItemId> = [],  // The findings that an open item is linked to.
+
+  // It's none unless the item has ended, and if that was before there was a `reopen`. Each change
+  // copies every item, so they share this.
+  ending: Frozen<Ending>? = none,
 } where status.is_open == (owner is not none) and (status.is_open or rests_on.is_empty())

@@ -19,8 +19,9 @@ pub data Model {
   holders: Map<Name, Name> = Map.of_pairs([("commander", "ann")]),
   owners: Map<Int, Name> = Map(),  // Open actions and temporary fixes.
   statuses: Map<Int, Status> = Map(),
-  changed: Map<Int, Int> = Map(),  // The entry that changed each item last.
-  links: Set<(Int, Int)> = Set(),  // An open item, and a finding that it rests on.
+  changed: Map<Int, Int> = Map(),       // The entry that changed each item last.
+  links: Set<(Int, Int)> = Set(),       // An item, and a finding that it rests on while it's open.
+  last_owners: Map<Int, Name> = Map(),  // It stays when an item ends.
   offers: List<Offer> = [],
   unread: Set<(Name, Int)> = Set(),
   on_screen: Set<(Name, Int)> = Set(),  // In a briefing on that screen, and unchanged since.
@@ -54,6 +55,7 @@ pub fn Model.with_status(self, status: Status) -> List<Int> {
 }
 
 pub fn Model.findings_under(self, id: Int) -> List<Int> {
+  if not @owners.has(id) { return [] }
   @links.keys().filter(link => link.0 == id).map(link => link.1).sorted()
 }
 
@@ -73,6 +75,19 @@ fn Model.link_refusal(self, id: Int, finding: Int) -> Rejection? {
   if not @findings().has(finding) { return :not_a_finding }
   if @links.has((id, finding)) { return :already_linked }
   if @findings_under(id).size == 5 { :too_many_links } else { none }
+}
+
+pub fn Model.ended(self) -> List<Int> { @last_owners.keys().filter(id => not @owners.has(id)) }
+
+fn Model.is_fix(self, id: Int) -> Bool {
+  @statuses[id] is :temporary_fix | :removed_fix | :adopted_fix
+}
+
+// Returns the first reason for which NOTES.md refuses to reopen this.
+fn Model.reopen_refusal(self, id: Int) -> Rejection? {
+  if not @ended().has(id) { return :not_ended }
+  if @is_closed and @is_fix(id) { return :closed }
+  if @present.has(@last_owners[id]) { none } else { :not_a_responder }
 }
 
 pub fn Model.offer_to(self, person: Name) -> Offer? {
@@ -112,12 +127,13 @@ pub fn Model.allows(self, by: Name, change: Change) -> Bool {
     :retract(id, _) => @statuses.get(id) == :finding
     :assign(id, owner) => @owners.has(id) and @owners[id] != owner and @present.has(owner)
     :link(id, finding) => @link_refusal(id, finding) is none
-    :unlink(id, finding, _) => @links.has((id, finding))
+    :unlink(id, finding, _) => @findings_under(id).has(finding)
     :finish_action(id, note) =>
       @statuses.get(id) == :open_action and (note is not none or not @is_in_doubt(id))
     :drop_action(id, _) => @statuses.get(id) == :open_action
     :remove_fix(id, _) => @statuses.get(id) == :temporary_fix
     :adopt_fix(id, _) => @statuses.get(id) == :temporary_fix and not @is_in_doubt(id)
+    :reopen(id, _) => @reopen_refusal(id) is none
     :offer(role, to) => @holders.get(role) == by and @can_start(role, to)
     :take_over(role) => @can_start(role, by)
     else => false
@@ -159,6 +175,7 @@ pub fn Model.is_obstacle(self, by: Name, change: Change, reason: Rejection) -> B
     (:not_open, :assign(id, _) | :unlink(id, _, _)) => not @owners.has(id)
     (:not_linked, :unlink(id, finding, _)) => @owners.has(id) and not @links.has((id, finding))
     (_, :link(id, finding)) => @link_refusal(id, finding) == reason
+    (_, :reopen(id, _)) => @reopen_refusal(id) == reason
     (:already_owner, :assign(id, owner)) => @owners.get(id) == owner
     (:not_a_finding, :retract(id, _)) => @statuses.get(id) != :finding
     (:not_an_action, :finish_action(id, _) | :drop_action(id, _)) =>
@@ -190,6 +207,7 @@ pub fn Model.concerns(self, person: Name, by: Name, change: Change) -> Bool {
     :retract(_, _) => true
     :add_action(owner, _) | :assign(_, owner) => owner == person
     :link(id, finding) => @owners[id] == person and @statuses[finding] is :retracted
+    :reopen(id, _) => @last_owners[id] == person
     :offer(_, to) => to == person
     :take_over(role) => @holders[role] == person
     :cancel(role) =>
@@ -235,6 +253,8 @@ pub fn Model.record(edit self, by: Name, change: Change) {
     :drop_action(id, _) => @set_item(by, id, :dropped_action, none)
     :remove_fix(id, _) => @set_item(by, id, :removed_fix, none)
     :adopt_fix(id, _) => @set_item(by, id, :adopted_fix, none)
+    :reopen(id, _) =>
+      @set_item(by, id, if @is_fix(id) { :temporary_fix } else { :open_action }, @last_owners[id])
     :offer(role, to) => @offers.push(Offer { role, from: @holders[role], to })
     :take_over(role) => @offers.push(Offer { role, from: @holders[role], to: by })
     :decide(id, owner) => for edit offer in @offers {
@@ -253,7 +273,7 @@ pub fn Model.record(edit self, by: Name, change: Change) {
 fn Model.set_item(edit self, by: Name, id: Int, status: Status, owner: Name?) {
   @statuses[id] = status
   if owner is some(name) { @owners[id] = name } else { _ = @owners.swap_remove(id) }
-  @links.retain(link => @owners.has(link.0))
+  if owner is some(name) { @last_owners[id] = name }
   @touch(by, id)
 }
 
@@ -289,6 +309,7 @@ pub fn random_change(edit rng: random.Rng, model: Model, by: Name) -> Change {
     :drop_action(id, "x"),
     :remove_fix(id, none),
     :adopt_fix(id, "x"),
+    :reopen(ItemId(pick(edit rng, model.ended() + [Int(id)])), "x"),
     :offer(role, other),
     :take_over(role),
     :decide(id, other),

@@ -40,6 +40,7 @@ pub const help = """
   drop N REASON             end an action that won't be carried out
   remove N [NOTE]           say that a fix has been taken out
   adopt N NOTE              keep a fix for good, under your name
+  reopen N REASON           give an ended action or fix back to its last owner
   handover ROLE NEWCOMER    offer a role, with all of your open items
   takeover ROLE             start a handover to you, if the holder can't be reached
   accept N                  in a read-back, say that you'll own an item
@@ -84,6 +85,7 @@ pub fn parse(line: [u8]) -> Request {
     "drop" => :change(:drop_action(arguments.number(), arguments.note()))
     "remove" => :change(:remove_fix(arguments.number(), arguments.optional_note()))
     "adopt" => :change(:adopt_fix(arguments.number(), arguments.note()))
+    "reopen" => :change(:reopen(arguments.number(), arguments.note()))
     "handover" => :change(:offer(arguments.name(), arguments.name()))
     "takeover" => :change(:take_over(arguments.name()))
     "accept" => :accept(arguments.number())

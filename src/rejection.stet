@@ -28,6 +28,8 @@ pub table Rejection | message: Str {
   too_many_links    | "an item rests on at most five findings"
   not_linked        | "that item doesn't rest on that finding"
   in_doubt          | "that rests on a retracted finding; unlink it with a reason, remove a fix, or end an action with drop or with done and a note"
+  not_ended         | "that isn't an action or a fix that has ended"
+  too_old           | "that was ended before items could be reopened"
   not_shown         | "this console hasn't shown you that much; try brief"
   already_holder    | "you hold that role already"
   in_handover       | "another handover has to be confirmed or canceled first"

@@ -30,6 +30,7 @@ type Sight =
   | alert
   | alert_before_joining
   | alert_of_link
+  | alert_of_reopen
   | doubt_at_sign_in
 
 type Room {
@@ -104,6 +105,7 @@ fn Room.owe_alerts(edit self, incident: Name, by: Name, change: Change) {
       desk.owed.push((incident, model.latest + 1))
       @sights.push(if desk.incident is none { :alert_before_joining } else { :alert })
       if change is :link(_, _) { @sights.push(:alert_of_link) }
+      if change is :reopen(_, _) { @sights.push(:alert_of_reopen) }
     }
   }
 }
@@ -225,6 +227,7 @@ fn Room.step(edit self) {
     45..=52 =>
       @change(at, :retract(ItemId(pick(edit @rng, model.with_status(:finding) + [1])), "x"))
     53..=58 => @cast_doubt(at, model)
+    59..=62 => @end_and_reopen(at, model)
     else => match random_change(edit @rng, model, desk.person) {
       :join => @join(at, incident)
       change => @change(at, change)
@@ -238,6 +241,14 @@ fn Room.cast_doubt(edit self, at: Int, model: Model) {
   for id in model.owners.keys().last_items(1) { @change(at, :link(ItemId(id), finding)) }
   @change(at, :retract(finding, "x"))
   for id in model.owners.keys().first_items(2) { @change(at, :link(ItemId(id), finding)) }
+}
+
+// Ends some open work, and reopens that or something that ended earlier.
+fn Room.end_and_reopen(edit self, at: Int, model: Model) {
+  id = ItemId(pick(edit @rng, model.owners.keys() + [1]))
+  is_fix = model.statuses.get(id) == :temporary_fix
+  @change(at, if is_fix { :remove_fix(id, none) } else { :drop_action(id, "x") })
+  @change(at, :reopen(ItemId(pick(edit @rng, model.ended() + [Int(id)])), "x"))
 }
 
 fn command(change: Change, by: Name, incident: Name) -> Text {
@@ -259,6 +270,7 @@ fn command(change: Change, by: Name, incident: Name) -> Text {
     :drop_action(id, reason) => "drop {id} {reason}"
     :remove_fix(id, _) => "remove {id}"
     :adopt_fix(id, note) => "adopt {id} {note}"
+    :reopen(id, reason) => "reopen {id} {reason}"
     :offer(role, newcomer) => "handover {role} {newcomer}"
     :take_over(role) => "takeover {role}"
     :decide(id, owner) => if owner == by { "accept {id}" } else { "reassign {id} {owner}" }
@@ -303,7 +315,7 @@ fn run_consoles(seed: u64, steps: Int) -> List<Sight> {
 test "consoles acknowledge only what they've shown, through pages, prompts, moves and cuts" {
   set_time_limit(120s)
   var sights = List<Sight>()
-  for seed in 0..10 { sights += run_consoles(u64(seed), 300) }
+  for seed in 0..14 { sights += run_consoles(u64(seed), 300) }
 
   // Or else the runs are too timid to show much.
   for sight in Sight.all {

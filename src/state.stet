@@ -146,7 +146,14 @@ pub fn State.apply(edit self, name: Name, by: Name, change: Change, at: Moment) 
   completed = incident.apply(by, change)
   people = concerned(before, by, change, completed)
   @add_alerts(people, Alert { incident: name, number: incident.latest })
-  @save(name, incident, Entry { at, by, change, completed, doubted: before.doubted_by(change) })
+  @save(name, incident, Entry {
+    at,
+    by,
+    change,
+    completed,
+    doubted: before.doubted_by(change),
+    reopened_for: before.reopens_for(change),
+  })
 }
 
 fn State.save(edit self, name: Name, take incident: Incident, take entry: Entry) -> EntryNumber {

@@ -274,6 +274,11 @@ pub fn View.event(self, number: EntryNumber) -> Text {
     :drop_action(id, reason) => "dropped action #{id}{aside(reason)}: {@text(id)}"
     :remove_fix(id, note) => "removed fix #{id}{aside(note)}: {@text(id)}"
     :adopt_fix(id, note) => "adopted fix #{id}{aside(note)}: {@text(id)}"
+    :reopen(id, reason) => {
+      kind = if @state.entry(@name, id).change is :add_fix(_) { "fix" } else { "action" }
+      owner = entry.reopened_for else panic("a reopen records its owner")
+      "reopened {kind} #{id} for {owner}{aside(reason)}: {@text(id)}"
+    }
     :offer(role, newcomer) => "began to hand over {role} to {newcomer}"
     :take_over(role) => "began to take over {role}, without an offer"
     :decide(id, owner) if owner == entry.by => "will accept #{id}: {@text(id)}"

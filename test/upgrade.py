@@ -31,7 +31,14 @@ def before_links(ann):
 
 
 def before_reopen(ann):
+    for ended in [5, 13]:
+        ann.ask(f"reopen {ended} wrong number", "error too_old: ")
+    ann.ask("reopen 4 it was right", "error not_ended: ")
+
     ann.ask("done 6 they're gone")
+    assert ann.ask("reopen 6 wrong number") == [
+        "ok #20 ann reopened action #6 for cy (wrong number): Delete old WAL files"
+    ]
 
 
 for carry_on in [before_links, before_reopen]:
