@@ -93,7 +93,8 @@ fn doubt_outlasts_a_handover_and_a_restart() {
     == ["#5 RETRACTED finding, by ann (an old graph): Replica lags", action]
 
   run("bob", ["ack 14"])
-  expect ask("bob", "confirm commander") == "ok #15 bob took over commander from ann: #7 to bob"
+  expect ask("bob", "confirm commander")
+    == "ok #15 bob took over commander from ann: #7 (IN DOUBT) to bob"
 
   scenarios.power_loss()
   scenarios.start([])
@@ -170,7 +171,7 @@ test "doubt that comes after a newcomer's decision has to be read, and leaves th
     expect outcome("bob", "confirm commander") == "unread"
 
     run("bob", ["ack 11"])
-    expect ask("bob", "confirm commander").ends_with(": #7 to cy")
+    expect ask("bob", "confirm commander").ends_with(": #7 (IN DOUBT) to cy")
   })
 }
 

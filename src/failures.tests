@@ -69,6 +69,19 @@ test "whatever fails, a retraction is saved along with the doubt that it casts, 
   })
 }
 
+test "whatever fails, an item is reopened with its owner, its doubt and its entry, or not at all" {
+  with_incident(() => {
+    run("ann", ["finding Disk is full", "fix Backups are paused", "link 5 4", "remove 5"])
+    run("ann", ["retract 4 wrong host"])
+    reply = simulate(() => outcome("bob", "reopen 5 still in place"))
+
+    let_saves_finish()
+    is_open = rejoin("cy").contains("#5 temporary fix IN DOUBT, owner ann")
+    expect is_open or reply != "ok"
+    expect is_open == ask("cy", "log").contains("bob reopened fix #5 (IN DOUBT) for ann")
+  })
+}
+
 test "a retraction that's still being saved when its reader rejoins is announced, and stays unread" {
   with_incident(() => {
     run("ann", ["finding Disk is full"])

@@ -484,6 +484,17 @@ pub fn Incident.doubted_by(self, change: Change) -> List<ItemId> {
   @items_where(item => item.rests_on.has(finding))
 }
 
+// Returns the items in doubt that a change gave to somebody, lowest first. This is the incident
+// after that change, and `completed` is what it returned.
+pub fn Incident.given_in_doubt(self, change: Change, completed: Handover?) -> List<ItemId> {
+  given: List<ItemId> = match change {
+    :assign(id, _) | :reopen(id, _) => [id]
+    else => (completed else return []).owners.keys().sorted()
+  }
+
+  given.filter(id => @is_in_doubt(@items[id]))
+}
+
 pub fn Incident.is_retracted(self, finding: ItemId) -> Bool {
   @items.get(finding)?.status == :retracted
 }

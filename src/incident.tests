@@ -52,6 +52,8 @@ fn run_against_model(seed: u64) -> Int {
         }
 
         expect model.allows(by, change)
+        expect incident.given_in_doubt(change, completed).map(id => Int(id))
+          == model.gives_in_doubt(by, change)
         model.record(by, change)
         if change is :retract(id, _) {
           expect incident.doubted_by(change).map(work => Int(work)) == model.work_on(id)

@@ -218,6 +218,17 @@ pub fn Model.concerns(self, person: Name, by: Name, change: Change) -> Bool {
   }
 }
 
+// Returns the items in doubt that a change that's about to be made gives to somebody.
+pub fn Model.gives_in_doubt(self, by: Name, change: Change) -> List<Int> {
+  given: List<Int> = match change {
+    :assign(id, _) | :reopen(id, _) => [id]
+    :confirm(_) => @owned_by((@offer_to(by) else panic("the model allowed it")).from)
+    else => []
+  }
+
+  given.sorted().filter(id => @with_status(:retracted).any(finding => @links.has((id, finding))))
+}
+
 pub fn Model.record(edit self, by: Name, change: Change) {
   @latest += 1
   match change {

@@ -1,7 +1,7 @@
-// Reopening an action or a fix that was ended by mistake.
+// Reopening an action or a fix that was ended by mistake, and entries that give an item in doubt.
 import tasks
 import server/scenarios
-import ./console { ask, heard, holdings, outcome, record, run, with_incident }
+import ./console { ask, heard, holdings, outcome, reconnect, record, run, with_incident }
 
 with scenarios
 
@@ -32,8 +32,92 @@ fn reopening_reaches_the_owner() {
   expect outcome("cy", "reopen 6") == "bad_arguments"
 }
 
-test "a reopened item goes back to its owner, with its links" {
-  with_linked_work(() => { reopening_reaches_the_owner() })
+fn a_fix_comes_back_in_doubt() {
+  run("bob", ["adopt 7 fine"])
+  expect ask("ann", "retract 5 an old graph")
+    == "ok #13 ann RETRACTED finding #5 (an old graph): Replica lags"
+  expect ask("bob", "reopen 7 too hasty")
+    == "ok #14 bob reopened fix #7 (IN DOUBT) for ann (too hasty): Backups are paused"
+  expect ask("bob", "status")
+    .contains("#7 temporary fix IN DOUBT, owner ann (rests on #5 RETRACTED): Backups are paused")
+  expect outcome("bob", "adopt 7 fine") == "in_doubt"
+  expect outcome("ann", "close") == "fixes_remain"
+}
+
+fn an_ending_outlasts_a_restart() {
+  expect ask("ann", "assign 7 cy") == "ok #15 ann assigned #7 (IN DOUBT) to cy: Backups are paused"
+  expect ask("ann", "assign 6 ann") == "ok #16 ann assigned #6 to ann: Delete old WAL files"
+  run("cy", ["remove 7", "drop 6 not needed"])
+
+  scenarios.power_loss()
+  scenarios.start([])
+  for name in ["ann", "bob", "cy"] {
+    _ = reconnect(name)
+    run(name, ["join db"])
+  }
+
+  expect ask("cy", "reopen 7 still in place")
+    == "ok #19 cy reopened fix #7 (IN DOUBT) for cy (still in place): Backups are paused"
+}
+
+fn a_read_back_takes_in_a_reopened_item() {
+  run("ann", ["handover commander bob"])
+  run("bob", ["brief", "ack 20"])
+  expect outcome("bob", "reopen 6 no") == "in_read_back"
+  expect ask("cy", "reopen 6 needed after all")
+    == "ok #21 cy reopened action #6 for ann (needed after all): Delete old WAL files"
+  expect ask("cy", "retract 4 that was a staging host").contains(", putting #6 in doubt: ")
+
+  run("bob", ["brief", "ack 22"])
+  expect outcome("bob", "confirm commander") == "undecided"
+  run("bob", ["accept 6"])
+  expect ask("bob", "confirm commander")
+    == "ok #24 bob took over commander from ann: #6 (IN DOUBT) to bob"
+}
+
+fn an_action_is_reopened_on_a_closed_incident() {
+  run("bob", ["unlink 6 4 we need the space anyway", "remove 7", "done 6", "close"])
+  expect ask("ann", "reopen 6 the files are still there")
+    == "ok #29 ann reopened action #6 for bob (the files are still there): Delete old WAL files"
+  expect ask("ann", "status").starts_with("  db (closed)")
+  expect ask("ann", "status").contains("#6 open action, owner bob: Delete old WAL files")
+
+  entries = record("ann")
+  expect [10, 11, 14, 15, 16, 21, 24].map(number => entries[number - 1]) == [
+    "bob finished action #6: Delete old WAL files",
+    "bob reopened action #6 for cy (wrong number): Delete old WAL files",
+    "bob reopened fix #7 (IN DOUBT) for ann (too hasty): Backups are paused",
+    "ann assigned #7 (IN DOUBT) to cy: Backups are paused",
+    "ann assigned #6 to ann: Delete old WAL files",
+    "cy reopened action #6 for ann (needed after all): Delete old WAL files",
+    "bob took over commander from ann: #6 (IN DOUBT) to bob",
+  ]
+}
+
+test "a reopened item goes back to its owner with its links, and the record says if it's in doubt" {
+  with_linked_work(() => {
+    reopening_reaches_the_owner()
+    a_fix_comes_back_in_doubt()
+    an_ending_outlasts_a_restart()
+    a_read_back_takes_in_a_reopened_item()
+    an_action_is_reopened_on_a_closed_incident()
+  })
+}
+
+test "somebody on another incident is told which of the items that they're given are in doubt" {
+  with_linked_work(() => {
+    run("ann", ["action ann Page the vendor", "assign 6 ann", "link 10 4", "retract 4 wrong host"])
+    run("cy", ["open cdn Images are slow"])
+    run("ann", ["handover commander bob"])
+    run("bob", ["brief", "ack 14", "reassign 10 ann", "reassign 7 cy", "reassign 6 cy"])
+    run("bob", ["confirm commander", "assign 10 cy", "drop 10 oops", "reopen 10 wrong number"])
+    expect heard("cy") == [
+      "* db #18 TIME bob took over commander from ann: "
+        + "#6 (IN DOUBT) to cy, #7 to cy, #10 (IN DOUBT) to ann",
+      "* db #19 TIME bob assigned #10 (IN DOUBT) to cy: Page the vendor",
+      "* db #21 TIME bob reopened action #10 (IN DOUBT) for cy (wrong number): Page the vendor",
+    ]
+  })
 }
 
 test "an item can be ended and reopened again and again, and goes to whoever had it last" {
@@ -107,6 +191,19 @@ test "of a reopen and a close, a leave or another reopen at the same time, just 
 
     expect (first == "ok") != (second == "ok")
     expect record("bob").size == 12
+  })
+}
+
+test "of a reopen and a retraction at the same time, the later entry tells of the doubt" {
+  with_linked_work(() => {
+    run("cy", ["done 6"])
+    _ = simulate(only: [], () => {
+      tasks.all(() => run("ann", ["reopen 6 oops"]), () => run("bob", ["retract 4 wrong host"]))
+    })
+
+    entries = record("cy")
+    expect not entries[10].lower_ascii().contains("in doubt")
+    expect entries[11].contains("#6 (IN DOUBT)") or entries[11].contains("putting #6 in doubt")
   })
 }
 

@@ -146,6 +146,7 @@ pub fn State.apply(edit self, name: Name, by: Name, change: Change, at: Moment) 
   completed = incident.apply(by, change)
   people = concerned(before, by, change, completed)
   @add_alerts(people, Alert { incident: name, number: incident.latest })
+  given_in_doubt = incident.given_in_doubt(change, completed)
   @save(name, incident, Entry {
     at,
     by,
@@ -153,6 +154,7 @@ pub fn State.apply(edit self, name: Name, by: Name, change: Change, at: Moment) 
     completed,
     doubted: before.doubted_by(change),
     reopened_for: before.reopens_for(change),
+    given_in_doubt,
   })
 }
 

@@ -1,7 +1,7 @@
 // Puts the state into words. Lines have no marks or endings.
 import time
 import ./briefing { Briefing }
-import ./change { EntryNumber, Handover, ItemId }
+import ./change { Entry, EntryNumber, Handover, ItemId }
 import ./incident { commander, Incident }
 import ./item { Item }
 import ./rejection { Rejection }
@@ -261,7 +261,7 @@ pub fn View.event(self, number: EntryNumber) -> Text {
       "RETRACTED finding #{id}{aside(reason)}{describe_doubted(entry.doubted)}: {@text(id)}"
     :add_action(owner, text) => "recorded an action for {owner}: {text}"
     :add_fix(text) => "recorded a temporary fix: {text}"
-    :assign(id, owner) => "assigned #{id} to {owner}: {@text(id)}"
+    :assign(id, owner) => "assigned {given(entry, id)} to {owner}: {@text(id)}"
     :link(id, finding) => {
       // A retracted finding never changes again, so this reads the same after a later retraction.
       was_retracted = @incident.is_retracted(finding) and @incident.items[finding].changed < number
@@ -277,13 +277,13 @@ pub fn View.event(self, number: EntryNumber) -> Text {
     :reopen(id, reason) => {
       kind = if @state.entry(@name, id).change is :add_fix(_) { "fix" } else { "action" }
       owner = entry.reopened_for else panic("a reopen records its owner")
-      "reopened {kind} #{id} for {owner}{aside(reason)}: {@text(id)}"
+      "reopened {kind} {given(entry, id)} for {owner}{aside(reason)}: {@text(id)}"
     }
     :offer(role, newcomer) => "began to hand over {role} to {newcomer}"
     :take_over(role) => "began to take over {role}, without an offer"
     :decide(id, owner) if owner == entry.by => "will accept #{id}: {@text(id)}"
     :decide(id, owner) => "will reassign #{id} to {owner}: {@text(id)}"
-    :confirm(_) => describe_completed(entry.completed else panic("a confirm records its handover"))
+    :confirm(_) => describe_completed(entry)
     :cancel(role) => "canceled the handover of {role}, and nothing changed hands"
   }
 
@@ -300,8 +300,15 @@ fn describe_doubted(ids: [ItemId]) -> Text {
 
 expect describe_doubted([1, 2, 3, 4, 5, 6, 7, 8, 9, 10]).ends_with(" #9, #10 in doubt")
 
-fn describe_completed(handover: Handover) -> Text {
-  moves = handover.owners.keys().sorted().map(id => "#{id} to {handover.owners[id]}")
+// Names an item that this entry gave to somebody.
+fn given(entry: Entry, id: ItemId) -> Text {
+  at = entry.given_in_doubt.partition_point(other => other < id)
+  if entry.given_in_doubt.get(at) == id { "#{id} (IN DOUBT)" } else { "#{id}" }
+}
+
+fn describe_completed(entry: Entry) -> Text {
+  handover = entry.completed else panic("a confirm records its handover")
+  moves = handover.owners.keys().sorted().map(id => "{given(entry, id)} to {handover.owners[id]}")
   outcome: Text = if moves.is_empty() { "no open items" } else { moves.join(", ") }
   "took over {handover.role} from {handover.from}: {outcome}"
 }

@@ -37,7 +37,7 @@ def before_reopen(ann):
 
     ann.ask("done 6 they're gone")
     assert ann.ask("reopen 6 wrong number") == [
-        "ok #20 ann reopened action #6 for cy (wrong number): Delete old WAL files"
+        "ok #20 ann reopened action #6 (IN DOUBT) for cy (wrong number): Delete old WAL files"
     ]
 
 
