@@ -166,7 +166,12 @@ fn State.save(edit self, name: Name, take incident: Incident, take entry: Entry)
 }
 
 pub fn State.entry(self, name: Name, number: EntryNumber) -> Entry {
-  @record.get((name, number)) else panic("the record has every entry up to the latest")
+  @read_entry(name, number, entry => entry)
+}
+
+// This makes no copy, which a full server has no room for if the entry is a large handover's.
+pub fn State.read_entry<T: Owned>(self, name: Name, number: EntryNumber, f: fn(Entry) -> T) -> T {
+  @record.read((name, number), f) else panic("the record has every entry up to the latest")
 }
 
 // ## Alerts

@@ -229,7 +229,7 @@ pub fn View.ask_to_confirm(self, handover: Handover) -> List<Line> {
 // ## The record
 
 pub fn View.entry(self, number: EntryNumber) -> Text {
-  at = @state.entry(@name, number).at
+  at = @state.read_entry(@name, number, entry => entry.at)
   "#{number} {to_the_second(at)} {@event(number)}"
 }
 
@@ -240,8 +240,11 @@ expect to_the_second(Moment.epoch()) == "1970-01-01T00:00:00Z"
 
 // Says who did what in an entry.
 pub fn View.event(self, number: EntryNumber) -> Text {
-  entry = @state.entry(@name, number)
-  deed: Text = match entry.change {
+  @state.read_entry(@name, number, entry => "{entry.by} {@deed(number, entry)}")
+}
+
+fn View.deed(self, number: EntryNumber, entry: Entry) -> Text {
+  match entry.change {
     :open(title) => "opened {@name} as commander: {title}"
     :close => "closed {@name}"
     :join => "joined"
@@ -286,8 +289,6 @@ pub fn View.event(self, number: EntryNumber) -> Text {
     :confirm(_) => describe_completed(entry)
     :cancel(role) => "canceled the handover of {role}, and nothing changed hands"
   }
-
-  "{entry.by} {deed}"
 }
 
 fn describe_doubted(ids: [ItemId]) -> Text {
@@ -308,7 +309,12 @@ fn given(entry: Entry, id: ItemId) -> Text {
 
 fn describe_completed(entry: Entry) -> Text {
   handover = entry.completed else panic("a confirm records its handover")
-  moves = handover.owners.keys().sorted().map(id => "{given(entry, id)} to {handover.owners[id]}")
-  outcome: Text = if moves.is_empty() { "no open items" } else { moves.join(", ") }
-  "took over {handover.role} from {handover.from}: {outcome}"
+  var text = "took over {handover.role} from {handover.from}: "
+  if handover.owners.is_empty() { text.add("no open items") }
+  for at, id in handover.owners.keys().sorted() {
+    if at > 0 { text.add(", ") }
+    text.add("{given(entry, id)} to {handover.owners[id]}")
+  }
+
+  text
 }
