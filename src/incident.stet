@@ -407,7 +407,7 @@ fn Incident.end_item(
 ) {
   item = @items.get(id) else fail otherwise
   if item.status != from { fail otherwise }
-  ending = item.owner.map(owner => Frozen.of(Ending { owner, rests_on: copy item.rests_on }))
+  ending = item.owner.map(owner => Ending { owner, rests_on: copy item.rests_on })
   @items[id] = Item {
     status: to,
     owner: none,
@@ -421,7 +421,7 @@ fn Incident.end_item(
 fn Incident.reopen(edit self, by: Name, id: ItemId) {
   item = @items.get(id) else fail Rejection.not_ended
   status = reopened(item.status) else fail Rejection.not_ended
-  ending = item.ending else fail Rejection.too_old
+  ending = copy item.ending else fail Rejection.too_old
 
   // A closed incident has no temporary fix, and an open item's owner is on the incident.
   if @is_closed and status is :temporary_fix { fail Rejection.closed }

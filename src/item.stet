@@ -30,8 +30,5 @@ pub data Item {
   changed: EntryNumber,  // The entry that changed it last.
   changed_by: Name?,  // It's none if a retraction put it in doubt, since that's news to everyone.
   rests_on: List<ItemId> = [],  // The findings that an open item is linked to.
-
-  // It's none unless the item has ended, and if that was before there was a `reopen`. Each change
-  // copies every item, so they share this.
-  ending: Frozen<Ending>? = none,
+  ending: Ending? = none,  // Every ended item has one, unless it ended before there was a `reopen`.
 } where status.is_open == (owner is not none) and (status.is_open or rests_on.is_empty())
