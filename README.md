@@ -60,7 +60,17 @@ An open action or temporary fix can rest on up to five findings. While any of th
       #6 open action IN DOUBT, owner cy (rests on #4 RETRACTED): Delete old WAL files
     ok 1 of 1 unread; once you've read this: ack 9
 
-A fix in doubt can't be adopted, and an action in doubt can be done only with a note. You can `drop` the action or `remove` the fix. If the work is still right, `unlink` it and say why.
+A fix in doubt can't be adopted, and an action in doubt can be done only with a note. You can `drop` the action or `remove` the fix. If the work is still right, `unlink` it and say why. An entry that gives somebody an item in doubt says so, as in `ann assigned #6 (IN DOUBT) to bob`.
+
+## Reopening
+`reopen` brings back an action or a fix that was ended by mistake. It goes to whoever owned it then, and rests on the same findings, so it's in doubt if any of them is retracted by now:
+
+    done 6
+    ok #10 bob finished action #6: Delete old WAL files
+    reopen 6 wrong number
+    ok #11 bob reopened action #6 for cy (wrong number): Delete old WAL files
+
+If that owner has left, they have to join again first. On a closed incident, an action can be reopened but a fix can't. Nor can anything that was ended before the server had this command.
 
 ## Commands
 | To | Type |
@@ -69,7 +79,7 @@ A fix in doubt can't be adopted, and an action in doubt can be done only with a 
 | Look | `status`, `findings`, `log [AFTER]` |
 | Catch up | `brief`, and then the `ack N` that it gives |
 | Record | `finding TEXT`, `action OWNER TEXT`, `fix TEXT` |
-| Change an item | `retract N REASON`, `assign N OWNER`, `done N [NOTE]`, `drop N REASON`, `remove N [NOTE]`, `adopt N NOTE` |
+| Change an item | `retract N REASON`, `assign N OWNER`, `done N [NOTE]`, `drop N REASON`, `remove N [NOTE]`, `adopt N NOTE`, `reopen N REASON` |
 | Say what an action or a fix rests on | `link N FINDING`, `unlink N FINDING REASON` |
 | Hold a role | `take ROLE`, `release ROLE` |
 | Start a handover | `handover ROLE NEWCOMER`, or `takeover ROLE` if its holder can't be reached |
@@ -85,14 +95,15 @@ These hold for the rules in src/incident.stet, src/handover.stet, src/briefing.s
 - **Read-backs.** The next step is the briefing while anything is unread, then an item that still needs an owner, and a confirm exactly when one would work. From any point, a newcomer who follows those steps is never refused and ends up with the role, if nobody else acts meanwhile.
 - **Briefings.** A page has exactly the items that acknowledging it would mark as read, and its count of unread items is right. It has at least 25 items, or all that are unread, and only its last entry can make it longer.
 - **Retractions.** A retracted finding is unread for everyone but the person who retracted it, and stays so until they acknowledge that far. Whatever happens between a page and its acknowledgment, that marks as read only items that were on the page and haven't changed since.
-- **Doubt.** An item that rests on a retracted finding is in doubt, and stays so until it ends or that link is taken away with a reason. Meanwhile it's never adopted, and is done only with a note. Doubt stops no other way of ending it. An open item's findings change only by `link` and `unlink`, one at a time. A retraction makes all that rests on the finding unread for everyone, and changes no owner or decision. That each listing prints the mark is only tested.
+- **Doubt.** An item that rests on a retracted finding is in doubt, and stays so until it ends or that link is taken away with a reason. Meanwhile it's never adopted, and is done only with a note. Doubt stops no other way of ending it. While an item stays open, its findings change only by `link` and `unlink`, one at a time. A retraction makes all that rests on the finding unread for everyone, and changes no owner or decision. A change that gives somebody an item marks it in its entry exactly when it's then in doubt. That listings and entries print the mark is only tested.
+- **Reopening.** An action or a fix that ends keeps its owner and findings, and nothing changes it until it's reopened, when it gets them back. So however often it's ended and reopened, it's in doubt whenever it's open and one of those findings is retracted, unless that link was taken away. Any responder who isn't in a read-back can reopen it, unless its last owner has left, it's a fix on a closed incident, or it ended before there was a `reopen`. Which error a refusal gets is only tested.
 - **Who is told.** If a change retracts a finding, gives a responder an item, links an item of theirs to a retracted finding, or begins or ends a handover of theirs, they're among those chosen to hear of it wherever they are. Whoever made the change never is. That nobody else is chosen, and that the news arrives, are only tested.
 - **Closing.** A closed incident has no temporary fix, and a fix stops being temporary only by being removed or adopted.
 
 These hold for the way from a console to the saved data. They take the store and the library's check of a token on trust.
 - A session begins only after a valid token, under its owner's name, and keeps that name. The code that signs a client in can't read the saved data.
 - A session makes changes and acknowledgments only under its own name, and no other code makes any. It acknowledges only on its current incident, and no further than its own mark of how far it has briefed.
-- src/state.stet accepts a change exactly when the incident's rules do. It stores what those rules made of it, with one entry that says who did what, and which items a retraction put in doubt. No other incident is touched.
+- src/state.stet accepts a change exactly when the incident's rules do. It stores what those rules made of it, with one entry that says who did what, which items a retraction put in doubt, who got a reopened item, and which items were given in doubt. No other incident is touched.
 
 Four rules are proved for every command, and are also checked on every save, where nothing is saved if one is broken.
 - An entry in the record is never changed or removed.
@@ -108,7 +119,7 @@ The proofs stop at the console's text. So these are only tested:
 - That confirmed changes survive a crash, and that one which gets "nothing changed" wasn't saved.
 - That no command panics, which would end its console. The proofs are about calls that return.
 - When `link` and `unlink` are refused, including the limit of five.
-- That data from before there were links still opens, and reads the same.
-- Most of who may do what, and that valid commands are accepted. That's proved only for ending an item, deciding, confirming, acknowledging and closing.
+- That data from before there were links or `reopen` still opens, and reads the same.
+- Most of who may do what, and that valid commands are accepted. That's proved only for ending or reopening an item, deciding, confirming, acknowledging and closing.
 
-The tests compare the rules with a plain model. They also run five whole consoles against it on drawn steps, with long briefings, read-backs, two consoles for one person, moves between incidents, cuts and power failures. Others simulate races, crashes and a full disk, and run the built server with 5,000 items, with 100 consoles among 10,000 incidents, and with its memory full. One puts 4,999 items in doubt at once, and slow/doubt.sh does that with five links on every item.
+The tests compare the rules with a plain model. They also run five whole consoles against it on drawn steps, with long briefings, read-backs, two consoles for one person, moves between incidents, cuts and power failures. Others simulate races, crashes and a full disk, and run the built server with 5,000 items, with 100 consoles among 10,000 incidents, and with its memory full. One puts 4,999 items in doubt at once, and slow/doubt.sh does that with five links on every item. slow/reopen.py ends, reopens and hands over that much work.

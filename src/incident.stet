@@ -1,5 +1,5 @@
 // One incident, and the rules for changing it. Other modules can't write its fields.
-part handover, proofs/doubt
+part handover, proofs/doubt, proofs/reopening
 
 import server/store
 import ./change { Change, EntryNumber, Handover, ItemId }
@@ -180,7 +180,8 @@ pub fn Incident.apply(edit self, by: Name, change: Change) -> Handover? {
     if was.status is :retracted { @items.get(id) == was }
   }
 
-  // **Doubt.** An item's findings change only by a link or an unlink, or when it ends.
+  // **Doubt.** An item's findings change only by a link or an unlink, or when it ends or is
+  // reopened.
   claim if succeeds {
     every id, was in old @items {
       @items.get(id) is some(now) and are_links_as_asked(id, was, now, change)
@@ -197,6 +198,14 @@ pub fn Incident.apply(edit self, by: Name, change: Change) -> Handover? {
       }
     }
   }
+
+  // **Reopening.** Work that ends keeps its owner and its findings, and nothing touches it until
+  // it's reopened, when it gets them back.
+  claim every id, was in old @items {
+    @items.get(id) is some(now) and keeps_ending(id, was, now, change)
+  }
+
+  claim if change is :reopen(id, _) { succeeds == (old self).can_reopen(by, id) }
 
   claim every reader: Name { @read_through(reader) == (old self).read_through(reader) }
   claim every reader, _ in old @acknowledged { @was_ever_on(reader) }
@@ -263,6 +272,7 @@ spec fn is_named(id: ItemId, change: Change) -> Bool {
       | :drop_action(named, _)
       | :remove_fix(named, _)
       | :adopt_fix(named, _)
+      | :reopen(named, _)
     and named == id
 }
 
@@ -274,6 +284,8 @@ spec fn is_status_as_asked(id: ItemId, was: Status, now: Status, change: Change)
     :drop_action(_, _) => was is :open_action and now is :dropped_action
     :remove_fix(_, _) => was is :temporary_fix and now is :removed_fix
     :adopt_fix(_, _) => was is :temporary_fix and now is :adopted_fix
+    :reopen(_, _) => (was is :done_action | :dropped_action and now is :open_action)
+      or (was is :removed_fix | :adopted_fix and now is :temporary_fix)
     else => was is :open_action | :temporary_fix and now == was
   }
 }
@@ -292,8 +304,40 @@ spec fn are_links_as_asked(id: ItemId, was: Item, now: Item, change: Change) -> 
     :unlink(named, finding, _) if named == id => every other: ItemId {
       now.rests_on.has(other) == (was.rests_on.has(other) and other != finding)
     }
+    :reopen(named, _) if named == id =>
+      was.ending is some(ending) and now.rests_on == ending.rests_on
     else => now.rests_on == was.rests_on or not now.status.is_open
   }
+}
+
+spec fn is_given(id: ItemId, change: Change, completed: Handover?) -> Bool {
+  match change {
+    :assign(named, _) | :reopen(named, _) => named == id
+    else => completed is some(handover) and handover.owners.has(id)
+  }
+}
+
+spec fn has_ended(item: Item) -> Bool {
+  item.status is :done_action | :dropped_action | :removed_fix | :adopted_fix
+}
+
+spec fn keeps_ending(id: ItemId, was: Item, now: Item, change: Change) -> Bool {
+  if was.status.is_open and not now.status.is_open {
+    now.ending is some(ending) and was.owner == ending.owner and was.rests_on == ending.rests_on
+  } else if has_ended(was) and now != was {
+    change is :reopen(named, _) and named == id and now.owner == was.ending?.owner
+  } else {
+    true
+  }
+}
+
+spec fn Incident.can_reopen(self, by: Name, id: ItemId) -> Bool {
+  @is_free_to_act(by)
+    and @items.get(id) is some(item)
+    and has_ended(item)
+    and item.ending is some(ending)
+    and @responders.has(ending.owner)
+    and (not @is_closed or item.status is :done_action | :dropped_action)
 }
 
 // The change would adopt an item in doubt, or finish one without saying why.
@@ -467,6 +511,16 @@ fn Incident.unlink(edit self, by: Name, id: ItemId, finding: ItemId) {
 
 // The work that rests on the finding changes in the same entry, so a page never splits it.
 fn Incident.retract(edit self, by: Name, finding: ItemId) {
+  claim if succeeds {
+    every _, item in @items {
+      if item.rests_on.has(finding) { item.changed == @latest and item.changed_by is none }
+    }
+  }
+
+  claim every id, was in old @items {
+    id == finding or was.rests_on.has(finding) or identical(@items.get(id), some(was))
+  }
+
   @end_item(by, finding, :finding, :retracted, :not_a_finding)
   changed = @latest
   for _, edit item in @items {
@@ -487,6 +541,11 @@ pub fn Incident.doubted_by(self, change: Change) -> List<ItemId> {
 // Returns the items in doubt that a change gave to somebody, lowest first. This is the incident
 // after that change, and `completed` is what it returned.
 pub fn Incident.given_in_doubt(self, change: Change, completed: Handover?) -> List<ItemId> {
+  claim every id: ItemId {
+    result.has(id)
+      == (is_given(id, change, completed) and @items.get(id) is some(item) and @is_in_doubt(item))
+  }
+
   given: List<ItemId> = match change {
     :assign(id, _) | :reopen(id, _) => [id]
     else => (completed else return []).owners.keys().sorted()

@@ -116,7 +116,7 @@ pub fn State.has_entry(self, name: Name, number: EntryNumber) -> Bool {
 // Makes a change and records it. Returns the number of its entry.
 pub fn State.apply(edit self, name: Name, by: Name, change: Change, at: Moment) -> EntryNumber {
   // It accepts just what the incident's rules do, and saves what they make of it. Its entry says
-  // who did what, what changed hands and what was put in doubt.
+  // who did what, what changed hands, what was put in doubt and what was given in doubt.
   claim succeeds == (outcome_of((old @incidents).row(name), by, change) is not none)
   claim if succeeds {
     outcome_of((old @incidents).row(name), by, change) is some(outcome)
@@ -125,7 +125,15 @@ pub fn State.apply(edit self, name: Name, by: Name, change: Change, at: Moment) 
       and result == now.latest
       and identical(
         @record.row((name, result)),
-        some(Entry { at, by, change, completed: outcome.completed, doubted: outcome.doubted }),
+        some(Entry {
+          at,
+          by,
+          change,
+          completed: outcome.completed,
+          doubted: outcome.doubted,
+          reopened_for: if change is :reopen(id, _) { now.items.get(id)?.owner } else { none },
+          given_in_doubt: outcome.incident.given_in_doubt(change, outcome.completed),
+        }),
       )
   }
 

@@ -24,3 +24,22 @@ pub fn doubt_lasts(
   is_unlinked = change is :unlink(named, other, _) and named == id and other == finding
   proof_only(incident.is_in_doubt(now) or not now.status.is_open or is_unlinked)
 }
+
+// Whatever the command was, its entry marks each item in doubt that it gives to a new owner, and
+// marks nothing that isn't in doubt.
+pub fn doubt_is_told(
+  edit incident: Incident,
+  by: Name,
+  change: Change,
+  id: ItemId,
+) -> ProofOnly<Bool> {
+  claim succeeds and result
+
+  before = copy incident
+  completed = incident.apply(by, change) catch _ { return proof_only(true) }
+  is_marked = incident.given_in_doubt(change, completed).has(id)
+  now = incident.items.get(id) else return proof_only(not is_marked)
+  is_given = now.owner is not none and now.owner != before.items.get(id)?.owner
+  is_doubted = now.rests_on.any(finding => incident.items.get(finding)?.status == :retracted)
+  proof_only(if is_doubted { is_marked or not is_given } else { not is_marked })
+}
