@@ -1,7 +1,7 @@
 // What a console has yet to be sent. A listing can run to megabytes, so it's put into words a chunk
 // at a time, as the client takes it.
 import ./change { EntryNumber }
-import ./views { AlertList, IncidentList, Line, View }
+import ./views { AlertList, EntryLine, IncidentList, Line, View }
 
 const chunk_size = 32 << 10
 
@@ -14,7 +14,10 @@ type Piece =
   | incidents(IncidentList)
   | alerts(AlertList)
 
-pub type Output { pieces: Deque<Piece> = Deque() }
+pub type Output {
+  pieces: Deque<Piece> = Deque(),
+  entry: EntryLine? = none,  // The line that the first piece is partway through.
+}
 
 pub fn Output.new() -> Output { Output {} }
 
@@ -39,6 +42,16 @@ pub fn Output.add_alerts(edit self, take list: AlertList) { @pieces.push_back(:a
 pub fn Output.next_chunk(edit self) -> Text? {
   var chunk = ""
   while chunk.size < chunk_size and not @pieces.is_empty() {
+    if edit @entry is some(line) {
+      if line.next_words() is some(words) {
+        chunk.add(words)
+        continue
+      }
+
+      chunk.add("\n")
+      @entry = none
+    }
+
     match edit @pieces[0] {
       :text(text) => chunk.add(text)
       :listing(mark, view, lines, next) => if lines.get(next) is some(line) {
@@ -48,7 +61,7 @@ pub fn Output.next_chunk(edit self) -> Text? {
       }
       :entries(mark, view, after, last) => if after < last {
         after += 1
-        chunk.add("{mark}{view.entry(after)}\n")
+        @entry = view.entry(mark, after)
         continue
       }
       :incidents(list) => if list.next_line() is some(line) {
@@ -56,7 +69,7 @@ pub fn Output.next_chunk(edit self) -> Text? {
         continue
       }
       :alerts(list) => if list.next_line() is some(line) {
-        chunk.add("* {line}\n")
+        @entry = line
         continue
       }
     }

@@ -81,12 +81,12 @@ pub data AlertList {
   announced: EntryNumber,  // That one needs no alerts up to this entry.
 }
 
-pub fn AlertList.next_line(edit self) -> Text? {
+pub fn AlertList.next_line(edit self) -> EntryLine? {
   while @state.alert(@reader, @next) is some(alert) {
     @next += 1
     if alert.incident != @own or alert.number > @announced {
       view = View(@state, alert.incident) catch _ { panic("an incident is never removed") }
-      return "{alert.incident} {view.entry(alert.number)}"
+      return view.entry("* {alert.incident} ", alert.number)
     }
   }
 
@@ -228,9 +228,27 @@ pub fn View.ask_to_confirm(self, handover: Handover) -> List<Line> {
 
 // ## The record
 
-pub fn View.entry(self, number: EntryNumber) -> Text {
+// An entry's line, to be put into words a piece at a time, since a confirm can name every item.
+pub type EntryLine {
+  view: View,
+  number: EntryNumber,
+  start: Text?,
+  moved: List<ItemId>,
+  next: Size = 0,
+}
+
+pub fn EntryLine.next_words(edit self) -> Text? {
+  if @start.take() is some(start) { return start }
+
+  id = try @moved.get(@next)
+  separator = if @next == 0 { "" } else { ", " }
+  @next += 1
+  @view.state.read_entry(@view.name, @number, entry => "{separator}{describe_move(entry, id)}")
+}
+
+pub fn View.entry(self, mark: Str, number: EntryNumber) -> EntryLine {
   at = @state.read_entry(@name, number, entry => entry.at)
-  "#{number} {to_the_second(at)} {@event(number)}"
+  @event_line("{mark}#{number} {to_the_second(at)} ", number)
 }
 
 fn to_the_second(at: Moment) -> Text { "{time.format(at).cut('.').0}Z" }
@@ -240,9 +258,21 @@ expect to_the_second(Moment.epoch()) == "1970-01-01T00:00:00Z"
 
 // Says who did what in an entry.
 pub fn View.event(self, number: EntryNumber) -> Text {
-  @state.read_entry(@name, number, entry => "{entry.by} {@deed(number, entry)}")
+  var line = @event_line("", number), text = ""
+  while line.next_words() is some(words) { text.add(words) }
+  text
 }
 
+fn View.event_line(self, prefix: Str, number: EntryNumber) -> EntryLine {
+  @state.read_entry(@name, number, entry => EntryLine {
+    view: self,
+    number,
+    start: "{prefix}{entry.by} {@deed(number, entry)}",
+    moved: if entry.completed is some(handover) { handover.owners.keys().sorted() } else { [] },
+  })
+}
+
+// This stops short of the items that a confirm moved.
 fn View.deed(self, number: EntryNumber, entry: Entry) -> Text {
   match entry.change {
     :open(title) => "opened {@name} as commander: {title}"
@@ -286,7 +316,11 @@ fn View.deed(self, number: EntryNumber, entry: Entry) -> Text {
     :take_over(role) => "began to take over {role}, without an offer"
     :decide(id, owner) if owner == entry.by => "will accept #{id}: {@text(id)}"
     :decide(id, owner) => "will reassign #{id} to {owner}: {@text(id)}"
-    :confirm(_) => describe_completed(entry)
+    :confirm(_) => {
+      handover = entry.completed else panic("a confirm records its handover")
+      outcome = if handover.owners.is_empty() { "no open items" } else { "" }
+      "took over {handover.role} from {handover.from}: {outcome}"
+    }
     :cancel(role) => "canceled the handover of {role}, and nothing changed hands"
   }
 }
@@ -307,14 +341,7 @@ fn given(entry: Entry, id: ItemId) -> Text {
   if entry.given_in_doubt.get(at) == id { "#{id} (IN DOUBT)" } else { "#{id}" }
 }
 
-fn describe_completed(entry: Entry) -> Text {
-  handover = entry.completed else panic("a confirm records its handover")
-  var text = "took over {handover.role} from {handover.from}: "
-  if handover.owners.is_empty() { text.add("no open items") }
-  for at, id in handover.owners.keys().sorted() {
-    if at > 0 { text.add(", ") }
-    text.add("{given(entry, id)} to {handover.owners[id]}")
-  }
-
-  text
+fn describe_move(entry: Entry, id: ItemId) -> Text {
+  handover = entry.completed else panic("only a confirm moves items")
+  "{given(entry, id)} to {handover.owners[id]}"
 }
