@@ -89,37 +89,39 @@ If that owner has left, they have to join again first. On a closed incident, an 
 `help` explains each. A reply is any number of indented lines, and then `ok …` or `error CODE: …`. Lines that begin with `*` are news, and those with `>` are a read-back's prompt. Either can come at any time. News of another incident that you're on has its name first, as in `* db #5 …`. You get that for retractions, items that you're given, links from your items to retracted findings and your own handovers, and `join` takes you there. If you get no reply, or `error maybe_saved`, look at `log` before you repeat a command.
 
 ## What's proved
-These hold for the rules in src/incident.stet, src/handover.stet, src/briefing.stet and src/alerts.stet, whatever commands they're given.
-- **Owners.** Every open action and temporary fix has exactly one owner, who is on the incident. No item is lost, and its status, owner and findings change only when a command names it or a handover is confirmed. Each command ends only its own kind of item, so an action has an owner until it's done or dropped. A refused change leaves the incident as it was.
-- **Handovers.** One can be confirmed exactly when the newcomer has nothing unread, and has chosen a current responder for each of the outgoing person's open items. The role and those items then move together, as chosen, and nobody else's items do. Until that role is confirmed or canceled, no command ends the handover, and only its newcomer can change its decisions.
-- **Read-backs.** The next step is the briefing while anything is unread, then an item that still needs an owner, and a confirm exactly when one would work. From any point, a newcomer who follows those steps is never refused and ends up with the role, if nobody else acts meanwhile.
-- **Briefings.** A page has exactly the items that acknowledging it would mark as read, and its count of unread items is right. It has at least 25 items, or all that are unread, and only its last entry can make it longer.
-- **Retractions.** A retracted finding is unread for everyone but the person who retracted it, and stays so until they acknowledge that far. Whatever happens between a page and its acknowledgment, that marks as read only items that were on the page and haven't changed since.
-- **Doubt.** An item that rests on a retracted finding is in doubt, and stays so until it ends or that link is taken away with a reason. Meanwhile it's never adopted, and is done only with a note. Doubt stops no other way of ending it. While an item stays open, its findings change only by `link` and `unlink`, one at a time. A retraction makes all that rests on the finding unread for everyone, and changes no owner or decision. A change that gives somebody an item marks it in its entry exactly when it's then in doubt. That listings and entries print the mark is only tested.
-- **Reopening.** An action or a fix that ends keeps its owner and findings, and nothing changes it until it's reopened, when it gets them back. So however often it's ended and reopened, it's in doubt whenever it's open and one of those findings is retracted, unless that link was taken away. Any responder who isn't in a read-back can reopen it, unless its last owner has left, it's a fix on a closed incident, or it ended before there was a `reopen`. Which error a refusal gets is only tested.
-- **Who is told.** If a change retracts a finding, gives a responder an item, links an item of theirs to a retracted finding, or begins or ends a handover of theirs, they're among those chosen to hear of it wherever they are. Whoever made the change never is. That nobody else is chosen, and that the news arrives, are only tested.
+These hold for the rules in src/incident.stet, src/handover.stet, src/briefing.stet and src/alerts.stet, whatever commands they're given. Where the rules accept a change or an `ack`, a full server or a failing disk can still refuse it. An item counts as read once you've acknowledged its last change, or if you made that change yourself, unless it was a retraction that put the item in doubt.
+- **Owners.** Every open action and temporary fix has exactly one owner, who is on the incident. No item is lost. Its status, owner and links change only when a command names it or a handover is confirmed. Each command ends only its own kind of item, so an action has an owner until it's done or dropped. A refused change leaves the incident as it was.
+- **Handovers.** A handover can be confirmed exactly when the newcomer has nothing unread, and has chosen a current responder for each of the outgoing person's open items. The role and those items then move together, as chosen, and nobody else's items do. Only `confirm` or `cancel` ends a handover, and only its newcomer can change its decisions.
+- **Read-backs.** The next step is the briefing while anything is unread, then an item that still needs an owner, and a confirm exactly when one would work. From any point, a newcomer who follows those steps ends up with the role, if nobody else acts meanwhile.
+- **Briefings.** A page has exactly the items that acknowledging it would mark as read, and its count of unread items is right. It has at least 25 items, or all that are unread. It runs longer only to keep together the items that one entry changed.
+- **Retractions.** When somebody retracts a finding, it's unread for each other person until that person acknowledges it. Acknowledging a page marks as read only items that were on it and haven't changed since, so a retraction that comes after the page stays unread.
+- **Doubt.** An open item that rests on a retracted finding is in doubt, until it ends or that link is taken away with a reason. Meanwhile it can't be adopted, and can be done only with a note, but it can be dropped or removed. An open item's links change only by `link` and `unlink`, one at a time. A retraction makes each open item that rests on the finding unread for everyone, and changes no owner or decision. When an item is given to somebody, the saved entry marks it exactly when it's in doubt.
+- **Reopening.** An ended action or fix doesn't change until it's reopened, and then it gets back its last owner and its links. So ending and reopening it never clears its doubt. Any responder who isn't in a read-back can reopen it, unless its last owner has left, it's a fix on a closed incident, or it ended before there was a `reopen`.
+- **Who is told.** A responder is chosen to hear of a change, wherever their console is, if it retracts a finding, gives them an item, links an item of theirs to a retracted finding, or begins or ends a handover of theirs. Whoever made the change is never chosen. That nobody else is chosen, and that the news arrives, are only tested.
 - **Closing.** A closed incident has no temporary fix, and a fix stops being temporary only by being removed or adopted.
 
-These hold for the way from a console to the saved data. They take the store and the library's check of a token on trust.
+These hold between a console and the saved data, provided that the library's store and its check of a token are right.
 - A session begins only after a valid token, under its owner's name, and keeps that name. The code that signs a client in can't read the saved data.
-- A session makes changes and acknowledgments only under its own name, and no other code makes any. It acknowledges only on its current incident, and no further than its own mark of how far it has briefed.
-- src/state.stet accepts a change exactly when the incident's rules do. It stores what those rules made of it, with one entry that says who did what, which items a retraction put in doubt, who got a reopened item, and which items were given in doubt. No other incident is touched.
+- A session makes changes and acknowledgments only under its own name, and no other code makes any. It acknowledges only on its current incident, and no further than it counts itself as having briefed.
+- src/state.stet accepts a change exactly when the incident's rules do. It stores the result, with one entry that says who did what, which items a retraction put in doubt, who got a reopened item, and which items were given in doubt. No other incident is touched.
 
-Four rules are proved for every command, and are also checked on every save, where nothing is saved if one is broken.
-- An entry in the record is never changed or removed.
+Four rules are proved for every command. They're also checked on every save, and nothing is saved if one is broken.
+- A saved entry is never changed or removed. How `log` words it is only tested, and a finding's line there does gain a warning once it's retracted.
 - Each change to an incident adds an entry, unless it only changes who has read what.
-- An entry is added only by its incident's next change.
-- Only an acknowledgment changes how far anybody has acknowledged, for one reader, and never backward. This check isn't told who is asking, so only the proof above says that it's the right reader.
+- An entry is added only along with its incident's next change, and takes the next number.
+- Only an acknowledgment changes how far anybody has acknowledged. It does so for one reader, and never backward. That it's the right reader is proved above, but isn't checked on a save.
 
 ## What's only tested
 The proofs stop at the console's text. So these are only tested:
-- Parsing, and all that the console prints, including that a page or a prompt is printed whole and when it's due.
-- That a console's mark of how far it has briefed moves only with a page that it prints, and starts again when it moves or reconnects. Rule 4 in NOTES.md rests on this.
+- That a typed line becomes the right change, on the console's current incident.
+- All that the console prints, including the marks of doubt, which error a refusal gets, and that a page or a prompt is printed whole and when it's due.
+- That a console counts as briefed only the pages that it has printed, and starts again when it moves or reconnects. Rule 4 in NOTES.md rests on this.
 - That news of another incident reaches each console once and in order, and allows no `ack`.
 - That confirmed changes survive a crash, and that one which gets "nothing changed" wasn't saved.
 - That no command panics, which would end its console. The proofs are about calls that return.
 - When `link` and `unlink` are refused, including the limit of five.
 - That data from before there were links or `reopen` still opens, and reads the same.
-- Most of who may do what, and that valid commands are accepted. That's proved only for ending or reopening an item, deciding, confirming, acknowledging and closing.
+- Most of who may do what, including that somebody who has left or is in a read-back can't record, assign, link, retract or end an item. Who may reopen, decide, confirm or close is proved.
+- That valid commands are accepted. That's proved only for retracting, ending or reopening an item, deciding, confirming, acknowledging and closing.
 
 The tests compare the rules with a plain model. They also run five whole consoles against it on drawn steps, with long briefings, read-backs, two consoles for one person, moves between incidents, cuts and power failures. Others simulate races, crashes and a full disk, and run the built server with 5,000 items, with 100 consoles among 10,000 incidents, and with its memory full. One puts 4,999 items in doubt at once, and slow/doubt.sh does that with five links on every item. slow/reopen.py ends, reopens and hands over that much work.
