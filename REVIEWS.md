@@ -68,3 +68,46 @@ each one. The first two are the open questions in NOTES.md.
 7. **After a crash, a data file that's been cut short loses confirmed entries with little warning.**
    I killed the server at #51 and cut the file in half, as a bad copy might. It started at #33, and
    logged only that it had removed an incomplete line. After a clean stop, it refuses such a file.
+
+## 2027-01-07, at caf0d50
+The code is the same as above, so I looked where that review didn't. On the built server, I tried:
+- eight consoles at once making 21,000 random changes to three incidents, through kills and clean
+  stops. I checked owners, doubt, confirms and who was told against a separate replay of `log`;
+- filling 64M with a dozen large incidents, 334 small ones, role changes or 272 handovers, and then
+  restarting;
+- 5,000 unread retractions and a page of 5,000 items on a full server, with 12 readers at once;
+- news of another incident after the disk refuses changes and recovers, and output stuck for 75 s;
+- 150,000 commands on one console, 12,000 sign-ins, 120,000 assignments and 500 responders, watching
+  for leaks and slowdowns;
+- empty and odd TOKENS, piped input, pasted lines, and text that looks like a command or a number.
+
+I found no new bug. I didn't run the two above again.
+
+### For the owner to decide
+These are new, with the worst first. Each is as the documents say, or isn't ruled out by them, but
+could hurt somebody. I saw each one.
+1. **A number from another incident's news acts on the console's own incident.** Cy was on cdn, got
+   `* db #3 … recorded an action for cy: Fail over`, and typed `done 3`. That finished cdn's #3,
+   "Purge the cache". The reply gives that text, but doesn't name the incident.
+2. **Each line of a pasted finding runs as a command, and some can't be undone.** Ann pasted
+   `finding The runbook says:`, `Drop 2 oldest WAL files` and `Close`. That dropped action #2 and
+   closed the incident for good, without asking, so her next `fix` got `closed`.
+3. **A mistyped `retract` is permanent.** `reopen` gets `not_ended` for it, and the work that rests on
+   that finding stays in doubt until each link is taken away.
+4. **A briefing doesn't say why doubt was cleared, or why work came back.** After `unlink 3 2 we need
+   the space anyway`, `done 3` and `reopen 3 half of them remain`, the newcomer's read-back had only
+   `#3 open action, owner ann: Delete WAL`. Nothing there says that it had rested on the retracted #2.
+5. **A second number counts as a note.** `done 3 4` finished #3 with the note "4", and left #4 open.
+   #3 was in doubt, and that note was enough to get past the check.
+6. **A busy incident can hold off a handover.** Any new finding blocks `confirm` until it's
+   acknowledged. With one arriving after each `ack`, each of bob's confirms got `unread`.
+7. **Signing in doesn't tell somebody that their role is being taken over.** While bob's `takeover`
+   was under way, ann got only `db (open, commander ann, you own 1 item)`.
+8. **Somebody whose token has been removed can still be given work.** After a restart without cy in
+   TOKENS, `action cy Fail over` worked, and `status` lists cy as its owner with no warning. Only cy
+   could take cy off the incident.
+9. **An incident with 5,000 items can't record a fix, but can close.** `fix Backups paused` got
+   `too_many_items`, and then `close` worked. Findings alone had filled it.
+10. **With too little memory for its record, the server starts but answers nobody.** I filled 128M and
+    restarted with 64M. It printed `listening`, and two sign-ins each got nothing for a minute. Its
+    log does name the memory limit, and it worked again with 128M.
