@@ -1,10 +1,11 @@
 #!/usr/bin/env python3
 """Starts the built server on data that earlier builds wrote.
 
-Each folder has such data, and what the build that wrote it showed to each person. Don't make either
-again with a later build.
+Each folder has such data, and what the build that wrote it showed to each person. Don't make any
+of them again with a later build.
 - before_links/ has a retraction, a fix and a read-back under way.
 - before_reopen/ has ended and open work, and an `assign` and a `confirm` of items in doubt.
+- before_reasons/ has a note and a reason that are only numbers, and ended work whose owner left.
 """
 import shutil
 import tarfile
@@ -41,14 +42,22 @@ def before_reopen(ann):
     ]
 
 
-for carry_on in [before_links, before_reopen]:
+def before_reasons(ann):
+    assert ann.ask("log 7")[0].endswith(" bob finished action #6 (10): Delete old WAL files")
+
+
+for carry_on, responders in [
+    (before_links, NAMES),
+    (before_reopen, NAMES),
+    (before_reasons, ["ann", "bob"]),
+]:
     folder = Path(__file__).parent / carry_on.__name__
     with tarfile.open(folder / "data.tar.gz") as archive:
         archive.extractall()
 
     server = start_server(NAMES, "64M")
     try:
-        seen = sum(map(seen_by, NAMES), [])
+        seen = sum(map(seen_by, responders), [])
         assert seen == (folder / "seen.txt").read_text().splitlines(), "\n".join(seen)
 
         ann = Console("ann")
