@@ -1,0 +1,48 @@
+// One outage in which things go wrong, a step after another on the same server.
+import server/scenarios
+import ./console { heard, outcome, receive, run, token, with_incident }
+
+with scenarios
+
+// Cy owns two actions (#6 and #8), and the first rests on a finding (#4). Ann owns a fix (#7).
+fn with_work(scenario: fn()) {
+  with_incident(() => {
+    run("ann", ["finding Disk is full on db-1", "finding Replica lags"])
+    run("ann", ["action cy Delete old WAL files", "fix Backups are paused"])
+    run("ann", ["action cy Fail over to db-2", "link 6 4"])
+    _ = receive("cy")
+    scenario()
+  })
+}
+
+fn an_owner_hears_of_lost_work() {
+  run("cy", ["open cdn Images are slow"])
+  run("bob", ["drop 6 it would lose data", "assign 8 bob", "done 8"])
+  expect heard("cy") == [
+    "* db #10 TIME bob dropped action #6 (it would lose data): Delete old WAL files",
+    "* db #11 TIME bob assigned #8 to bob: Fail over to db-2",
+  ]
+  expect outcome("cy", "ack 11") == "not_shown"
+}
+
+fn an_owner_hears_of_each_ending_but_their_own() {
+  run("ann", ["assign 7 cy"])
+  run("bob", ["adopt 7 fine", "reopen 7 too hasty", "remove 7", "reopen 6 needed after all"])
+  expect heard("cy") == [
+    "* db #13 TIME ann assigned #7 to cy: Backups are paused",
+    "* db #14 TIME bob adopted fix #7 (fine): Backups are paused",
+    "* db #15 TIME bob reopened fix #7 for cy (too hasty): Backups are paused",
+    "* db #16 TIME bob removed fix #7: Backups are paused",
+    "* db #17 TIME bob reopened action #6 for cy (needed after all): Delete old WAL files",
+  ]
+
+  run("cy-2", ["login {token("cy")}", "join db", "done 6"])
+  expect heard("cy") == []
+}
+
+test "each mishap in an outage is heard of, refused or put right" {
+  with_work(() => {
+    an_owner_hears_of_lost_work()
+    an_owner_hears_of_each_ending_but_their_own()
+  })
+}
