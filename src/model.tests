@@ -205,7 +205,10 @@ pub fn Model.concerns(self, person: Name, by: Name, change: Change) -> Bool {
 
   match change {
     :retract(_, _) => true
-    :add_action(owner, _) | :assign(_, owner) => owner == person
+    :add_action(owner, _) => owner == person
+    :assign(id, owner) => owner == person or @owners[id] == person
+    :finish_action(id, _) | :drop_action(id, _) | :remove_fix(id, _) | :adopt_fix(id, _) =>
+      @owners[id] == person
     :link(id, finding) => @owners[id] == person and @statuses[finding] is :retracted
     :reopen(id, _) => @last_owners[id] == person
     :offer(_, to) => to == person

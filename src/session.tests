@@ -31,6 +31,7 @@ type Sight =
   | alert_before_joining
   | alert_of_link
   | alert_of_reopen
+  | alert_of_ending
   | doubt_at_sign_in
 
 type Room {
@@ -106,6 +107,7 @@ fn Room.owe_alerts(edit self, incident: Name, by: Name, change: Change) {
       @sights.push(if desk.incident is none { :alert_before_joining } else { :alert })
       if change is :link(_, _) { @sights.push(:alert_of_link) }
       if change is :reopen(_, _) { @sights.push(:alert_of_reopen) }
+      if change is :drop_action(_, _) | :remove_fix(_, _) { @sights.push(:alert_of_ending) }
     }
   }
 }

@@ -20,17 +20,19 @@ pub fn alerts_reach_the_affected(
   // There is one step for each way of being affected.
   prove if has_new_retraction(before, incident) { is_told }
   prove if has_new_item(before, incident, person) { is_told }
+  prove if has_lost_item(before, incident, person) { is_told }
   prove if has_new_doubt(before, incident, person) { is_told }
   prove if has_other_handover(incident, before, person) { is_told }
   prove if has_other_handover(before, incident, person) { is_told }
   proof_only(is_told or not is_affected(before, incident, person))
 }
 
-// A finding was retracted, they got an item, an item of theirs came to rest on a retracted finding,
-// or a handover of theirs began or ended.
+// A finding was retracted, they got or lost an item, an item of theirs came to rest on a retracted
+// finding, or a handover of theirs began or ended.
 spec fn is_affected(before: Incident, after: Incident, person: Name) -> Bool {
   has_new_retraction(before, after)
     or has_new_item(before, after, person)
+    or has_lost_item(before, after, person)
     or has_new_doubt(before, after, person)
     or has_other_handover(after, before, person)
     or has_other_handover(before, after, person)
@@ -44,6 +46,10 @@ spec fn has_new_retraction(before: Incident, after: Incident) -> Bool {
 
 spec fn has_new_item(before: Incident, after: Incident, person: Name) -> Bool {
   after.items.any((id, now) => now.owner == person and before.items.get(id)?.owner != person)
+}
+
+spec fn has_lost_item(before: Incident, after: Incident, person: Name) -> Bool {
+  before.items.any((id, was) => was.owner == person and after.items.get(id)?.owner != person)
 }
 
 spec fn has_new_doubt(before: Incident, after: Incident, person: Name) -> Bool {
