@@ -18,9 +18,9 @@
 4. If a finding that I've read is retracted, I'm shown it again, until I say that I've read that.
 5. An incident can't close while a temporary fix has neither been removed nor adopted.
 6. Whatever the console has confirmed stays in the record, and the record is never rewritten.
-7. While I'm signed in, I hear once of each retraction, each item given to me, each link from my
-   item to a retracted finding and each start or end of my handovers that somebody else makes, on
-   every incident that I'm on, wherever my console is.
+7. While I'm signed in, I hear once of each retraction, each item given to me, each ending or taking
+   of my work, each link from my item to a retracted finding and each start or end of my handovers
+   that somebody else makes, on every incident that I'm on, wherever my console is.
 8. Hearing of something never counts as having read it.
 9. When the console says "nothing changed", nothing did.
 10. Open work that rests on a retracted finding is marked as in doubt wherever it's listed, until
@@ -81,9 +81,10 @@
   somebody who had left.
 - A console is told at once of every entry on its own incident. Of its person's other incidents,
   it's told just these, and only if somebody else made them: a retraction; an `action`, `assign`,
-  `reopen` or `confirm` that gives them an item; a `link` of their item to a retracted finding; and
-  the start, confirm or cancel of a handover in which they're the newcomer or the outgoing person.
-  That includes a console that has joined none.
+  `reopen` or `confirm` that gives them an item; a `done`, `drop`, `remove`, `adopt` or `assign` of
+  an item that was theirs until then; a `link` of their item to a retracted finding; and the start,
+  confirm or cancel of a handover in which they're the newcomer or the outgoing person. That
+  includes a console that has joined none.
 - Who is told of an entry on another incident depends on who was on it when the entry was made.
   Those made before a console signed in aren't replayed. The rest reach it in each incident's order,
   however slowly it reads, but joining an incident stands in for those of it not yet sent.

@@ -86,7 +86,7 @@ If that owner has left, they have to join again first. On a closed incident, an 
 | Read back | `accept N`, `reassign N OWNER`, `confirm ROLE`, `cancel ROLE` |
 | Finish | `close`, `leave`, `quit` |
 
-`help` explains each. A reply is any number of indented lines, and then `ok …` or `error CODE: …`. Lines that begin with `*` are news, and those with `>` are a read-back's prompt. Either can come at any time. News of another incident that you're on has its name first, as in `* db #5 …`. You get that for retractions, items that you're given, links from your items to retracted findings and your own handovers, and `join` takes you there. If you get no reply, or `error maybe_saved`, look at `log` before you repeat a command.
+`help` explains each. A reply is any number of indented lines, and then `ok …` or `error CODE: …`. Lines that begin with `*` are news, and those with `>` are a read-back's prompt. Either can come at any time. News of another incident that you're on has its name first, as in `* db #5 …`. You get that for retractions, items that you're given, items of yours that somebody else ends or assigns, links from your items to retracted findings and your own handovers, and `join` takes you there. If you get no reply, or `error maybe_saved`, look at `log` before you repeat a command.
 
 ## What's proved
 These hold for the rules in src/incident.stet, src/handover.stet, src/briefing.stet and src/alerts.stet, whatever commands they're given. Where the rules accept a change or an `ack`, a full server or a failing disk can still refuse it. An item counts as read once you've acknowledged its last change, or if you made that change yourself, unless it was a retraction that put the item in doubt.
@@ -97,7 +97,7 @@ These hold for the rules in src/incident.stet, src/handover.stet, src/briefing.s
 - **Retractions.** When somebody retracts a finding, it's unread for each other person until that person acknowledges it. Acknowledging a page marks as read only items that were on it and haven't changed since, so a retraction that comes after the page stays unread.
 - **Doubt.** An open item that rests on a retracted finding is in doubt, until it ends or that link is taken away with a reason. Meanwhile it can't be adopted, and can be done only with a note, but it can be dropped or removed. An open item's links change only by `link` and `unlink`, one at a time. A retraction makes each open item that rests on the finding unread for everyone, and changes no owner or decision. When an item is given to somebody, the saved entry marks it exactly when it's in doubt.
 - **Reopening.** An ended action or fix doesn't change until it's reopened, and then it gets back its last owner and its links. So ending and reopening it never clears its doubt. Any responder who isn't in a read-back can reopen it, unless its last owner has left, it's a fix on a closed incident, or it ended before there was a `reopen`.
-- **Who is told.** A responder is chosen to hear of a change, wherever their console is, if it retracts a finding, gives them an item, links an item of theirs to a retracted finding, or begins or ends a handover of theirs. Whoever made the change is never chosen. That nobody else is chosen, and that the news arrives, are only tested.
+- **Who is told.** A responder is chosen to hear of a change, wherever their console is, if it retracts a finding, gives them an item, ends or takes away an item of theirs, links an item of theirs to a retracted finding, or begins or ends a handover of theirs. Whoever made the change is never chosen. That nobody else is chosen, and that the news arrives, are only tested.
 - **Closing.** A closed incident has no temporary fix, and a fix stops being temporary only by being removed or adopted.
 
 These hold between a console and the saved data, provided that the library's store and its check of a token are right.

@@ -1,7 +1,7 @@
 // An alert tells somebody of an entry that concerns them, wherever their console is.
 part proofs/hearing
 
-import ./change { Change, EntryNumber, Handover }
+import ./change { Change, EntryNumber, Handover, ItemId }
 import ./incident { Incident }
 import ./words { Name }
 
@@ -16,11 +16,13 @@ pub fn concerned(before: Incident, by: Name, change: Change, completed: Handover
 
   people: List<Name> = match change {
     :retract(_, _) => before.responders.keys()
-    :add_action(owner, _) | :assign(_, owner) => [owner]
-    :reopen(_, _) => [before.reopens_for(change) else panic("a reopened item has an owner")]
-    :link(id, finding) if before.is_retracted(finding) => [
-      before.items[id].owner else panic("only an open item can be linked"),
+    :add_action(owner, _) => [owner]
+    :assign(id, owner) => [owner_of(before, id), owner]
+    :finish_action(id, _) | :drop_action(id, _) | :remove_fix(id, _) | :adopt_fix(id, _) => [
+      owner_of(before, id),
     ]
+    :reopen(_, _) => [before.reopens_for(change) else panic("a reopened item has an owner")]
+    :link(id, finding) if before.is_retracted(finding) => [owner_of(before, id)]
     :offer(_, newcomer) => [newcomer]
     :take_over(role) => [before.roles[role]]
     :confirm(_) => {
@@ -38,4 +40,8 @@ pub fn concerned(before: Incident, by: Name, change: Change, completed: Handover
   }
 
   Set.of(people.filter(person => person != by))
+}
+
+fn owner_of(incident: Incident, id: ItemId) -> Name {
+  incident.items[id].owner else panic("only open work can be assigned, ended or linked")
 }

@@ -262,13 +262,15 @@ test "a fix that's adopted just as its finding is retracted is adopted first, or
   })
 }
 
-test "no other link, unlink or drop reaches somebody on another incident" {
+test "no other link or unlink reaches somebody on another incident, but a drop does" {
   with_doubt(() => {
     run("cy", ["open cdn Images are slow"])
     run("ann", ["link 6 5", "unlink 6 4 unrelated", "unlink 7 4 unrelated", "link 7 4"])
     run("cy-2", ["login {token("cy")}", "join db", "link 6 4"])
-    run("ann", ["drop 6 not needed"])
     expect heard("cy") == []
+
+    run("ann", ["drop 6 not needed"])
+    expect heard("cy") == ["* db #16 TIME ann dropped action #6 (not needed): Delete old WAL files"]
   })
 }
 

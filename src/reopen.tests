@@ -115,6 +115,7 @@ test "somebody on another incident is told which of the items that they're given
       "* db #18 TIME bob took over commander from ann: "
         + "#6 (IN DOUBT) to cy, #7 to cy, #10 (IN DOUBT) to ann",
       "* db #19 TIME bob assigned #10 (IN DOUBT) to cy: Page the vendor",
+      "* db #20 TIME bob dropped action #10 (oops): Page the vendor",
       "* db #21 TIME bob reopened action #10 (IN DOUBT) for cy (wrong number): Page the vendor",
     ]
   })
