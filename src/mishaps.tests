@@ -1,6 +1,6 @@
 // One outage in which things go wrong, a step after another on the same server.
 import server/scenarios
-import ./console { heard, outcome, receive, run, token, with_incident }
+import ./console { ask, heard, outcome, receive, run, token, with_incident }
 
 with scenarios
 
@@ -40,9 +40,25 @@ fn an_owner_hears_of_each_ending_but_their_own() {
   expect heard("cy") == []
 }
 
+fn work_outlives_its_owner() {
+  run("cy-2", ["leave"])
+  run("ann", ["retract 4 that was a staging host"])
+  expect ask("bob", "reopen 6 the files are still there")
+    == "ok #21 bob reopened action #6 (IN DOUBT) for bob (the files are still there): "
+      + "Delete old WAL files"
+  expect heard("cy") == [] and heard("cy-2") == []
+  expect ask("bob", "status")
+    .contains("#6 open action IN DOUBT, owner bob (rests on #4 RETRACTED): Delete old WAL files")
+
+  run("cy", ["join db"])
+  expect ask("ann", "reopen 7 still in place")
+    == "ok #23 ann reopened fix #7 for cy (still in place): Backups are paused"
+}
+
 test "each mishap in an outage is heard of, refused or put right" {
   with_work(() => {
     an_owner_hears_of_lost_work()
     an_owner_hears_of_each_ending_but_their_own()
+    work_outlives_its_owner()
   })
 }

@@ -44,6 +44,9 @@ def before_reopen(ann):
 
 def before_reasons(ann):
     assert ann.ask("log 7")[0].endswith(" bob finished action #6 (10): Delete old WAL files")
+    assert ann.ask("reopen 6 wrong number") == [
+        "ok #11 ann reopened action #6 for ann (wrong number): Delete old WAL files"
+    ]
 
 
 for carry_on, responders in [
