@@ -200,11 +200,17 @@ pub fn Incident.apply(edit self, by: Name, change: Change) -> Handover? {
   }
 
   // **Reopening.** Work that ends keeps its owner and its findings, and nothing touches it until
-  // it's reopened, when it gets them back.
+  // it's reopened, when it gets them back. If that owner has left, it goes to whoever reopens it.
   claim every id, was in old @items {
     @items.get(id) is some(now) and keeps_ending(id, was, now, change)
   }
 
+  claim if succeeds and change is :reopen(id, _) {
+    (old @items).get(id)?.ending is some(ending)
+      and @items.get(id)?.owner == if @responders.has(ending.owner) { ending.owner } else { by }
+  }
+
+  // Whether it can be reopened doesn't depend on who else is still there.
   claim if change is :reopen(id, _) { succeeds == (old self).can_reopen(by, id) }
 
   claim every reader: Name { @read_through(reader) == (old self).read_through(reader) }
@@ -325,7 +331,7 @@ spec fn keeps_ending(id: ItemId, was: Item, now: Item, change: Change) -> Bool {
   if was.status.is_open and not now.status.is_open {
     now.ending is some(ending) and was.owner == ending.owner and was.rests_on == ending.rests_on
   } else if has_ended(was) and now != was {
-    change is :reopen(named, _) and named == id and now.owner == was.ending?.owner
+    change is :reopen(named, _) and named == id
   } else {
     true
   }
@@ -335,8 +341,7 @@ spec fn Incident.can_reopen(self, by: Name, id: ItemId) -> Bool {
   @is_free_to_act(by)
     and @items.get(id) is some(item)
     and has_ended(item)
-    and item.ending is some(ending)
-    and @responders.has(ending.owner)
+    and item.ending is not none
     and (not @is_closed or item.status is :done_action | :dropped_action)
 }
 

@@ -86,8 +86,7 @@ fn Model.is_fix(self, id: Int) -> Bool {
 // Returns the first reason for which NOTES.md refuses to reopen this.
 fn Model.reopen_refusal(self, id: Int) -> Rejection? {
   if not @ended().has(id) { return :not_ended }
-  if @is_closed and @is_fix(id) { return :closed }
-  if @present.has(@last_owners[id]) { none } else { :not_a_responder }
+  if @is_closed and @is_fix(id) { :closed } else { none }
 }
 
 pub fn Model.offer_to(self, person: Name) -> Offer? {
@@ -267,8 +266,10 @@ pub fn Model.record(edit self, by: Name, change: Change) {
     :drop_action(id, _) => @set_item(by, id, :dropped_action, none)
     :remove_fix(id, _) => @set_item(by, id, :removed_fix, none)
     :adopt_fix(id, _) => @set_item(by, id, :adopted_fix, none)
-    :reopen(id, _) =>
-      @set_item(by, id, if @is_fix(id) { :temporary_fix } else { :open_action }, @last_owners[id])
+    :reopen(id, _) => {
+      owner = copy if @present.has(@last_owners[id]) { @last_owners[id] } else { by }
+      @set_item(by, id, if @is_fix(id) { :temporary_fix } else { :open_action }, owner)
+    }
     :offer(role, to) => @offers.push(Offer { role, from: @holders[role], to })
     :take_over(role) => @offers.push(Offer { role, from: @holders[role], to: by })
     :decide(id, owner) => for edit offer in @offers {
