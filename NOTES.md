@@ -1,13 +1,7 @@
 # Notes
 
 ## Open questions about the spec
-- **Should a fix be reopened on a closed incident?** `reopen` is meant to work there, but that would
-  leave a closed incident with a temporary fix, which rule 5 is there to prevent. So a fix gets
-  `closed`, and only an action can be reopened there. The alternatives are to open the incident
-  again along with the fix, or to have rule 5 hold only at the moment of closing.
-- **Who gets a reopened item whose last owner has left?** It's meant to go back to them, but rule 1
-  forbids that. So it gets `not_a_responder` until they join again. The alternative is to give it to
-  whoever reopens it.
+None.
 
 ## Rules that must always hold
 1. Every open action and temporary fix has exactly one owner, who is still on the incident.
@@ -16,7 +10,8 @@
 3. Nobody gets a role by handover until they've read their briefing, and accepted or reassigned
    each open item.
 4. If a finding that I've read is retracted, I'm shown it again, until I say that I've read that.
-5. An incident can't close while a temporary fix has neither been removed nor adopted.
+5. An incident can't close while a temporary fix has neither been removed nor adopted. Nor can a
+   closed one gain such a fix: reopening a fix there gets `closed`.
 6. Whatever the console has confirmed stays in the record, and the record is never rewritten.
 7. While I'm signed in, I hear once of each retraction, each item given to me, each ending or taking
    of my work, each link from my item to a retracted finding and each start or end of my handovers
@@ -65,9 +60,10 @@
 - `reopen` makes a done or dropped action an open action again, and a removed or adopted fix a
   temporary fix again, any number of times. It gets the owner and the links that it had when it last
   ended, so it's in doubt if any of those findings is retracted by now.
+- If that owner isn't on the incident at that moment, the item goes to whoever reopens it. Somebody
+  who has left and joined again still gets theirs back.
 - `reopen` is refused with the first that applies of `not_ended`, `too_old` (it was ended before
-  there was a `reopen`), `closed` (a fix on a closed incident) and `not_a_responder` (its last owner
-  has left).
+  there was a `reopen`) and `closed` (a fix on a closed incident).
 - An `assign`, `confirm` or `reopen` entry puts ` (IN DOUBT)` after each item that it gives, if that
   item is in doubt at that moment, and reads the same ever after. Entries from before there was a
   `reopen` have no such mark.

@@ -70,7 +70,7 @@ A fix in doubt can't be adopted, and an action in doubt can be done only with a 
     reopen 6 wrong number
     ok #11 bob reopened action #6 for cy (wrong number): Delete old WAL files
 
-If that owner has left, they have to join again first. On a closed incident, an action can be reopened but a fix can't. Nor can anything that was ended before the server had this command.
+If that owner isn't on the incident now, it goes to whoever reopens it. On a closed incident, an action can be reopened but a fix can't. Nor can anything that was ended before the server had this command.
 
 ## Commands
 | To | Type |
@@ -96,7 +96,7 @@ These hold for the rules in src/incident.stet, src/handover.stet, src/briefing.s
 - **Briefings.** A page has exactly the items that acknowledging it would mark as read, and its count of unread items is right. It has at least 25 items, or all that are unread. It runs longer only to keep together the items that one entry changed.
 - **Retractions.** When somebody retracts a finding, it's unread for each other person until that person acknowledges it. Acknowledging a page marks as read only items that were on it and haven't changed since, so a retraction that comes after the page stays unread.
 - **Doubt.** An open item that rests on a retracted finding is in doubt, until it ends or that link is taken away with a reason. Meanwhile it can't be adopted, and can be done only with a note, but it can be dropped or removed. An open item's links change only by `link` and `unlink`, one at a time. A retraction makes each open item that rests on the finding unread for everyone, and changes no owner or decision. When an item is given to somebody, the saved entry marks it exactly when it's in doubt.
-- **Reopening.** An ended action or fix doesn't change until it's reopened, and then it gets back its last owner and its links. So ending and reopening it never clears its doubt. Any responder who isn't in a read-back can reopen it, unless its last owner has left, it's a fix on a closed incident, or it ended before there was a `reopen`.
+- **Reopening.** An ended action or fix doesn't change until it's reopened, and then it gets back its links. So ending and reopening it never clears its doubt. It goes to its last owner if they're on the incident, and otherwise to whoever reopens it. Any responder who isn't in a read-back can reopen it, unless it's a fix on a closed incident, or it ended before there was a `reopen`.
 - **Who is told.** A responder is chosen to hear of a change, wherever their console is, if it retracts a finding, gives them an item, ends or takes away an item of theirs, links an item of theirs to a retracted finding, or begins or ends a handover of theirs. Whoever made the change is never chosen. That nobody else is chosen, and that the news arrives, are only tested.
 - **Closing.** A closed incident has no temporary fix, and a fix stops being temporary only by being removed or adopted.
 

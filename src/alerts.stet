@@ -21,7 +21,7 @@ pub fn concerned(before: Incident, by: Name, change: Change, completed: Handover
     :finish_action(id, _) | :drop_action(id, _) | :remove_fix(id, _) | :adopt_fix(id, _) => [
       owner_of(before, id),
     ]
-    :reopen(_, _) => [before.reopens_for(change) else panic("a reopened item has an owner")]
+    :reopen(_, _) => [before.reopens_for(by, change) else panic("a reopened item has an owner")]
     :link(id, finding) if before.is_retracted(finding) => [owner_of(before, id)]
     :offer(_, newcomer) => [newcomer]
     :take_over(role) => [before.roles[role]]

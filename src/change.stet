@@ -44,6 +44,6 @@ pub data Entry {
   change: Change,
   completed: Handover? = none,        // What changed hands, if the change confirmed a handover.
   doubted: List<ItemId> = [],         // What rested on the finding, if the change was a retraction.
-  reopened_for: Name? = none,         // Who got the item back, if the change reopened one.
+  reopened_for: Name? = none,         // Who got the item, if the change reopened one.
   given_in_doubt: List<ItemId> = [],  // Those that it gave to somebody while they were in doubt.
 }

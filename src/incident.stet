@@ -472,12 +472,11 @@ fn Incident.reopen(edit self, by: Name, id: ItemId) {
   status = reopened(item.status) else fail Rejection.not_ended
   ending = copy item.ending else fail Rejection.too_old
 
-  // A closed incident has no temporary fix, and an open item's owner is on the incident.
+  // A closed incident has no temporary fix.
   if @is_closed and status is :temporary_fix { fail Rejection.closed }
-  @check_responder(ending.owner)
   @items[id] = Item {
     status,
-    owner: ending.owner,
+    owner: @next_owner(by, ending),
     changed: @next_entry(),
     changed_by: by,
     rests_on: ending.rests_on,
@@ -485,10 +484,15 @@ fn Incident.reopen(edit self, by: Name, id: ItemId) {
   }
 }
 
-// Returns who gets an item back, if this incident accepts a change that reopens one.
-pub fn Incident.reopens_for(self, change: Change) -> Name? {
+// An open item's owner has to be on the incident.
+fn Incident.next_owner(self, reopener: Name, ending: Ending) -> Name {
+  if @responders.has(ending.owner) { ending.owner } else { reopener }
+}
+
+// Returns who gets the item, if this incident accepts a change that reopens one.
+pub fn Incident.reopens_for(self, by: Name, change: Change) -> Name? {
   :reopen(id, _) = change else return none
-  @items.get(id)?.ending?.owner
+  @next_owner(by, try @items.get(id)?.ending)
 }
 
 // Returns the ids in the order that their items were recorded.

@@ -40,7 +40,7 @@ pub const help = """
   drop N REASON             end an action that won't be carried out
   remove N [NOTE]           say that a fix has been taken out
   adopt N NOTE              keep a fix for good, under your name
-  reopen N REASON           give an ended action or fix back to its last owner
+  reopen N REASON           give an ended action or fix back to its last owner, or else to you
   handover ROLE NEWCOMER    offer a role, with all of your open items
   takeover ROLE             start a handover to you, if the holder can't be reached
   accept N                  in a read-back, say that you'll own an item

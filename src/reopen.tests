@@ -160,13 +160,20 @@ test "a fix can't be reopened on a closed incident" {
   })
 }
 
-test "an item can't be reopened while its last owner is off the incident" {
+test "an item goes to whoever reopens it, only while its last owner is off the incident" {
   with_linked_work(() => {
-    run("cy", ["done 6", "leave"])
-    expect outcome("ann", "reopen 6 wrong number") == "not_a_responder"
+    run("ann", ["assign 7 cy"])
+    run("cy", ["done 6", "remove 7", "leave"])
+    expect ask("bob", "reopen 6 wrong number").starts_with("ok #14 bob reopened action #6 for bob ")
 
     run("cy", ["join db"])
-    expect ask("ann", "reopen 6 wrong number").starts_with("ok #13 ann reopened action #6 for cy ")
+    expect ask("bob", "reopen 7 wrong number").starts_with("ok #16 bob reopened fix #7 for cy ")
+
+    // Bob is now its last owner, and the record still says who got it each time.
+    run("ann", ["done 6"])
+    expect ask("ann", "reopen 6 not yet").starts_with("ok #18 ann reopened action #6 for bob ")
+    expect record("ann")[13]
+      == "bob reopened action #6 for bob (wrong number): Delete old WAL files"
   })
 }
 
@@ -182,8 +189,8 @@ test "a newcomer has to read a reopened item again, and their decision on it sta
   })
 }
 
-test "of a reopen and a close, a leave or another reopen at the same time, just one works" {
-  (rival, line, id) = each(("ann", "close", 7), ("cy", "leave", 6), ("cy", "reopen 6 mine", 6))
+test "of a reopen and a close or another reopen at the same time, just one works" {
+  (rival, line, id) = each(("ann", "close", 7), ("cy", "reopen 6 mine", 6))
   with_linked_work(() => {
     run("ann", ["done 6", "remove 7"])
     (first, second) = simulate(only: [], () => {
@@ -192,6 +199,19 @@ test "of a reopen and a close, a leave or another reopen at the same time, just 
 
     expect (first == "ok") != (second == "ok")
     expect record("bob").size == 12
+  })
+}
+
+test "of a reopen and its owner's leaving at the same time, the item ends up with a responder" {
+  with_linked_work(() => {
+    run("ann", ["done 6"])
+    (_, leaving) = simulate(only: [], () => {
+      tasks.all(() => run("bob", ["reopen 6 wrong number"]), () => outcome("cy", "leave"))
+    })
+
+    expect leaving == "ok" or leaving == "owns_items"
+    owner = if leaving == "ok" { "bob" } else { "cy" }
+    expect holdings("ann").has("#6 open action, owner {owner} (rests on #4)")
   })
 }
 

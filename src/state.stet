@@ -161,7 +161,7 @@ pub fn State.apply(edit self, name: Name, by: Name, change: Change, at: Moment) 
     change,
     completed,
     doubted: before.doubted_by(change),
-    reopened_for: before.reopens_for(change),
+    reopened_for: before.reopens_for(by, change),
     given_in_doubt,
   })
 }
