@@ -55,10 +55,34 @@ fn work_outlives_its_owner() {
     == "ok #23 ann reopened fix #7 for cy (still in place): Backups are paused"
 }
 
+fn numbers_are_no_note() {
+  run("ann", ["action bob Resize the disk"])
+  for line in [
+    "done 6 24",
+    "done 6 #24, #8",
+    "drop 6 24",
+    "remove 7 24",
+    "adopt 7 24",
+    "retract 5 4",
+    "unlink 6 4 5",
+    "reopen 8 6",
+    "done 99 6",
+  ] {
+    expect ask("bob", line)
+      == "error bad_arguments: that command takes one item at a time, "
+        + "and a note or reason needs words"
+  }
+
+  expect ask("bob", "done 6 24 files deleted")
+    == "ok #25 bob finished action #6 (24 files deleted): Delete old WAL files"
+  expect ask("bob", "finding 503") == "ok #26 bob recorded a finding: 503"
+}
+
 test "each mishap in an outage is heard of, refused or put right" {
   with_work(() => {
     an_owner_hears_of_lost_work()
     an_owner_hears_of_each_ending_but_their_own()
     work_outlives_its_owner()
+    numbers_are_no_note()
   })
 }
