@@ -58,6 +58,11 @@ pub fn parse_login(line: [u8]) -> Text? {
 }
 
 pub fn parse(line: [u8]) -> Request {
+  // Numbers alone never count as a note or a reason.
+  claim if succeeds and result is :change(change) and reason_in(change) is some(reason) {
+    any c in reason.bytes { c is not '0'..='9' | '#' | ',' | ' ' }
+  }
+
   var arguments = Arguments { rest: (line.utf8() else fail Rejection.bad_text).trim() }
   request: Request = match arguments.word().lower_ascii() {
     "help" => :help
@@ -97,6 +102,18 @@ pub fn parse(line: [u8]) -> Request {
 
   if not arguments.rest.is_empty() { fail Rejection.bad_arguments }
   request
+}
+
+// This has no `else`, so a new kind of change has to say whether it has one.
+spec fn reason_in(change: Change) -> Note? {
+  match change {
+    :finish_action(_, note) | :remove_fix(_, note) => note
+    :retract(_, reason) | :unlink(_, _, reason) | :drop_action(_, reason) => reason
+    :adopt_fix(_, reason) | :reopen(_, reason) => reason
+    :open(_) | :add_finding(_) | :add_action(_, _) | :add_fix(_) => none
+    :close | :join | :leave | :take_role(_) | :release_role(_) | :assign(_, _) | :link(_, _) => none
+    :offer(_, _) | :take_over(_) | :decide(_, _) | :confirm(_) | :cancel(_) => none
+  }
 }
 
 // The part of a line that hasn't been read yet.
