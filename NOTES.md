@@ -23,6 +23,7 @@ None.
 11. No fix is adopted while it's in doubt.
 12. Ending an item and reopening it never clears its doubt.
 13. An entry that gives somebody an item in doubt says so.
+14. Numbers alone never count as a note or a reason.
 
 ## Other rules
 - Responders trust each other. Anyone with a token can open, join and read any incident. Anyone on
@@ -69,6 +70,9 @@ None.
   `reopen` have no such mark.
 - `done` needs a note for an action in doubt. Doubt doesn't stop `drop`, `remove`, a confirm or a
   close, changes no owner and discards no read-back's decision.
+- A note or reason that has nothing but the digits 0 to 9, `#`, commas and spaces gets
+  `bad_arguments`, ahead of other refusals. Titles and the text of new items may be only numbers,
+  and such notes that are already in the record stay.
 - `drop` ends an open action that won't be carried out, and nothing else.
 - Sign-in and `incidents` say how many of a person's items are in doubt, if any are.
 - A briefing shows each unread item once, as it stands now, 25 to a page. A page runs longer rather

@@ -86,7 +86,9 @@ If that owner isn't on the incident now, it goes to whoever reopens it. On a clo
 | Read back | `accept N`, `reassign N OWNER`, `confirm ROLE`, `cancel ROLE` |
 | Finish | `close`, `leave`, `quit` |
 
-`help` explains each. A reply is any number of indented lines, and then `ok …` or `error CODE: …`. Lines that begin with `*` are news, and those with `>` are a read-back's prompt. Either can come at any time. News of another incident that you're on has its name first, as in `* db #5 …`. You get that for retractions, items that you're given, items of yours that somebody else ends or assigns, links from your items to retracted findings and your own handovers, and `join` takes you there. If you get no reply, or `error maybe_saved`, look at `log` before you repeat a command.
+Each command takes one item at a time. A note or reason that's only digits, `#`, commas and spaces is refused, so `done 6 10` changes nothing. Anything else is a note, so `done 6 and 10` finishes only #6.
+
+`help` explains each command. A reply is any number of indented lines, and then `ok …` or `error CODE: …`. Lines that begin with `*` are news, and those with `>` are a read-back's prompt. Either can come at any time. News of another incident that you're on has its name first, as in `* db #5 …`. You get that for retractions, items that you're given, items of yours that somebody else ends or assigns, links from your items to retracted findings and your own handovers, and `join` takes you there. If you get no reply, or `error maybe_saved`, look at `log` before you repeat a command.
 
 ## What's proved
 These hold for the rules in src/incident.stet, src/handover.stet, src/briefing.stet and src/alerts.stet, whatever commands they're given. Where the rules accept a change or an `ack`, a full server or a failing disk can still refuse it. An item counts as read once you've acknowledged its last change, or if you made that change yourself, unless it was a retraction that put the item in doubt.
@@ -100,6 +102,8 @@ These hold for the rules in src/incident.stet, src/handover.stet, src/briefing.s
 - **Who is told.** A responder is chosen to hear of a change, wherever their console is, if it retracts a finding, gives them an item, ends or takes away an item of theirs, links an item of theirs to a retracted finding, or begins or ends a handover of theirs. Whoever made the change is never chosen. That nobody else is chosen, and that the news arrives, are only tested.
 - **Closing.** A closed incident has no temporary fix, and a fix stops being temporary only by being removed or adopted.
 
+Whatever line is typed, src/protocol.stet never reads it as a change whose note or reason is only digits, `#`, commas and spaces.
+
 These hold between a console and the saved data, provided that the library's store and its check of a token are right.
 - A session begins only after a valid token, under its owner's name, and keeps that name. The code that signs a client in can't read the saved data.
 - A session makes changes and acknowledgments only under its own name, and no other code makes any. It acknowledges only on its current incident, and no further than it counts itself as having briefed.
@@ -112,7 +116,7 @@ Four rules are proved for every command. They're also checked on every save, and
 - Only an acknowledgment changes how far anybody has acknowledged. It does so for one reader, and never backward. That it's the right reader is proved above, but isn't checked on a save.
 
 ## What's only tested
-The proofs stop at the console's text. So these are only tested:
+Apart from that rule about notes, the proofs stop at the console's text. So these are only tested:
 - That a typed line becomes the right change, on the console's current incident.
 - All that the console prints, including the marks of doubt, which error a refusal gets, and that a page or a prompt is printed whole and when it's due.
 - That a console counts as briefed only the pages that it has printed, and starts again when it moves or reconnects. Rule 4 in NOTES.md rests on this.

@@ -77,7 +77,7 @@ pub fn parse(line: [u8]) -> Request {
     "take" => :change(:take_role(arguments.name()))
     "release" => :change(:release_role(arguments.name()))
     "finding" => :change(:add_finding(arguments.note()))
-    "retract" => :change(:retract(arguments.number(), arguments.note()))
+    "retract" => :change(:retract(arguments.number(), arguments.reason()))
     "brief" => :brief
     "ack" => :acknowledge(arguments.number())
     "findings" => :findings
@@ -85,12 +85,12 @@ pub fn parse(line: [u8]) -> Request {
     "fix" => :change(:add_fix(arguments.note()))
     "assign" => :change(:assign(arguments.number(), arguments.name()))
     "link" => :change(:link(arguments.number(), arguments.number()))
-    "unlink" => :change(:unlink(arguments.number(), arguments.number(), arguments.note()))
-    "done" => :change(:finish_action(arguments.number(), arguments.optional_note()))
-    "drop" => :change(:drop_action(arguments.number(), arguments.note()))
-    "remove" => :change(:remove_fix(arguments.number(), arguments.optional_note()))
-    "adopt" => :change(:adopt_fix(arguments.number(), arguments.note()))
-    "reopen" => :change(:reopen(arguments.number(), arguments.note()))
+    "unlink" => :change(:unlink(arguments.number(), arguments.number(), arguments.reason()))
+    "done" => :change(:finish_action(arguments.number(), arguments.optional_reason()))
+    "drop" => :change(:drop_action(arguments.number(), arguments.reason()))
+    "remove" => :change(:remove_fix(arguments.number(), arguments.optional_reason()))
+    "adopt" => :change(:adopt_fix(arguments.number(), arguments.reason()))
+    "reopen" => :change(:reopen(arguments.number(), arguments.reason()))
     "handover" => :change(:offer(arguments.name(), arguments.name()))
     "takeover" => :change(:take_over(arguments.name()))
     "accept" => :accept(arguments.number())
@@ -144,6 +144,13 @@ fn Arguments.note(edit self) -> Note {
   Note.of(replace(edit @rest, "")) else fail Rejection.bad_text
 }
 
-fn Arguments.optional_note(edit self) -> Note? {
-  if @rest.is_empty() { none } else { @note() }
+// Takes the rest of a line that names an item. Numbers alone were probably meant as more items.
+fn Arguments.reason(edit self) -> Note {
+  if @rest.is_empty() { fail Rejection.bad_arguments }
+  if @rest.bytes.all(c => c is '0'..='9' | '#' | ',' | ' ') { fail Rejection.only_numbers }
+  @note()
+}
+
+fn Arguments.optional_reason(edit self) -> Note? {
+  if @rest.is_empty() { none } else { @reason() }
 }

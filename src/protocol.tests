@@ -50,3 +50,11 @@ test "a note or reason is accepted exactly when it's more than numbers" (keys: L
     for command in commands_with_text() { expect is_accepted("{command} {text}") }
   }
 }
+
+test "numbers alone are refused as that, even if they're too long for a note" {
+  expect parse("done 6 {"10, ".repeat(300)}") fails :only_numbers
+}
+
+test "a list with a word in it is a note" {
+  expect parse("done 6 and 10") == :change(:finish_action(6, "and 10"))
+}

@@ -1,7 +1,8 @@
-// Why a command was refused. The client gets "error", the case's name and its message.
+// Why a command was refused. The client gets "error", its code and its message.
 pub table Rejection | message: Str {
   unknown_command   | "there's no such command; try help"
   bad_arguments     | "that command takes other arguments; try help"
+  only_numbers      | "that command takes one item at a time, and a note or reason needs words"
   bad_name          | "a name is 1 to 32 of a-z, 0-9, dot, dash and underscore"
   bad_text          | "text is 1 to 1,000 bytes of UTF-8, with no control characters"
   incident_exists   | "an incident already has that name"
@@ -39,4 +40,8 @@ pub table Rejection | message: Str {
   unread            | "read and acknowledge your briefing first"
   undecided         | "accept or reassign each open item first"
   role_vacant       | "nobody holds that role, so just take it"
+}
+
+pub fn Rejection.code(self) -> Str {
+  if self is :only_numbers { Rejection.bad_arguments.name } else { @name }
 }

@@ -52,7 +52,7 @@ pub fn Session.next_output(edit self) -> Text? { @output.next_chunk() }
 pub fn Session.respond(edit self, line: [u8]) {
   last_line: Text = "ok {@run(protocol.parse(line))}" catch e {
     match e {
-      Rejection(reason) => "error {reason.name}: {reason.message}"
+      Rejection(reason) => "error {reason.code()}: {reason.message}"
       error.Error(failure) => describe_failed_save(failure)
       tasks.StopReport(report) => describe_stopped_save(report)
     }
