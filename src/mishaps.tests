@@ -1,6 +1,6 @@
 // One outage in which things go wrong, a step after another on the same server.
 import server/scenarios
-import ./console { ask, heard, outcome, receive, run, token, with_incident }
+import ./console { ask, heard, outcome, receive, record, run, send, token, with_incident }
 
 with scenarios
 
@@ -78,11 +78,28 @@ fn numbers_are_no_note() {
   expect ask("bob", "finding 503") == "ok #26 bob recorded a finding: 503"
 }
 
+fn a_long_paste_holds_back_nothing() {
+  _ = scenarios.write_bytes("bob", "finding {"x".repeat(5_000)}", 1s)
+  run("ann", ["retract 5 an old graph", "handover commander bob"])
+  lines = heard("bob")
+  expect lines.first_items(3) == [
+    "* #27 TIME ann RETRACTED finding #5 (an old graph): Replica lags",
+    "* #28 TIME ann began to hand over commander to bob",
+    "> read-back of commander from ann",
+  ]
+  expect lines[lines.size - 1].ends_with("once you've read this: ack 28")
+
+  expect send("bob", "cancel commander") == "error too_long: a line is at most 4,096 bytes"
+  expect heard("bob") == []
+  expect record("bob").size == 28
+}
+
 test "each mishap in an outage is heard of, refused or put right" {
   with_work(() => {
     an_owner_hears_of_lost_work()
     an_owner_hears_of_each_ending_but_their_own()
     work_outlives_its_owner()
     numbers_are_no_note()
+    a_long_paste_holds_back_nothing()
   })
 }
