@@ -1,7 +1,7 @@
 // What a console is told without asking.
 import tasks
 import server/scenarios
-import ./console { receive, run, send, with_incident }
+import ./console { prompt, receive, run, send, with_incident }
 
 with scenarios
 
@@ -50,5 +50,56 @@ test "somebody who is called away in the middle of a line still hears of a retra
     scenarios.wait(6m)
     run("bob", ["retract 4 wrong host"])
     expect receive("ann").contains("RETRACTED finding #4")
+  })
+}
+
+// How much of a line arrives at once. Sums of these fall on each side of the limit, and of its
+// multiples.
+table Burst  | bytes: Size {
+  key        | 1
+  word       | 8
+  nearly_all | 4_087
+  limit      | 4_096
+  paste      | 5_000
+  file       | 70_000
+}
+
+type Bursts = List<Burst> where it.size <= 4
+
+// Sends a burst of a line, and checks that news and a prompt arrive with no more typing.
+fn hears_while_typing(burst: Str) {
+  expect scenarios.write_bytes("bob", burst, 1s).body == ""
+  run("ann", ["handover commander bob"])
+  output = receive("bob")
+  expect entry_numbers(output).size == 1 and prompt(output).ends_with("or cancel commander")
+
+  run("ann", ["cancel commander"])
+  expect entry_numbers(receive("bob")).size == 1
+}
+
+// Spaces fill the line, so whatever part of it is left would run as the command that ends it.
+test "nothing that's half typed holds back news, and a line runs whole or not at all" (
+  bursts: Bursts,
+  has_command: Bool,
+  has_return: Bool,
+) {
+  set_time_limit(120s)
+  with_incident(() => {
+    for burst in bursts { hears_while_typing(" ".repeat(burst.bytes)) }
+
+    command = if has_command { "take ops" } else { "" }
+    hears_while_typing("{command}{if has_return { "\r" } else { "" }}")
+
+    replies = scenarios.write_bytes("bob", "\nrelease ops\n", 1s).body + receive("bob")
+    codes = replies.lines().map(line => "{line.cut(':').0.cut_text(" #").0}")
+    expected: List<Text> = if bursts.sum(burst => burst.bytes) + command.size > 4_096 {
+      ["error too_long", "error not_holder"]
+    } else if has_command {
+      ["ok", "ok"]
+    } else {
+      ["error not_holder"]
+    }
+
+    expect codes == expected
   })
 }
