@@ -24,6 +24,7 @@ None.
 12. Ending an item and reopening it never clears its doubt.
 13. An entry that gives somebody an item in doubt says so.
 14. Numbers alone never count as a note or a reason.
+15. Nothing that I've half typed holds back my news.
 
 ## Other rules
 - Responders trust each other. Anyone with a token can open, join and read any incident. Anyone on
@@ -98,6 +99,7 @@ None.
   reopening an action.
 - A name is 1 to 32 of a-z, 0-9, dot, dash and underscore, and may be typed in either case. Text is
   at most 1,000 bytes, and a line 4,096. An incident has at most 5,000 items and 100 roles.
+- A line that's too long gets one `too_long` when it ends, and no part of it runs as a command.
 - The 5,000 include finished items, and an incident that has that many can't record a fix either.
 - `finding`, `action` and `fix` make a new item each time, even when repeated after a lost reply.
 - The record is kept forever, in memory.

@@ -88,7 +88,7 @@ If that owner isn't on the incident now, it goes to whoever reopens it. On a clo
 
 Each command takes one item at a time. A note or reason that's only digits, `#`, commas and spaces is refused, so `done 6 10` changes nothing. Anything else is a note, so `done 6 and 10` finishes only #6.
 
-`help` explains each command. A reply is any number of indented lines, and then `ok …` or `error CODE: …`. Lines that begin with `*` are news, and those with `>` are a read-back's prompt. Either can come at any time. News of another incident that you're on has its name first, as in `* db #5 …`. You get that for retractions, items that you're given, items of yours that somebody else ends or assigns, links from your items to retracted findings and your own handovers, and `join` takes you there. If you get no reply, or `error maybe_saved`, look at `log` before you repeat a command.
+`help` explains each command. A reply is any number of indented lines, and then `ok …` or `error CODE: …`. Lines that begin with `*` are news, and those with `>` are a read-back's prompt. Either can come at any time, even while you're partway through a line. News of another incident that you're on has its name first, as in `* db #5 …`. You get that for retractions, items that you're given, items of yours that somebody else ends or assigns, links from your items to retracted findings and your own handovers, and `join` takes you there. If you get no reply, or `error maybe_saved`, look at `log` before you repeat a command.
 
 ## What's proved
 These hold for the rules in src/incident.stet, src/handover.stet, src/briefing.stet and src/alerts.stet, whatever commands they're given. Where the rules accept a change or an `ack`, a full server or a failing disk can still refuse it. An item counts as read once you've acknowledged its last change, or if you made that change yourself, unless it was a retraction that put the item in doubt.
@@ -121,6 +121,7 @@ Apart from that rule about notes, the proofs stop at the console's text. So thes
 - All that the console prints, including the marks of doubt, which error a refusal gets, and that a page or a prompt is printed whole and when it's due.
 - That a console counts as briefed only the pages that it has printed, and starts again when it moves or reconnects. Rule 4 in NOTES.md rests on this.
 - That news of another incident reaches each console once and in order, and allows no `ack`.
+- That a half-typed line of any length holds back no news, and that no part of one that's too long is run.
 - That confirmed changes survive a crash, and that one which gets "nothing changed" wasn't saved.
 - That no command panics, which would end its console. The proofs are about calls that return.
 - When `link` and `unlink` are refused, including the limit of five.

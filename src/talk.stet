@@ -29,28 +29,47 @@ pub fn handle_connection(edit connection: listener.Connection, tokens: config.To
 
   // A responder may only watch for hours, even in mid-line. TCP keepalive drops a dead connection.
   connection.idle_timeout = forever
+  var is_too_long = false
   loop {
     session.announce()
     while session.next_output() is some(chunk) { connection.send(chunk) }
     if session.has_quit { return }
 
     news = session.watch() catch _ { fail listener.EndReason.aborted }
-    line = read_command(edit connection, news) else continue
+    line = read_command(edit connection, edit is_too_long, news) else continue
     session.respond(line)
   }
 }
 
-// Returns none if there's news first, or the line is blank or too long.
-fn read_command(edit connection: listener.Connection, news: saved_state.Watch) -> List<u8>? {
-  connection.mark_idle()  // A shutdown doesn't wait for a connection that is between requests.
-  received = connection.read_line_or(max_line_size, news.key, () => news.is_due()) catch :too_long {
-    connection.skip_line()
+// Returns none if there's news first, or the line is blank or too long. A line that's too long is
+// thrown away as it arrives, and `is_too_long` is true until it ends, so news can interrupt it too.
+fn read_command(
+  edit connection: listener.Connection,
+  edit is_too_long: Bool,
+  news: saved_state.Watch,
+) -> List<u8>? {
+  loop {
+    connection.mark_idle()  // A shutdown doesn't wait for a connection that is between requests.
+    received = connection.read_line_or(
+      max_line_size,
+      news.key,
+      () => news.is_due(),
+    ) catch :too_long {
+      connection.skip(max_line_size)
+      is_too_long = true
+      if news.is_due() { return none }
+      continue
+    }
+
+    line = try received
+    if not is_too_long {
+      return if line.trim().is_empty() { none } else { line }
+    }
+
+    is_too_long = false
     connection.send("error too_long: a line is at most {max_line_size.with_commas()} bytes\n")
     return none
   }
-
-  line = try received
-  if line.trim().is_empty() { none } else { line }
 }
 
 // A client gets one try, since anything but a good token may be another protocol or a guess.
