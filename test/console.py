@@ -56,6 +56,18 @@ class Console:
             lambda line: line.startswith("> ") and not line.startswith(("> #", "> read-back"))
         )
 
+    def try_every_command(self, prompt):
+        """Types each command that help lists, in a read-back of db, and leaves that as it was.
+
+        Each has to be answered, and if the prompt is repeated, it has to be whole.
+        """
+        arguments = {"INCIDENT": "db", "N": "1", "FINDING": "1", "[AFTER]": "0"}
+        for line in self.ask("help")[:-2]:  # The last of them is quit.
+            command, *usage = line.strip().split("  ")[0].split()
+            words = [command] + [arguments.get(word, "x") for word in usage]
+            self.ask(" ".join(words), ("ok", "error"))
+            assert self.ask("x", "error unknown_command")[:-1] in ([], prompt), command
+
     def close(self):
         self.lines.close()
         self.socket.close()

@@ -73,7 +73,9 @@ def check_listings():
     ann.close()
 
     bob = join_db(BOB)
-    expect_all_in_doubt(bob.read_prompt())
+    prompt = bob.read_prompt()
+    expect_all_in_doubt(prompt)
+    bob.try_every_command(prompt)
     bob.close()
 
 

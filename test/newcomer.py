@@ -1,6 +1,7 @@
 #!/usr/bin/env python3
 """Fills the built server's memory while a newcomer is at the last step of the largest read-back.
 
+Whatever he types has to be answered, on a console that was there already and on a new one.
 The actions are the newcomer's own. With the argument `accepted`, they're the outgoing person's, and
 he has accepted them all.
 """
@@ -12,7 +13,7 @@ from console import SERVER_FULL, Console, start_server
 IS_ACCEPTED = sys.argv[1:] == ["accepted"]
 MAX_ITEMS = 5000
 WRITERS = 8
-ANN, BOB, CY = NAMES = ["ann", "bob", "cy"]
+ANN, BOB, CY = NAMES = [name * 32 for name in "abc"]
 OWNER, ROLE, FATE = (ANN, "commander", "going to") if IS_ACCEPTED else (BOB, "ops", "staying with")
 
 
@@ -54,22 +55,15 @@ def fill_memory():
     cy.close()
 
 
-def expect_prompt(bob):
-    assert bob.read_prompt() == [
-        f"> read-back of {ROLE} from {ANN}",
-        *(f"> #{number} open action, {FATE} {BOB}: {text}" for number, text in actions),
-        f"> nothing else is open: confirm {ROLE}, or cancel {ROLE}",
-    ]
-
-
-def check_join():
+def resume():
+    """Returns a new console of bob's, once it has been given the status and the whole prompt."""
     bob = Console(BOB)
     assert bob.ask("join db")[-1 - MAX_ITEMS :] == [
         *(f"  #{number} open action, owner {OWNER}: {text}" for number, text in actions),
         "ok joined db",
     ]
-    expect_prompt(bob)
-    bob.close()
+    assert bob.read_prompt() == prompt
+    return bob
 
 
 server = start_server(NAMES, "64M")
@@ -85,7 +79,14 @@ try:
     if IS_ACCEPTED:
         accept_all()
 
+    prompt = [
+        f"> read-back of {ROLE} from {ANN}",
+        *(f"> #{number} open action, {FATE} {BOB}: {text}" for number, text in actions),
+        f"> nothing else is open: confirm {ROLE}, or cancel {ROLE}",
+    ]
+    waiting = resume()
     fill_memory()
-    check_join()
+    waiting.try_every_command(prompt)
+    resume().try_every_command(prompt)
 finally:
     server.kill()
