@@ -105,7 +105,8 @@ None.
 - The record is kept forever, in memory.
 - A change that's refused for lack of memory or disk gets `server_full`, one that may have been
   saved gets `maybe_saved`, and any other failure to save gets `not_saved`. On a full server, people
-  can still sign in, and read the incidents that they're on. An `ack` is a change.
+  can still sign in, and read the incidents that they're on, with any read-back's whole prompt.
+  An `ack` is a change.
 - A first `join` is a change, so a full server can refuse it. A newcomer can then list the
   incidents, but can't look inside one.
 - The connection isn't encrypted.

@@ -1,18 +1,20 @@
 // What a console has yet to be sent. A listing can run to megabytes, so it's put into words a chunk
 // at a time, as the client takes it.
 import ./change { EntryNumber }
-import ./views { AlertList, EntryLine, IncidentList, Line, View }
+import ./views { AlertList, EntryLine, IncidentList, Line, OutlookList, View }
 
 const chunk_size = 32 << 10
 
 // An incident's items are limited, so a listing can hold a `Line` for each. Entries, incidents and
-// alerts aren't, so their pieces hold only how far they've got.
+// alerts aren't, so their pieces hold only how far they've got. So does an outlook's, since it can
+// follow the longest listing.
 type Piece =
   | text(Text)
   | listing(mark: Text, view: View, lines: List<Line>, next: Size)
   | entries(mark: Text, view: View, after: EntryNumber, last: EntryNumber)
   | incidents(IncidentList)
   | alerts(AlertList)
+  | outlook(OutlookList)
 
 pub type Output {
   pieces: Deque<Piece> = Deque(),
@@ -38,6 +40,8 @@ pub fn Output.add_incidents(edit self, take list: IncidentList) {
 }
 
 pub fn Output.add_alerts(edit self, take list: AlertList) { @pieces.push_back(:alerts(list)) }
+
+pub fn Output.add_outlook(edit self, take list: OutlookList) { @pieces.push_back(:outlook(list)) }
 
 pub fn Output.next_chunk(edit self) -> Text? {
   var chunk = ""
@@ -70,6 +74,10 @@ pub fn Output.next_chunk(edit self) -> Text? {
       }
       :alerts(list) => if list.next_line() is some(line) {
         @entry = line
+        continue
+      }
+      :outlook(list) => if list.next_line() is some(line) {
+        chunk.add("> {line}\n")
         continue
       }
     }

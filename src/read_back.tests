@@ -124,3 +124,13 @@ test "when a newcomer changes a decision, no console still offers to confirm the
     expect prompt(receive("bob-phone")).contains("#5 open action, going to cy")
   })
 }
+
+test "the last step isn't repeated for a notice or a decision that leaves it the same" {
+  with_offer(() => {
+    run("bob", ["ack 8", "accept 5", "accept 6"])
+    open_second_console()
+    run("cy", ["take comms", "brief", "ack 11"])
+    run("bob", ["accept 5"])
+    expect prompt(receive("bob-phone")) == ""
+  })
+}

@@ -10,7 +10,7 @@ import ./output { Output }
 import ./protocol { Request }
 import ./rejection { Rejection }
 import ./state { database, State }
-import ./views { AlertList, IncidentList, Line, View }
+import ./views { AlertList, IncidentList, Line, Outlook, OutlookList, View }
 import ./words { Name }
 
 const entries_per_page = 100
@@ -18,11 +18,9 @@ const no_room_status = 507  // The store fails with this if memory or the disk i
 
 // A read-back's prompt is printed again whenever any of this changes. A page isn't part of it, so
 // news doesn't interrupt somebody who is reading one.
-type Prompt {
-  heading: Text,
-  read_through: EntryNumber,
-  question: List<Line>?,  // It's none while there's a briefing to read.
-}
+type Prompt { heading: Text, read_through: EntryNumber, question: Question }
+
+type Question = read_briefing | decide(List<Line>) | confirm(Outlook)
 
 pub type Session {
   name: Name,
@@ -293,22 +291,27 @@ fn Session.prompt(edit self, view: View) {
     heading: "read-back of {handover.role} from {handover.from}",
     read_through: view.incident.read_through(@name),
     question: match briefing.next_step(view.incident, @name, handover) {
-      :read_briefing => none
-      :decide(id) => view.ask_to_decide(handover, id)
-      :confirm => view.ask_to_confirm(handover)
+      :read_briefing => :read_briefing
+      :decide(id) => :decide(view.ask_to_decide(handover, id))
+      :confirm => :confirm(Outlook(view, @name))
     },
   }
 
-  if @prompted == due { return }
+  // It's replaced even if it's the same, or its outlook would keep an old incident in memory.
+  if replace(edit @prompted, due) == due { return }
 
   @output.add_line("> {due.heading}")
-  if due.question is some(lines) {
-    @output.add_listing("> ", view, lines)
-  } else {
-    page = @turn_page(view)
-    @output.add_listing("> ", view, views.briefing_lines(page))
-    @output.add_line("> {page.instruction()}")
+  match due.question {
+    :read_briefing => {
+      page = @turn_page(view)
+      @output.add_listing("> ", view, views.briefing_lines(page))
+      @output.add_line("> {page.instruction()}")
+    }
+    :decide(lines) => @output.add_listing("> ", view, lines)
+    :confirm(outlook) => {
+      @output.add_outlook(OutlookList { view, outlook })
+      role = handover.role
+      @output.add_line("> nothing else is open: confirm {role}, or cancel {role}")
+    }
   }
-
-  @prompted = due
 }

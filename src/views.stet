@@ -106,13 +106,12 @@ pub fn View.new(take state: Frozen<State>, name: Name) -> View {
 }
 
 // A line of a listing, which is small until it's put into words.
-pub type Line = text(Text) | item(ItemId) | outlook(item: ItemId, fate: Text)
+pub type Line = text(Text) | item(ItemId)
 
 pub fn View.words_for(self, line: Line) -> Text {
   match line {
     :text(text) => text
     :item(id) => @item(id)
-    :outlook(id, fate) => @open_item(id, fate)
   }
 }
 
@@ -208,22 +207,40 @@ pub fn View.ask_to_decide(self, handover: Handover, id: ItemId) -> List<Line> {
   [:item(id), :text("{left} left to decide: accept {id}, or reassign {id} OWNER")]
 }
 
-// Goes through everything that's still open, including what the handover leaves alone.
-pub fn View.ask_to_confirm(self, handover: Handover) -> List<Line> {
-  var lines = List<Line>()
-  for id, item in @incident.items {
-    owner = item.owner else continue
-    fate: Text = if owner == handover.from {
-      "going to {handover.owners[id]}"
-    } else {
-      "staying with {owner}"
-    }
+// What would become of each open item if a newcomer confirmed now, including those that the
+// handover leaves alone. It shares the incident, so a console can keep one at no cost.
+pub type Outlook { incident: Frozen<Incident>, newcomer: Name }
 
-    lines.push(:outlook(id, fate))
+pub fn Outlook.new(view: View, newcomer: Name) -> Outlook {
+  Outlook { incident: view.incident, newcomer }
+}
+
+// Two are equal if they list the same items with the same fates. No item is ever removed.
+pub Outlook is Equal {
+  fn equals(self, other: Outlook) -> Bool {
+    newer = if @incident.latest > other.incident.latest { @incident } else { other.incident }
+    newer.items.all((id, _) => @fate(id) == other.fate(id))
+  }
+}
+
+// Returns none unless the item is open.
+fn Outlook.fate(self, id: ItemId) -> Text? {
+  owner = try @incident.items.get(id)?.owner
+  handover = @incident.handovers[@newcomer]
+  if owner == handover.from { "going to {handover.owners[id]}" } else { "staying with {owner}" }
+}
+
+// An outlook, to be put into words one item at a time.
+pub data OutlookList { view: View, outlook: Outlook, next: Size = 0 }
+
+pub fn OutlookList.next_line(edit self) -> Text? {
+  while @next < @view.incident.items.size {
+    id = @view.incident.items.key_at(@next)
+    @next += 1
+    if @outlook.fate(id) is some(fate) { return @view.open_item(id, fate) }
   }
 
-  lines.push(:text("nothing else is open: confirm {handover.role}, or cancel {handover.role}"))
-  lines
+  none
 }
 
 // ## The record
