@@ -10,6 +10,7 @@ const chunk_size = 32 << 10
 // follow the longest listing.
 type Piece =
   | text(Text)
+  | event(EntryLine?)
   | listing(mark: Text, view: View, lines: List<Line>, next: Size)
   | entries(mark: Text, view: View, after: EntryNumber, last: EntryNumber)
   | incidents(IncidentList)
@@ -24,6 +25,8 @@ pub type Output {
 pub fn Output.new() -> Output { Output {} }
 
 pub fn Output.add_line(edit self, line: Str) { @pieces.push_back(:text("{line}\n")) }
+
+pub fn Output.add_event(edit self, take line: EntryLine) { @pieces.push_back(:event(line)) }
 
 // Each line is sent after `mark`, and says what was true when `view` was made.
 // It keeps the caller's list, since a full server has no room for a copy of a long one.
@@ -58,6 +61,10 @@ pub fn Output.next_chunk(edit self) -> Text? {
 
     match edit @pieces[0] {
       :text(text) => chunk.add(text)
+      :event(unsent) => if unsent.take() is some(line) {
+        @entry = line
+        continue
+      }
       :listing(mark, view, lines, next) => if lines.get(next) is some(line) {
         next += 1
         chunk.add("{mark}{view.words_for(line)}\n")

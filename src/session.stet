@@ -48,15 +48,13 @@ pub fn Session.next_output(edit self) -> Text? { @output.next_chunk() }
 
 // A reply is any number of indented lines, and then one that begins with "ok" or "error".
 pub fn Session.respond(edit self, line: [u8]) {
-  last_line: Text = "ok {@run(protocol.parse(line))}" catch e {
-    match e {
+  @run(protocol.parse(line)) catch e {
+    @output.add_line(match e {
       Rejection(reason) => "error {reason.code()}: {reason.message}"
       error.Error(failure) => describe_failed_save(failure)
       tasks.StopReport(report) => describe_stopped_save(report)
-    }
+    })
   }
-
-  @output.add_line(last_line)
 }
 
 fn describe_failed_save(failure: error.Error) -> Text {
@@ -85,9 +83,9 @@ fn Session.show(edit self, view: View, take lines: List<Line>) {
   @output.add_listing("  ", view, lines)
 }
 
-// Returns what follows "ok".
-fn Session.run(edit self, request: Request) -> Text {
-  match request {
+// Unless it fails, it writes the whole reply.
+fn Session.run(edit self, request: Request) {
+  summary: Text = match request {
     :help => {
       for line in protocol.help.lines() { @output.add_line("  {line}") }
       "help"
@@ -104,7 +102,7 @@ fn Session.run(edit self, request: Request) -> Text {
     :open(incident, title) => {
       number = @save(incident, :open(title))
       @point_at(incident, number)
-      "#{number} {@view().event(number)}"
+      return @output.add_event(@view().event("ok ", number))
     }
     :join(incident) => @join(incident)
     :status => {
@@ -125,9 +123,11 @@ fn Session.run(edit self, request: Request) -> Text {
       @brief(@view())
     }
     :log(after) => @show_record(after)
-    :accept(id) => @change(:decide(id, @name))
-    :change(change) => @change(change)
+    :accept(id) => return @change(:decide(id, @name))
+    :change(change) => return @change(change)
   }
+
+  @output.add_line("ok {summary}")
 }
 
 fn Session.view(self) -> View {
@@ -154,7 +154,7 @@ fn Session.save(self, incident: Name, change: Change) -> EntryNumber {
   })
 }
 
-fn Session.change(edit self, change: Change) -> Text {
+fn Session.change(edit self, change: Change) {
   claim if succeeds { Session.save(_, _, change) returned _ }
 
   @prompted = none  // A read-back says what comes next, whether or not this works.
@@ -175,7 +175,7 @@ fn Session.change(edit self, change: Change) -> Text {
     @incident = none
   }
 
-  "#{number} {view.event(number)}"
+  @output.add_event(view.event("ok ", number))
 }
 
 // Somebody who reconnects is on the incident already, and gets back in even if nothing can be

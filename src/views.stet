@@ -273,11 +273,9 @@ fn to_the_second(at: Moment) -> Text { "{time.format(at).cut('.').0}Z" }
 expect to_the_second(Moment.from_ms(61_999)) == "1970-01-01T00:01:01Z"
 expect to_the_second(Moment.epoch()) == "1970-01-01T00:00:00Z"
 
-// Says who did what in an entry.
-pub fn View.event(self, number: EntryNumber) -> Text {
-  var line = @event_line("", number), text = ""
-  while line.next_words() is some(words) { text.add(words) }
-  text
+// Says who did what in an entry, without its time.
+pub fn View.event(self, mark: Str, number: EntryNumber) -> EntryLine {
+  @event_line("{mark}#{number} ", number)
 }
 
 fn View.event_line(self, prefix: Str, number: EntryNumber) -> EntryLine {
