@@ -468,6 +468,8 @@ fn Incident.end_item(
 }
 
 fn Incident.reopen(edit self, by: Name, id: ItemId) {
+  proved require @responders.has(by)
+
   item = @items.get(id) else fail Rejection.not_ended
   status = reopened(item.status) else fail Rejection.not_ended
   ending = copy item.ending else fail Rejection.too_old
