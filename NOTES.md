@@ -1,7 +1,10 @@
 # Notes
 
 ## Open questions about the spec
-None.
+- **Should `join` stand in for news that my work has ended?** Joining an incident stands in for its
+  notices that haven't been sent yet. So if my item is dropped or assigned just as I join, I get no
+  line that says so. The status no longer lists it as mine, and `brief` has it as unread. The
+  alternative is to send those notices before the status, so that rule 7 holds to the letter.
 
 ## Rules that must always hold
 1. Every open action and temporary fix has exactly one owner, who is still on the incident.

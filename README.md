@@ -127,6 +127,7 @@ Apart from that rule about notes, the proofs stop at the console's text. So thes
 - When `link` and `unlink` are refused, including the limit of five.
 - That data from before there were links or `reopen` still opens, and reads the same.
 - Most of who may do what, including that somebody who has left or is in a read-back can't record, assign, link, retract or end an item. Who may reopen, decide, confirm or close is proved.
+- That a full server still sends each reply and prompt whole.
 - That valid commands are accepted. That's proved only for retracting, ending or reopening an item, deciding, confirming, acknowledging and closing.
 
 The tests compare the rules with a plain model. They also run five whole consoles against it on drawn steps, with long briefings, read-backs, two consoles for one person, moves between incidents, cuts and power failures. Others simulate races, crashes and a full disk, and run the built server with 5,000 items, with 100 consoles among 10,000 incidents, and with its memory full. One puts 4,999 items in doubt at once, and slow/doubt.sh does that with five links on every item. slow/reopen.py ends, reopens and hands over that much work. On a full 64M server, a newcomer types every command at the longest briefing and at a last step with 5,000 items, and slow/newcomer.sh does that once he has accepted them all.
