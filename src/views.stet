@@ -215,9 +215,12 @@ pub fn Outlook.new(view: View, newcomer: Name) -> Outlook {
   Outlook { incident: view.incident, newcomer }
 }
 
-// Two are equal if they list the same items with the same fates. No item is ever removed.
+// A console compares only its own outlooks on one incident. They're equal if they list the same
+// items with the same fates, which only an entry can change. No item is ever removed.
 pub Outlook is Equal {
   fn equals(self, other: Outlook) -> Bool {
+    if @incident.latest == other.incident.latest { return true }
+
     newer = if @incident.latest > other.incident.latest { @incident } else { other.incident }
     newer.items.all((id, _) => @fate(id) == other.fate(id))
   }
