@@ -119,7 +119,7 @@ Four rules are proved for every command. They're also checked on every save, and
 Apart from that rule about notes, the proofs stop at the console's text. So these are only tested:
 - That a typed line becomes the right change, on the console's current incident.
 - All that the console prints, including the marks of doubt, which error a refusal gets, and that a page or a prompt is printed whole and when it's due.
-- That a console counts as briefed only the pages that it has printed, and starts again when it moves or reconnects. Rule 4 in NOTES.md rests on this.
+- That a console counts as briefed only the pages that it has printed, and starts again when it moves or reconnects. Rule 3 in NOTES.md rests on this.
 - That news of another incident reaches each console once and in order, and allows no `ack`.
 - That a half-typed line of any length holds back no news, and that no part of one that's too long is run.
 - That confirmed changes survive a crash, and that one which gets "nothing changed" wasn't saved.
