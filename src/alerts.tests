@@ -1,7 +1,9 @@
 // What a console is told of its person's other incidents.
 import random
 import server/scenarios
-import ./console { ask, heard, outcome, receive, reconnect, run, send, token, with_incident }
+import ./console {
+  ask, heard, join_db, login, outcome, receive, reconnect, run, send, with_incident,
+}
 import ./model { pick }
 
 with scenarios
@@ -49,10 +51,11 @@ fn hears_of_handovers() {
 }
 
 fn hears_on_every_console() {
-  run("bob-2", ["login {token("bob")}", "join db", "take ops", "finding Bad deploy"])
+  join_db("bob-2")
+  run("bob-2", ["take ops", "finding Bad deploy"])
   run("bob-2", ["retract 17 there was none", "quit"])
   expect heard("bob") == []
-  expect not send("bob-3", "login {token("bob")}").contains("#")
+  expect not send("bob-3", login("bob-3")).contains("#")
   expect heard("bob-3") == []
 
   run("ann", ["takeover ops"])
@@ -62,7 +65,8 @@ fn hears_on_every_console() {
 }
 
 fn hears_nothing_after_leaving() {
-  run("dee", ["login {token("dee")}", "join db", "leave"])
+  join_db("dee")
+  run("dee", ["leave"])
   run("cy", ["retract 6 an old graph"])
   for console in ["bob", "bob-3"] {
     expect heard(console) == ["* db #22 TIME cy RETRACTED finding #6 (an old graph): Replica lags"]

@@ -1,5 +1,5 @@
-// Helpers for tests that run the real main on a simulated network, disk and clock. Each responder
-// has one connection, which has their name.
+// Helpers for tests that run the real main on a simulated network, disk and clock. A connection has
+// its responder's name, and any further one has a suffix too, as in bob-phone.
 import server/scenarios { write_bytes, write_bytes_until }
 import ./main
 
@@ -50,12 +50,34 @@ pub fn run(connection: Str, lines: [Str]) {
   for line in lines { expect (line, outcome(connection, line)) == (line, "ok") }
 }
 
-pub fn sign_in(name: Str) { run(name, ["login {token(name)}"]) }
+// Returns the line that signs a connection in.
+pub fn login(connection: Str) -> Text { "login {token(connection.cut('-').0)}" }
 
-// Cuts a responder's connection, and signs them in on a new one. Returns what that shows.
-pub fn reconnect(name: Str) -> Text {
-  scenarios.close(name)
-  ask(name, "login {token(name)}")
+pub fn sign_in(connection: Str) { run(connection, [login(connection)]) }
+
+// Opens a new console on db.
+pub fn join_db(connection: Str) { run(connection, [login(connection), "join db"]) }
+
+// Cuts a connection, and signs its responder in on a new one. Returns what that shows.
+pub fn reconnect(connection: Str) -> Text {
+  scenarios.close(connection)
+  ask(connection, login(connection))
+}
+
+// Reconnects and joins db. Returns what the join shows.
+pub fn rejoin(connection: Str) -> Text {
+  _ = reconnect(connection)
+  ask(connection, "join db")
+}
+
+// Cuts the power and starts the server again. Then these responders come back to db.
+pub fn lose_power(rejoining: [Str] = []) {
+  scenarios.power_loss()
+  scenarios.start([])
+  for connection in rejoining {
+    scenarios.close(connection)
+    join_db(connection)
+  }
 }
 
 // Starts the server with an incident, db, in which ann is the commander (#1), and bob and cy have
@@ -66,6 +88,16 @@ pub fn with_incident(scenario: fn()) {
     run("ann", ["open db Orders database is down"])
     for name in ["bob", "cy"] { run(name, ["join db"]) }
     for name in ["ann", "bob"] { _ = receive(name) }
+    scenario()
+  })
+}
+
+// On that incident, ann has recorded two findings (#4 and #5), an action for cy (#6) and a fix
+// (#7).
+pub fn with_work(scenario: fn()) {
+  with_incident(() => {
+    run("ann", ["finding Disk is full on db-1", "finding Replica lags"])
+    run("ann", ["action cy Delete old WAL files", "fix Backups are paused"])
     scenario()
   })
 }

@@ -2,19 +2,11 @@
 import tasks
 import server/scenarios
 import ./console {
-  ask, heard, outcome, prompt, receive, reconnect, record, run, send, token, with_incident,
+  ask, heard, join_db, lose_power, outcome, prompt, receive, reconnect, record, run, send,
+  with_incident, with_work,
 }
 
 with scenarios
-
-// Ann has recorded two findings (#4 and #5), an action for cy (#6) and a fix (#7).
-fn with_work(scenario: fn()) {
-  with_incident(() => {
-    run("ann", ["finding Disk is full on db-1", "finding Replica lags"])
-    run("ann", ["action cy Delete old WAL files", "fix Backups are paused"])
-    scenario()
-  })
-}
 
 // Returns the items that a reply lists.
 fn listed(connection: Str, line: Str) -> List<Text> {
@@ -96,13 +88,7 @@ fn doubt_outlasts_a_handover_and_a_restart() {
   expect ask("bob", "confirm commander")
     == "ok #15 bob took over commander from ann: #7 (IN DOUBT) to bob"
 
-  scenarios.power_loss()
-  scenarios.start([])
-  for name in ["ann", "bob", "cy"] {
-    _ = reconnect(name)
-    run(name, ["join db"])
-  }
-
+  lose_power(rejoining: ["ann", "bob", "cy"])
   expect listed("ann", "status")
     == [action, "#7 temporary fix IN DOUBT, owner bob (rests on #4 RETRACTED): Backups are paused"]
 }
@@ -266,7 +252,8 @@ test "no other link or unlink reaches somebody on another incident, but a drop d
   with_doubt(() => {
     run("cy", ["open cdn Images are slow"])
     run("ann", ["link 6 5", "unlink 6 4 unrelated", "unlink 7 4 unrelated", "link 7 4"])
-    run("cy-2", ["login {token("cy")}", "join db", "link 6 4"])
+    join_db("cy-2")
+    run("cy-2", ["link 6 4"])
     expect heard("cy") == []
 
     run("ann", ["drop 6 not needed"])

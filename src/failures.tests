@@ -2,17 +2,14 @@
 // each write in turn.
 import tasks
 import server/scenarios { set_disk_fault, write_bytes_until }
-import ./console { ask, holdings, outcome, receive, reconnect, record, run, sign_in, with_incident }
+import ./console {
+  ask, holdings, lose_power, outcome, receive, record, rejoin, run, sign_in, with_incident,
+}
 
 with scenarios
 
 const server_full =
   "error server_full: nothing changed; whoever runs the server must give it more memory or disk"
-
-fn rejoin(name: Str) -> Text {
-  _ = reconnect(name)
-  ask(name, "join db")
-}
 
 // A change may still be on its way to a slow disk when its console is cut off.
 fn let_saves_finish() { scenarios.wait(5s) }
@@ -154,9 +151,7 @@ test "whatever fails while several act at once, a change that's told nothing cha
     replies = simulate(() => tasks.map(names, name => ask(name, "finding by {name}")))
 
     let_saves_finish()
-    scenarios.power_loss()
-    scenarios.start([])
-    _ = rejoin("cy")
+    lose_power(rejoining: ["cy"])
     for at, name in names {
       is_saved = record("cy").has("{name} recorded a finding: by {name}")
       if replies[at].contains("nothing changed") { expect not is_saved }

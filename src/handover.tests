@@ -1,7 +1,7 @@
 // The rules of a handover.
 import tasks
 import server/scenarios
-import ./console { holdings, outcome, record, run, sign_in, with_incident }
+import ./console { holdings, join_db, outcome, record, run, with_incident }
 
 with scenarios
 
@@ -13,7 +13,7 @@ const at_first: List<Text> = [
 ]
 
 // Ann has offered command to bob (#7), who has read his briefing.
-fn with_offer(scenario: fn()) {
+fn with_briefed_newcomer(scenario: fn()) {
   with_incident(() => {
     run("ann", ["action ann Fail over", "fix Cache is off", "action cy Tell customers"])
     run("ann", ["handover commander bob"])
@@ -23,7 +23,7 @@ fn with_offer(scenario: fn()) {
 }
 
 test "nothing changes hands until each open item is decided and the newcomer confirms" {
-  with_offer(() => {
+  with_briefed_newcomer(() => {
     run("bob", ["accept 4"])
     expect outcome("bob", "confirm commander") == "undecided"
     run("bob", ["accept 5", "reassign 5 cy"])
@@ -43,7 +43,7 @@ test "nothing changes hands until each open item is decided and the newcomer con
 }
 
 test "a canceled handover moves nothing, and its decisions don't carry over to the next" {
-  with_offer(() => {
+  with_briefed_newcomer(() => {
     run("bob", ["accept 4", "accept 5"])
     run("cy", ["cancel commander"])
     expect outcome("bob", "confirm commander") == "no_handover"
@@ -55,10 +55,9 @@ test "a canceled handover moves nothing, and its decisions don't carry over to t
 }
 
 test "a handover and its decisions outlast another role's cancel and confirm" {
-  with_offer(() => {
+  with_briefed_newcomer(() => {
     run("bob", ["accept 4", "reassign 5 cy"])
-    sign_in("dee")
-    run("dee", ["join db"])
+    join_db("dee")
     run("cy", ["take comms", "handover comms dee", "cancel comms", "handover comms dee"])
     run("dee", ["ack 12", "accept 6", "confirm comms"])
     run("bob", ["brief", "ack 16", "confirm commander"])
@@ -67,7 +66,7 @@ test "a handover and its decisions outlast another role's cancel and confirm" {
 }
 
 test "a handover takes in what happens while it's under way" {
-  with_offer(() => {
+  with_briefed_newcomer(() => {
     run("bob", ["accept 4", "accept 5"])
     run("ann", ["done 4", "assign 5 cy", "action ann Check backups"])
     expect outcome("bob", "accept 12") == "unread"
@@ -82,7 +81,7 @@ test "a handover takes in what happens while it's under way" {
 }
 
 test "an item that was reassigned to somebody who then leaves has to be decided again" {
-  with_offer(() => {
+  with_briefed_newcomer(() => {
     run("cy", ["done 6"])
     run("bob", ["brief", "ack 8", "accept 4", "reassign 5 cy"])
     run("cy", ["leave"])
@@ -93,7 +92,7 @@ test "an item that was reassigned to somebody who then leaves has to be decided 
 }
 
 test "a handover's commands are refused from the wrong person or at the wrong time" {
-  with_offer(() => {
+  with_briefed_newcomer(() => {
     run("cy", ["take comms"])
     run("ann", ["take ops"])
     for (name, line, code) in [
@@ -120,7 +119,7 @@ test "a handover's commands are refused from the wrong person or at the wrong ti
 }
 
 test "if both people vanish, somebody else can take over, by the same read-back" {
-  with_offer(() => {
+  with_briefed_newcomer(() => {
     for name in ["ann", "bob"] { scenarios.close(name) }
     expect outcome("cy", "takeover commander") == "in_handover"
     expect outcome("cy", "takeover comms") == "role_vacant"
@@ -136,7 +135,7 @@ test "if both people vanish, somebody else can take over, by the same read-back"
 }
 
 test "when a confirm races with a cancel, just one of them happens" {
-  with_offer(() => {
+  with_briefed_newcomer(() => {
     run("bob", ["accept 4", "accept 5"])
     outcomes = simulate(only: [], () => {
       tasks.all(() => outcome("bob", "confirm commander"), () => outcome("ann", "cancel commander"))

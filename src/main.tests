@@ -1,6 +1,6 @@
 // Signing in, the shape of the protocol, and starting and stopping.
-import server/scenarios { checkpoint, power_loss, send_sigterm, start, wait, write_bytes }
-import ./console { outcome, run, send, sign_in, token, with_server }
+import server/scenarios { checkpoint, send_sigterm, wait, write_bytes }
+import ./console { lose_power, outcome, run, send, sign_in, token, with_server }
 
 with scenarios
 
@@ -10,8 +10,7 @@ test "a responder signs in, opens an incident and finds it after a power failure
     run("ann", ["open db Orders database is down"])
     expect outcome("ann", "open db Again") == "incident_exists"
 
-    power_loss()
-    start([])
+    lose_power()
     sign_in("bob")
     expect send("bob", "incidents")
       == "  db (open, commander ann): Orders database is down\nok 1 incident"

@@ -1,11 +1,13 @@
 // How the console walks a newcomer through a handover.
-import server/scenarios { power_loss, start }
-import ./console { holdings, prompt, receive, reconnect, run, send, token, with_incident }
+import server/scenarios
+import ./console {
+  holdings, join_db, lose_power, prompt, receive, reconnect, run, send, with_incident,
+}
 
 with scenarios
 
-// Bob has read the first finding (#4), and then ann offers him command (#8).
-fn with_offer(scenario: fn()) {
+// Ann has offered command to bob (#8), who has read only the first finding (#4).
+fn with_unread_briefing(scenario: fn()) {
   with_incident(() => {
     run("ann", ["finding Disk is full"])
     run("bob", ["brief", "ack 4"])
@@ -16,7 +18,7 @@ fn with_offer(scenario: fn()) {
 }
 
 test "the newcomer is briefed on what they haven't seen, and then walked through each open item" {
-  with_offer(() => {
+  with_unread_briefing(() => {
     expect prompt(receive("bob")) == """
       read-back of commander from ann
       #5 open action, owner ann: Fail over
@@ -48,7 +50,7 @@ test "the newcomer is briefed on what they haven't seen, and then walked through
 }
 
 test "a finding that's retracted at the last moment is shown again before the newcomer can confirm" {
-  with_offer(() => {
+  with_unread_briefing(() => {
     run("bob", ["ack 8", "accept 5", "accept 6"])
     run("cy", ["retract 4 wrong host"])
     retraction = "#4 RETRACTED finding, by cy (wrong host): Disk is full\n1 of 1 unread"
@@ -61,11 +63,10 @@ test "a finding that's retracted at the last moment is shown again before the ne
 }
 
 test "a read-back that's cut off moves nothing, and goes on from where it was" {
-  with_offer(() => {
+  with_unread_briefing(() => {
     before = holdings("cy")
     run("bob", ["ack 8", "accept 5"])
-    power_loss()
-    start([])
+    lose_power()
 
     expect reconnect("bob").contains("your read-back of commander is waiting")
     reply = send("bob", "join db")
@@ -76,7 +77,7 @@ test "a read-back that's cut off moves nothing, and goes on from where it was" {
 }
 
 test "a confirm whose line is cut off isn't carried out" {
-  with_offer(() => {
+  with_unread_briefing(() => {
     before = holdings("cy")
     run("bob", ["ack 8", "accept 5", "accept 6"])
     _ = scenarios.write_bytes("bob", "confirm commander", 1s)
@@ -87,7 +88,7 @@ test "a confirm whose line is cut off isn't carried out" {
 }
 
 test "the prompt is repeated when it's asked for, but not for every look or notice" {
-  with_offer(() => {
+  with_unread_briefing(() => {
     first = prompt(receive("bob"))
     expect prompt(send("bob", "brief")) == first
     expect prompt(send("bob", "status")) == ""
@@ -97,7 +98,7 @@ test "the prompt is repeated when it's asked for, but not for every look or noti
 }
 
 test "a handover that's replaced by another starts a new read-back" {
-  with_offer(() => {
+  with_unread_briefing(() => {
     run("cy", ["take comms"])
     _ = receive("bob")
     _ = send("cy", "cancel commander\nhandover comms bob")
@@ -105,11 +106,9 @@ test "a handover that's replaced by another starts a new read-back" {
   })
 }
 
-fn open_second_console() { run("bob-phone", ["login {token("bob")}", "join db"]) }
-
 test "when a newcomer acknowledges on one console, their other one moves on too" {
-  with_offer(() => {
-    open_second_console()
+  with_unread_briefing(() => {
+    join_db("bob-phone")
     next = prompt(send("bob", "ack 8"))
     expect next.ends_with("accept 5, or reassign 5 OWNER")
     expect prompt(receive("bob-phone")).ends_with("accept 5, or reassign 5 OWNER")
@@ -117,18 +116,18 @@ test "when a newcomer acknowledges on one console, their other one moves on too"
 }
 
 test "when a newcomer changes a decision, no console still offers to confirm the old one" {
-  with_offer(() => {
+  with_unread_briefing(() => {
     run("bob", ["ack 8", "accept 5", "accept 6"])
-    open_second_console()
+    join_db("bob-phone")
     run("bob", ["reassign 5 cy"])
     expect prompt(receive("bob-phone")).contains("#5 open action, going to cy")
   })
 }
 
 test "the last step isn't repeated for a notice or a decision that leaves it the same" {
-  with_offer(() => {
+  with_unread_briefing(() => {
     run("bob", ["ack 8", "accept 5", "accept 6"])
-    open_second_console()
+    join_db("bob-phone")
     run("cy", ["take comms", "brief", "ack 11"])
     run("bob", ["accept 5"])
     expect prompt(receive("bob-phone")) == ""

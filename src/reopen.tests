@@ -1,15 +1,16 @@
 // Reopening an action or a fix that was ended by mistake, and entries that give an item in doubt.
 import tasks
 import server/scenarios
-import ./console { ask, heard, holdings, outcome, reconnect, record, run, with_incident }
+import ./console {
+  ask, heard, holdings, lose_power, outcome, record, run, with_incident, with_work,
+}
 
 with scenarios
 
 // Cy's action (#6) rests on one finding (#4), and ann's fix (#7) on another (#5).
 fn with_linked_work(scenario: fn()) {
-  with_incident(() => {
-    run("ann", ["finding Disk is full on db-1", "finding Replica lags"])
-    run("ann", ["action cy Delete old WAL files", "fix Backups are paused", "link 6 4", "link 7 5"])
+  with_work(() => {
+    run("ann", ["link 6 4", "link 7 5"])
     scenario()
   })
 }
@@ -49,13 +50,7 @@ fn an_ending_outlasts_a_restart() {
   expect ask("ann", "assign 6 ann") == "ok #16 ann assigned #6 to ann: Delete old WAL files"
   run("cy", ["remove 7", "drop 6 not needed"])
 
-  scenarios.power_loss()
-  scenarios.start([])
-  for name in ["ann", "bob", "cy"] {
-    _ = reconnect(name)
-    run(name, ["join db"])
-  }
-
+  lose_power(rejoining: ["ann", "bob", "cy"])
   expect ask("cy", "reopen 7 still in place")
     == "ok #19 cy reopened fix #7 (IN DOUBT) for cy (still in place): Backups are paused"
 }

@@ -4,7 +4,7 @@
 import random
 import server/scenarios
 import ./change { ItemId }
-import ./console { receive, send, token, with_server }
+import ./console { login, lose_power, receive, send, with_server }
 import ./desk { Desk, unread_retractions }
 import ./model { Model, pick, random_change }
 
@@ -150,7 +150,7 @@ fn Room.join(edit self, at: Int, incident: Name) {
 fn Room.sign_in(edit self, at: Int) {
   @look_away(at)
   desk = @desks[at]
-  lines = send(desk.connection, "login {token(desk.person)}").lines().map(line => "{line}")
+  lines = send(desk.connection, login(desk.connection)).lines().map(line => "{line}")
   for incident, model in @models {
     summary = lines.first_where(line => line.starts_with("  {incident} (")) else ""
     count = unread_retractions(model, desk.person).size
@@ -181,8 +181,7 @@ fn Room.cut_off(edit self, at: Int) {
 }
 
 fn Room.lose_power(edit self) {
-  scenarios.power_loss()
-  scenarios.start([])
+  lose_power()
   for at in 0..@desks.size {
     scenarios.close(@desks[at].connection)
     @sign_in(at)
