@@ -2,7 +2,7 @@
 import random
 import server/scenarios
 import ./console {
-  ask, heard, join_db, login, outcome, receive, reconnect, run, send, with_incident,
+  ask, heard, join_db, login, outcome, receive, reconnect, run, send, with_incident, with_work,
 }
 import ./model { pick }
 
@@ -114,6 +114,40 @@ test "somebody whose console is on another incident hears of just what concerns 
     hears_on_every_console()
     hears_nothing_after_leaving()
     catches_up_after_a_stall()
+  })
+}
+
+fn an_owner_hears_of_lost_work() {
+  run("cy", ["open cdn Images are slow"])
+  run("bob", ["drop 6 it would lose data", "assign 8 bob", "done 8"])
+  expect heard("cy") == [
+    "* db #10 TIME bob dropped action #6 (it would lose data): Delete old WAL files",
+    "* db #11 TIME bob assigned #8 to bob: Fail over to db-2",
+  ]
+  expect outcome("cy", "ack 11") == "not_shown"
+}
+
+fn an_owner_hears_of_each_ending_but_their_own() {
+  run("ann", ["assign 7 cy"])
+  run("bob", ["adopt 7 fine", "reopen 7 too hasty", "remove 7", "reopen 6 needed after all"])
+  expect heard("cy") == [
+    "* db #13 TIME ann assigned #7 to cy: Backups are paused",
+    "* db #14 TIME bob adopted fix #7 (fine): Backups are paused",
+    "* db #15 TIME bob reopened fix #7 for cy (too hasty): Backups are paused",
+    "* db #16 TIME bob removed fix #7: Backups are paused",
+    "* db #17 TIME bob reopened action #6 for cy (needed after all): Delete old WAL files",
+  ]
+
+  join_db("cy-2")
+  run("cy-2", ["done 6"])
+  expect heard("cy") == []
+}
+
+test "an owner on another incident hears when somebody else ends or takes their work" {
+  with_work(() => {
+    run("ann", ["action cy Fail over to db-2", "link 6 4"])
+    an_owner_hears_of_lost_work()
+    an_owner_hears_of_each_ending_but_their_own()
   })
 }
 

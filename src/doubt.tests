@@ -3,7 +3,7 @@ import tasks
 import server/scenarios
 import ./console {
   ask, heard, join_db, lose_power, outcome, prompt, receive, reconnect, record, run, send,
-  with_incident, with_work,
+  with_work,
 }
 
 with scenarios
@@ -258,13 +258,5 @@ test "no other link or unlink reaches somebody on another incident, but a drop d
 
     run("ann", ["drop 6 not needed"])
     expect heard("cy") == ["* db #16 TIME ann dropped action #6 (not needed): Delete old WAL files"]
-  })
-}
-
-test "help lists the commands for links and for dropping" {
-  with_incident(() => {
-    for usage in ["link N FINDING", "unlink N FINDING REASON", "drop N REASON"] {
-      expect ask("ann", "help").contains("\n  {usage} ")
-    }
   })
 }

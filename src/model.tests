@@ -69,7 +69,7 @@ pub fn Model.is_in_doubt(self, id: Int) -> Bool {
 
 pub fn Model.findings(self) -> List<Int> { @with_status(:finding) + @with_status(:retracted) }
 
-// Returns the first reason for which the ticket refuses this link.
+// Returns the first reason for which NOTES.md refuses this link.
 fn Model.link_refusal(self, id: Int, finding: Int) -> Rejection? {
   if not @owners.has(id) { return :not_open }
   if not @findings().has(finding) { return :not_a_finding }

@@ -1,7 +1,7 @@
 // What a console is told without asking.
 import tasks
 import server/scenarios
-import ./console { prompt, receive, run, send, with_incident }
+import ./console { heard, prompt, receive, record, run, send, with_incident, with_work }
 
 with scenarios
 
@@ -50,6 +50,25 @@ test "somebody who is called away in the middle of a line still hears of a retra
     scenarios.wait(6m)
     run("bob", ["retract 4 wrong host"])
     expect receive("ann").contains("RETRACTED finding #4")
+  })
+}
+
+test "a long paste holds back no news or prompt, and no part of it is run" {
+  with_work(() => {
+    _ = receive("bob")
+    _ = scenarios.write_bytes("bob", "finding {"x".repeat(5_000)}", 1s)
+    run("ann", ["retract 5 an old graph", "handover commander bob"])
+    lines = heard("bob")
+    expect lines.first_items(3) == [
+      "* #8 TIME ann RETRACTED finding #5 (an old graph): Replica lags",
+      "* #9 TIME ann began to hand over commander to bob",
+      "> read-back of commander from ann",
+    ]
+    expect lines[lines.size - 1].ends_with("once you've read this: ack 9")
+
+    expect send("bob", "cancel commander") == "error too_long: a line is at most 4,096 bytes"
+    expect heard("bob") == []
+    expect record("bob").size == 9
   })
 }
 

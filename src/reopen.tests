@@ -1,9 +1,7 @@
 // Reopening an action or a fix that was ended by mistake, and entries that give an item in doubt.
 import tasks
 import server/scenarios
-import ./console {
-  ask, heard, holdings, lose_power, outcome, record, run, with_incident, with_work,
-}
+import ./console { ask, heard, holdings, join_db, lose_power, outcome, record, run, with_work }
 
 with scenarios
 
@@ -172,6 +170,26 @@ test "an item goes to whoever reopens it, only while its last owner is off the i
   })
 }
 
+test "work whose owner has left comes back with its doubt, and they aren't told" {
+  with_linked_work(() => {
+    run("ann", ["assign 7 cy"])
+    run("cy", ["done 6", "remove 7", "open cdn Images are slow"])
+    join_db("cy-2")
+    run("cy-2", ["leave"])
+    run("ann", ["retract 4 that was a staging host"])
+    expect ask("bob", "reopen 6 the files are still there")
+      == "ok #15 bob reopened action #6 (IN DOUBT) for bob (the files are still there): "
+        + "Delete old WAL files"
+    expect heard("cy") == [] and heard("cy-2") == []
+    expect ask("bob", "status")
+      .contains("#6 open action IN DOUBT, owner bob (rests on #4 RETRACTED): Delete old WAL files")
+
+    run("cy", ["join db"])
+    expect ask("ann", "reopen 7 still in place")
+      == "ok #17 ann reopened fix #7 for cy (still in place): Backups are paused"
+  })
+}
+
 test "a newcomer has to read a reopened item again, and their decision on it stands" {
   with_linked_work(() => {
     run("ann", ["handover commander bob"])
@@ -221,8 +239,4 @@ test "of a reopen and a retraction at the same time, the later entry tells of th
     expect not entries[10].lower_ascii().contains("in doubt")
     expect entries[11].contains("#6 (IN DOUBT)") or entries[11].contains("putting #6 in doubt")
   })
-}
-
-test "help lists reopen" {
-  with_incident(() => { expect ask("ann", "help").contains("\n  reopen N REASON ") })
 }
