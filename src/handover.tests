@@ -1,7 +1,7 @@
 // The rules of a handover.
 import tasks
 import server/scenarios
-import ./console { holdings, join_db, outcome, record, run, with_incident }
+import ./console { ask, holdings, join_db, outcome, record, run, with_incident }
 
 with scenarios
 
@@ -62,6 +62,27 @@ test "a handover and its decisions outlast another role's cancel and confirm" {
     run("dee", ["ack 12", "accept 6", "confirm comms"])
     run("bob", ["brief", "ack 16", "confirm commander"])
     expect record("cy").last() == "bob took over commander from ann: #4 to bob, #5 to cy"
+  })
+}
+
+test "the status has each handover that's under way, between the roles and the items" {
+  with_briefed_newcomer(() => {
+    run("bob", ["accept 4", "accept 5"])
+    run("cy", ["take ops"])
+    join_db("dee")
+    run("dee", ["takeover ops"])
+    expect ask("ann", "status") == """
+        db (open): Orders database is down
+        responders: ann, bob, cy, dee
+        role commander: ann
+        role ops: cy
+        handover of commander: ann to bob, 0 undecided
+        handover of ops: cy to dee, 1 undecided
+        #4 open action, owner ann: Fail over
+        #5 temporary fix, owner ann: Cache is off
+        #6 open action, owner cy: Tell customers
+      ok status as of #12
+      """
   })
 }
 

@@ -1,8 +1,12 @@
 // Signing in, the shape of the protocol, and starting and stopping.
 import server/scenarios { checkpoint, send_sigterm, wait, write_bytes }
-import ./console { lose_power, outcome, run, send, sign_in, token, with_server }
+import ./console {
+  lose_power, outcome, receive, rejoin, run, send, sign_in, token, with_incident, with_server,
+}
 
 with scenarios
+
+const greeting = "* incident console; sign in with: login TOKEN\n"
 
 test "a responder signs in, opens an incident and finds it after a power failure" {
   with_server(() => {
@@ -34,7 +38,6 @@ test "anything but a good token closes the connection, and the lines after it ar
 }
 
 test "somebody without a token learns nothing about the incidents, the responders or their tokens" {
-  greeting = "* incident console; sign in with: login TOKEN\n"
   with_server(() => {
     for round in 0..2 {
       for line in [
@@ -85,6 +88,35 @@ test "a mistyped line is refused, and the console stays open until quit" {
     expect write_bytes("ann", not_utf8, 1s).contains("error bad_text")
     expect send("ann", "incidents").contains("db (open, commander ann): Zürich is down\n")
     expect write_bytes("ann", "quit\n", 1s).is_closed()
+  })
+}
+
+test "a blank line gets no reply" {
+  with_server(() => {
+    sign_in("ann")
+    reply = write_bytes("ann", "\n   \nquit\n", 1s)
+    expect reply.body == "ok bye\n" and reply.is_closed()
+  })
+}
+
+test "a line that's too long closes a connection that hasn't signed in" {
+  with_server(() => {
+    reply = write_bytes("stranger", "login {"x".repeat(5_000)}\n", 1s)
+    expect reply.body == greeting and reply.is_closed()
+  })
+}
+
+test "a shutdown tells each console, and runs no line that's half typed" {
+  with_incident(() => {
+    _ = write_bytes("cy", "finding Half typed", 1s)
+    since = checkpoint()
+    send_sigterm()
+    expect since.exit_codes() == [0]
+    for name in ["bob", "cy"] { expect receive(name) == "* the server is shutting down" }
+
+    scenarios.start([])
+    _ = rejoin("bob")
+    expect send("bob", "findings") == "ok 0 findings"
   })
 }
 

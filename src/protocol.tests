@@ -1,6 +1,6 @@
 // What help lists, and what counts as a note or a reason.
 import server/scenarios
-import ./console { ask, run, with_incident, with_work }
+import ./console { ask, outcome, run, sign_in, with_incident, with_work }
 
 with scenarios
 
@@ -128,5 +128,13 @@ test "a second number isn't taken for a note, even by work in doubt that needs o
     expect ask("bob", "done 6 8 files deleted")
       == "ok #13 bob finished action #6 (8 files deleted): Delete old WAL files"
     expect ask("bob", "finding 503") == "ok #14 bob recorded a finding: 503"
+  })
+}
+
+test "numbers alone are refused before anything else is looked at" {
+  with_incident(() => {
+    sign_in("dee")
+    expect outcome("dee", "done 7 8") == "bad_arguments"
+    expect outcome("dee", "done 7") == "not_joined"
   })
 }

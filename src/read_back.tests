@@ -1,7 +1,8 @@
 // How the console walks a newcomer through a handover.
 import server/scenarios
 import ./console {
-  holdings, join_db, lose_power, prompt, receive, reconnect, run, send, with_incident,
+  heard, holdings, join_db, lose_power, prompt, receive, reconnect, record, run, send,
+  with_incident,
 }
 
 with scenarios
@@ -46,6 +47,24 @@ test "the newcomer is briefed on what they haven't seen, and then walked through
     heard = receive("ann")
     expect heard.contains("bob will accept #5: Fail over\n") and prompt(heard) == ""
     expect heard.contains("bob will reassign #6 to cy: Cache is off\n")
+  })
+}
+
+test "with nothing open, a read-back has just its last step, and the confirm says so" {
+  with_incident(() => {
+    run("cy", ["take comms", "handover comms bob", "open cdn Images are slow"])
+    expect prompt(receive("bob")) == """
+      read-back of comms from cy
+      nothing else is open: confirm comms, or cancel comms
+      """
+
+    _ = receive("ann")
+    event = "bob took over comms from cy: no open items"
+    expect send("bob", "confirm comms") == "ok #6 {event}"
+    expect heard("ann") == ["* #6 TIME {event}"]
+    expect heard("cy") == ["* db #6 TIME {event}"]
+    expect record("ann")[4..] == ["cy began to hand over comms to bob", event]
+    expect send("ann", "findings") == "ok 0 findings"
   })
 }
 
@@ -94,6 +113,38 @@ test "the prompt is repeated when it's asked for, but not for every look or noti
     expect prompt(send("bob", "status")) == ""
     run("cy", ["take comms"])
     expect prompt(receive("bob")) == ""
+  })
+}
+
+test "the prompt is repeated after a refused change, but not after a mistyped line" {
+  with_unread_briefing(() => {
+    first = prompt(receive("bob"))
+    mistyped = send("bob", "done 5 6")
+    expect mistyped.starts_with("error bad_arguments: ") and prompt(mistyped) == ""
+
+    refused = send("bob", "done 5")
+    expect refused.starts_with("error in_read_back: ") and prompt(refused) == first
+  })
+}
+
+test "a newcomer has no prompt on another incident, and gets it again on coming back" {
+  with_incident(() => {
+    run("ann", ["action cy Fail over", "handover commander bob"])
+    _ = receive("bob")
+    last_step = """
+      > read-back of commander from ann
+      > #4 open action, staying with cy: Fail over
+      > nothing else is open: confirm commander, or cancel commander
+      """
+    expect send("bob", "ack 5") == "ok your read-back goes on\n{last_step}"
+    expect send("bob", "open dns Lookups fail") == "ok #1 bob opened dns as commander: Lookups fail"
+    expect send("bob", "join db").ends_with("\nok joined db\n{last_step}")
+
+    run("cy", ["join dns", "action bob Check the resolver", "drop 3 not needed"])
+    expect heard("bob") == [
+      "* dns #3 TIME cy recorded an action for bob: Check the resolver",
+      "* dns #4 TIME cy dropped action #3 (not needed): Check the resolver",
+    ]
   })
 }
 
