@@ -1,9 +1,4 @@
 #!/bin/sh
 # Runs test/doubt.py with five links on every item, which takes too long for the gate.
 # Run `stet build` first.
-set -e
-top=$(cd "$(dirname "$0")/.." && pwd)
-folder=$(mktemp -d)
-trap 'rm -rf "$folder"' EXIT
-cd "$folder"
-PROGRAM="${PROGRAM:-$top/tmp/main}" PORT="${PORT:-7400}" "$top/test/doubt.py" 5
+exec "$(dirname "$0")/../test/doubt.py" 5

@@ -5,93 +5,52 @@ entry with the memory full.
 Every item has five links, and every name is the longest. The items' texts are short, so that it all
 fits in the least memory that README.md allows. Run `stet build` first.
 """
-import os
 import sys
-import tempfile
-import time
-from concurrent.futures import ThreadPoolExecutor
 from pathlib import Path
 
-TOP = Path(__file__).resolve().parent.parent
-os.environ.setdefault("PROGRAM", str(TOP / "tmp/main"))
-os.environ.setdefault("PORT", "7400")
-sys.path.insert(0, str(TOP / "test"))
+sys.path.insert(0, str(Path(__file__).resolve().parent.parent / "test"))
 
-from console import SERVER_FULL, Console, start_server
+from console import (
+    LONGEST, LONGEST_NAMES, MAX_ITEMS, Server, entry_number, fill_memory, join_db, open_db, report,
+    share, tell,
+)
 
 LINKS = 5
-WORK = 5000 - LINKS
-WRITERS = 8
-ANN, BOB, CY = NAMES = [name * 32 for name in "abc"]
-LONGEST = "x" * 1000
-
-
-def report(step):
-    global since
-    print(f"{step}: {time.monotonic() - since:.2f} s", flush=True)
-    since = time.monotonic()
-
-
-def join_db(name):
-    console = Console(name)
-    console.ask("join db")
-    return console
+WORK = MAX_ITEMS - LINKS
+ANN, BOB, CY = LONGEST_NAMES
 
 
 def ask_all(name, commands):
-    """Shares the commands among several consoles, and returns the last line of each reply."""
-
-    def ask_share(writer):
-        console = join_db(name)
-        replies = [console.ask(command)[-1] for command in commands[writer::WRITERS]]
-        console.close()
-        return replies
-
-    with ThreadPoolExecutor(WRITERS) as pool:
-        return sum(pool.map(ask_share, range(WRITERS)), [])
+    """Returns the last line of each reply, without the news that came before it."""
+    return share(name, commands, lambda console, command: console.ask(command)[-1])
 
 
-def numbers(replies):
-    return sorted(int(reply.split()[1][1:]) for reply in replies)
+def record_all(commands):
+    """Returns the ids of the new items."""
+    return sorted(share(ANN, commands, lambda ann, command: entry_number(ann.ask(command))))
 
 
 def hand_over():
     """Returns the number of the confirm's entry."""
-    ask_all(ANN, [f"handover commander {BOB}"])
-    bob = join_db(BOB)
-    while "ack" in (words := bob.read_prompt()[-1].split()):
-        bob.ask(f"ack {words[-1]}")
-    for fix in fixes:
-        bob.ask(f"accept {fix}")
-    reply = bob.ask("confirm commander")[-1]
-    assert reply.endswith(moves)
-    bob.close()
-    return numbers([reply])[0]
-
-
-def fill_memory():
-    cy, count = Console(CY), 0
-    while cy.ask(f"open outage-{count} {LONGEST}", ("ok", SERVER_FULL))[-1] != SERVER_FULL:
-        count += 1
-    cy.close()
+    tell(ANN, f"handover commander {BOB}")
+    with join_db(BOB) as bob:
+        bob.read_briefing()
+        for fix in fixes:
+            bob.ask(f"accept {fix}")
+        reply = bob.ask("confirm commander")
+    assert reply[-1].endswith(moves)
+    return entry_number(reply)
 
 
 def check_record():
-    ann = join_db(ANN)
-    assert ann.ask(f"log {confirm - 1}")[0].endswith(moves)
-    ann.close()
+    with join_db(ANN) as ann:
+        assert ann.ask(f"log {confirm - 1}")[0].endswith(moves)
 
 
-folder = tempfile.TemporaryDirectory()
-os.chdir(folder.name)
-since = time.monotonic()
-server = start_server(NAMES, "64M")
-try:
-    opener = Console(ANN)
-    opener.ask("open db Down")
-    opener.close()
-    findings = numbers(ask_all(ANN, [f"finding {LONGEST}"] * LINKS))
-    fixes = numbers(ask_all(ANN, ["fix x"] * WORK))
+with Server(LONGEST_NAMES, "64M") as server:
+    open_db(ANN)
+    findings = record_all([f"finding {LONGEST}"] * LINKS)
+    fixes = record_all(["fix x"] * WORK)
     ask_all(ANN, [f"link {fix} {finding}" for fix in fixes for finding in findings])
     report("recording and linking")
 
@@ -106,14 +65,10 @@ try:
     moves = ": " + ", ".join(f"#{fix} (IN DOUBT) to {BOB}" for fix in fixes)
     confirm = hand_over()
     report("handing over")
-    fill_memory()
+    fill_memory(CY)
     report("filling the memory")
     check_record()
     report("reading the record")
 
-    server.kill()
-    server.wait()
-    server = start_server(NAMES, "64M")
+    server.restart()
     check_record()
-finally:
-    server.kill()

@@ -1,9 +1,8 @@
 #!/usr/bin/env python3
 """Checks that telling 100 consoles of a change takes no longer among 10,000 other incidents."""
 import time
-from concurrent.futures import ThreadPoolExecutor
 
-from console import Console, start_server
+from console import Console, Server, at_once, entry_number, join_db
 
 WATCHERS = [f"watcher-{number}" for number in range(100)]
 INCIDENTS_EACH = 100
@@ -11,9 +10,7 @@ ROUNDS = 100
 
 
 def join_and_move_on(name):
-    first = Console(name)
-    first.ask("join db")
-    first.close()
+    join_db(name).close()
     return Console(name)
 
 
@@ -25,11 +22,11 @@ def open_incidents(number):
 
 def time_round():
     start = time.monotonic()
-    finding = ann.ask("finding Disk is full")[-1].split()[1]
-    retraction = ann.ask(f"retract {finding} wrong host")[-1].split()[1]
+    finding = entry_number(ann.ask("finding Disk is full"))
+    retraction = entry_number(ann.ask(f"retract #{finding} wrong host"))
     for watcher in watchers:
         line = watcher.lines.readline()
-        assert line.startswith(f"* db {retraction} "), line
+        assert line.startswith(f"* db #{retraction} "), line
     return time.monotonic() - start
 
 
@@ -38,18 +35,14 @@ def best_time():
     return min(time_round() for _ in range(ROUNDS))
 
 
-server = start_server(["ann"] + WATCHERS, "256M")
-try:
+with Server(["ann"] + WATCHERS, "256M"):
     ann = Console("ann")
     ann.ask("open db Down")
     watchers = [join_and_move_on(name) for name in WATCHERS]
     alone = best_time()
 
-    with ThreadPoolExecutor(len(watchers)) as pool:
-        list(pool.map(open_incidents, range(len(watchers))))
+    at_once(open_incidents, range(len(watchers)))
     crowded = best_time()
 
     print(f"alone: {alone * 1000:.1f} ms, among others: {crowded * 1000:.1f} ms")
     assert crowded < 3 * alone
-finally:
-    server.kill()

@@ -4,41 +4,24 @@
 At its limit, the server ends a console that holds more than about a seventieth of it. So this fails
 for any reply that's built in memory, if it grows with the incidents, their items or the record.
 """
-from concurrent.futures import ThreadPoolExecutor
+from console import (
+    LONGEST, MAX_ITEMS, Console, Server, at_once, entry_number, join_db, open_db, share,
+)
 
-from console import SERVER_FULL, Console, start_server
-
-MAX_ITEMS = 5000
 WRITERS = 16
-NAMES = ["ann", "bob"]
-LONGEST = "x" * 1000
 
 
-def on_each_writer(work):
-    with ThreadPoolExecutor(WRITERS) as pool:
-        return list(pool.map(work, range(WRITERS)))
+def record_two_items(ann, _):
+    """One is a finding that's then retracted, and the other stays open."""
+    ann.ask(f"fix {LONGEST}")
+    finding = entry_number(ann.ask(f"finding {LONGEST}"))
+    ann.ask(f"retract {finding} {LONGEST}")
 
 
-def record_share(writer):
-    """Half of the items are findings that are then retracted, and the rest stay open."""
-    ann = writers[writer]
-    ann.ask("join db")
-    for _ in range(writer, MAX_ITEMS // 2, WRITERS):
-        ann.ask(f"fix {LONGEST}")
-        finding = ann.ask(f"finding {LONGEST}")[-1].split()[1]
-        ann.ask(f"retract {finding} {LONGEST}")
-
-
-def open_until_full(writer):
+def open_share(writer):
     """Returns the names of the incidents that this console opened."""
-    ann, opened = writers[writer], []
-    while True:
-        name = f"outage-{writer}-{len(opened)}"
-        ending = ann.ask(f"open {name} {LONGEST}", ("ok", SERVER_FULL))[-1]
-        if not ending.startswith("ok"):
-            ann.close()
-            return opened
-        opened.append(name)
+    with Console("ann") as ann:
+        return ann.open_until_full(f"outage-{writer}")
 
 
 def listed(reply):
@@ -63,22 +46,13 @@ def check_replies(incidents):
     bob.close()
 
 
-server = start_server(NAMES, "96M")
-try:
-    for name, command in [("ann", "open db Down"), ("bob", "join db")]:
-        console = Console(name)
-        console.ask(command)
-        console.close()
-
-    writers = [Console("ann") for _ in range(WRITERS)]
-    on_each_writer(record_share)
-    incidents = sorted(sum(on_each_writer(open_until_full), ["db"]))
+with Server(["ann", "bob"], "96M") as server:
+    open_db("ann")
+    join_db("bob").close()
+    share("ann", range(MAX_ITEMS // 2), record_two_items, WRITERS)
+    incidents = sorted(sum(at_once(open_share, range(WRITERS)), ["db"]))
     assert len(incidents) > 10_000, len(incidents)
     check_replies(incidents)
 
-    server.kill()
-    server.wait()
-    server = start_server(NAMES, "96M")
+    server.restart()
     check_replies(incidents)
-finally:
-    server.kill()

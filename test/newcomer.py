@@ -6,53 +6,28 @@ The actions are the newcomer's own. With the argument `accepted`, they're the ou
 he has accepted them all.
 """
 import sys
-from concurrent.futures import ThreadPoolExecutor
 
-from console import SERVER_FULL, Console, start_server
+from console import (
+    LONGEST_NAMES, MAX_ITEMS, Console, Server, entry_number, fill_memory, join_db, open_db, share,
+    tell,
+)
 
 IS_ACCEPTED = sys.argv[1:] == ["accepted"]
-MAX_ITEMS = 5000
-WRITERS = 8
-ANN, BOB, CY = NAMES = [name * 32 for name in "abc"]
+ANN, BOB, CY = LONGEST_NAMES
 OWNER, ROLE, FATE = (ANN, "commander", "going to") if IS_ACCEPTED else (BOB, "ops", "staying with")
 
 
-def join_db(name):
-    console = Console(name)
-    console.ask("join db")
-    return console
-
-
-def tell(name, command):
-    console = join_db(name)
-    console.ask(command)
-    console.close()
-
-
-def record_share(writer):
-    """Returns the number and the text of each of this console's actions."""
-    owner, recorded = join_db(OWNER), []
-    for host in range(1 + writer, 1 + MAX_ITEMS, WRITERS):
-        reply = owner.ask(f"action {OWNER} Restart host {host}")[-1]
-        recorded.append((int(reply.split()[1][1:]), f"Restart host {host}"))
-    owner.close()
-    return recorded
+def record_action(owner, host):
+    """Returns its number and its text."""
+    text = f"Restart host {host}"
+    return entry_number(owner.ask(f"action {OWNER} {text}")), text
 
 
 def accept_all():
-    bob = join_db(BOB)
-    while "ack" in (words := bob.read_prompt()[-1].split()):
-        bob.ask(f"ack {words[-1]}")
-    for number, _ in actions:
-        bob.ask(f"accept {number}")
-    bob.close()
-
-
-def fill_memory():
-    cy, count = Console(CY), 0
-    while cy.ask(f"open outage-{count} {'x' * 1000}", ("ok", SERVER_FULL))[-1] != SERVER_FULL:
-        count += 1
-    cy.close()
+    with join_db(BOB) as bob:
+        bob.read_briefing()
+        for number, _ in actions:
+            bob.ask(f"accept {number}")
 
 
 def resume():
@@ -66,15 +41,11 @@ def resume():
     return bob
 
 
-server = start_server(NAMES, "64M")
-try:
-    opener = Console(ANN)
-    opener.ask("open db Orders database is down")
-    opener.close()
+with Server(LONGEST_NAMES, "64M"):
+    open_db(ANN, "Orders database is down")
     join_db(BOB).close()
     tell(ANN, "take ops")
-    with ThreadPoolExecutor(WRITERS) as pool:
-        actions = sorted(sum(pool.map(record_share, range(WRITERS)), []))
+    actions = sorted(share(OWNER, range(1, 1 + MAX_ITEMS), record_action))
     tell(ANN, f"handover {ROLE} {BOB}")
     if IS_ACCEPTED:
         accept_all()
@@ -85,8 +56,6 @@ try:
         f"> nothing else is open: confirm {ROLE}, or cancel {ROLE}",
     ]
     waiting = resume()
-    fill_memory()
+    fill_memory(CY)
     waiting.try_every_command(prompt)
     resume().try_every_command(prompt)
-finally:
-    server.kill()

@@ -7,11 +7,9 @@ of them again with a later build.
 - before_reopen/ has ended and open work, and an `assign` and a `confirm` of items in doubt.
 - before_reasons/ has a note and a reason that are only numbers, and ended work whose owner left.
 """
-import shutil
-import tarfile
 from pathlib import Path
 
-from console import Console, start_server
+from console import Console, Server, join_db
 
 NAMES = ["ann", "bob", "cy"]
 
@@ -55,18 +53,7 @@ for carry_on, responders in [
     (before_reasons, ["ann", "bob"]),
 ]:
     folder = Path(__file__).parent / carry_on.__name__
-    with tarfile.open(folder / "data.tar.gz") as archive:
-        archive.extractall()
-
-    server = start_server(NAMES, "64M")
-    try:
+    with Server(NAMES, "64M", archive=folder / "data.tar.gz"):
         seen = sum(map(seen_by, responders), [])
         assert seen == (folder / "seen.txt").read_text().splitlines(), "\n".join(seen)
-
-        ann = Console("ann")
-        ann.ask("join db")
-        carry_on(ann)
-    finally:
-        server.kill()
-        server.wait()
-    shutil.rmtree("data")
+        carry_on(join_db("ann"))
