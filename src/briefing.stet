@@ -114,3 +114,14 @@ pub fn next_step(incident: Incident, newcomer: Name, handover: Handover) -> Step
   if incident.items.any((_, item) => incident.is_unread(newcomer, item)) { return :read_briefing }
   :decide(incident.undecided(handover).first() else return :confirm)
 }
+
+// What a confirm would do with an open item. A handover leaves other people's items alone.
+pub type Fate = going_to(Name) | staying_with(Name)
+
+// It's for a read-back's last step, when each item is decided. Returns none unless the item is
+// open.
+pub fn fate(incident: Incident, newcomer: Name, id: ItemId) -> Fate? {
+  owner = try incident.items.get(id)?.owner
+  handover = incident.handovers[newcomer]
+  if owner == handover.from { :going_to(handover.owners[id]) } else { :staying_with(owner) }
+}

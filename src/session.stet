@@ -7,27 +7,22 @@ import server/saved_state
 import ./briefing { Briefing }
 import ./change { Change, EntryNumber }
 import ./output { Output }
+import ./prompt { Prompter }
 import ./protocol { Request }
 import ./rejection { Rejection }
 import ./state { database, State }
-import ./views { AlertList, IncidentList, Line, Outlook, OutlookList, View }
+import ./views { AlertList, IncidentList, Line, OutlookList, View }
 import ./words { Name }
 
 const entries_per_page = 100
 const no_room_status = 507  // The store fails with this if memory or the disk is full.
-
-// A read-back's prompt is printed again whenever any of this changes. A page isn't part of it, so
-// news doesn't interrupt somebody who is reading one.
-type Prompt { heading: Text, read_through: EntryNumber, question: Question }
-
-type Question = read_briefing | decide(List<Line>) | confirm(Outlook)
 
 pub type Session {
   name: Name,
   incident: Name? = none,  // The one that commands apply to.
   announced: EntryNumber = 0,  // The console has been told of its entries up to this one.
   briefed: EntryNumber = 0,  // Its briefings have gone this far, so that much can be acknowledged.
-  prompted: Prompt? = none,  // The last one that it was shown.
+  prompter: Prompter = Prompter(),
   next_alert: Int,  // The first of its responder's alerts that it hasn't dealt with.
   output: Output = Output(),
   pub readonly has_quit: Bool = false,
@@ -138,7 +133,7 @@ fn Session.point_at(edit self, incident: Name, latest: EntryNumber) {
   @incident = incident
   @announced = latest
   @briefed = 0
-  @prompted = none
+  @prompter = Prompter()
 }
 
 fn Session.save(self, incident: Name, change: Change) -> EntryNumber {
@@ -157,7 +152,7 @@ fn Session.save(self, incident: Name, change: Change) -> EntryNumber {
 fn Session.change(edit self, change: Change) {
   claim if succeeds { Session.save(_, _, change) returned _ }
 
-  @prompted = none  // A read-back says what comes next, whether or not this works.
+  @prompter.repeat()  // A read-back says what comes next, whether or not this works.
   number = @save(@incident else fail Rejection.not_joined, change) catch Rejection(reason) {
     current = @view()
     @show(current, current.obstacles(@name, reason))
@@ -205,7 +200,7 @@ fn Session.show_record(edit self, after: EntryNumber) -> Text {
 // Shows the next page, and returns what to do about it.
 fn Session.brief(edit self, view: View) -> Text {
   if view.incident.handovers.has(@name) {
-    @prompted = none
+    @prompter.repeat()
     return "your read-back goes on"
   }
 
@@ -247,8 +242,8 @@ pub fn Session.watch(self) -> saved_state.Watch {
     if state.has_entry(incident, @announced + 1) { return true }
 
     // An acknowledgment on another console moves a read-back on, without adding an entry.
-    shown = @prompted else return false
-    state.incidents.get(incident)?.read_through(@name) != shown.read_through
+    shown = @prompter.read_through() else return false
+    state.incidents.get(incident)?.read_through(@name) != shown
   })
 }
 
@@ -279,39 +274,19 @@ fn Session.announce_through(edit self, view: View, last: EntryNumber) {
   @announced = last
 }
 
-// A console is in read-back mode whenever its responder is a handover's newcomer. That's saved with
-// the incident, so a new connection carries on where the last one was cut off.
 fn Session.prompt(edit self, view: View) {
-  handover = view.incident.handovers.get(@name) else {
-    @prompted = none
-    return
-  }
-
-  due = Prompt {
-    heading: "read-back of {handover.role} from {handover.from}",
-    read_through: view.incident.read_through(@name),
-    question: match briefing.next_step(view.incident, @name, handover) {
-      :read_briefing => :read_briefing
-      :decide(id) => :decide(view.ask_to_decide(handover, id))
-      :confirm => :confirm(Outlook(view, @name))
-    },
-  }
-
-  // It's replaced even if it's the same, or its outlook would keep an old incident in memory.
-  if replace(edit @prompted, due) == due { return }
-
-  @output.add_line("> {due.heading}")
+  due = @prompter.next(view.incident, @name) else return
+  @output.add_line("> read-back of {due.role} from {due.from}")
   match due.question {
     :read_briefing => {
       page = @turn_page(view)
       @output.add_listing("> ", view, views.briefing_lines(page))
       @output.add_line("> {page.instruction()}")
     }
-    :decide(lines) => @output.add_listing("> ", view, lines)
-    :confirm(outlook) => {
-      @output.add_outlook(OutlookList { view, outlook })
-      role = handover.role
-      @output.add_line("> nothing else is open: confirm {role}, or cancel {role}")
+    :decide(id, left) => @output.add_listing("> ", view, views.ask_to_decide(id, left))
+    :confirm(_) => {
+      @output.add_outlook(OutlookList { view, newcomer: @name })
+      @output.add_line("> nothing else is open: confirm {due.role}, or cancel {due.role}")
     }
   }
 }

@@ -1,7 +1,7 @@
 // Puts the state into words. Lines have no marks or endings.
 import time
 import ./briefing { Briefing }
-import ./change { Entry, EntryNumber, Handover, ItemId }
+import ./change { Entry, EntryNumber, ItemId }
 import ./incident { commander, Incident }
 import ./item { Item }
 import ./rejection { Rejection }
@@ -202,45 +202,22 @@ fn aside(note: Note?) -> Text {
 
 // ## Read-backs
 
-pub fn View.ask_to_decide(self, handover: Handover, id: ItemId) -> List<Line> {
-  left = @incident.undecided(handover).size.with_noun("item", "items")
-  [:item(id), :text("{left} left to decide: accept {id}, or reassign {id} OWNER")]
+pub fn ask_to_decide(id: ItemId, left: Size) -> List<Line> {
+  count = left.with_noun("item", "items")
+  [:item(id), :text("{count} left to decide: accept {id}, or reassign {id} OWNER")]
 }
 
-// What would become of each open item if a newcomer confirmed now, including those that the
-// handover leaves alone. It shares the incident, so a console can keep one at no cost.
-pub type Outlook { incident: Frozen<Incident>, newcomer: Name }
-
-pub fn Outlook.new(view: View, newcomer: Name) -> Outlook {
-  Outlook { incident: view.incident, newcomer }
-}
-
-// A console compares only its own outlooks on one incident. They're equal if they list the same
-// items with the same fates, which only an entry can change. No item is ever removed.
-pub Outlook is Equal {
-  fn equals(self, other: Outlook) -> Bool {
-    if @incident.latest == other.incident.latest { return true }
-
-    newer = if @incident.latest > other.incident.latest { @incident } else { other.incident }
-    newer.items.all((id, _) => @fate(id) == other.fate(id))
-  }
-}
-
-// Returns none unless the item is open.
-fn Outlook.fate(self, id: ItemId) -> Text? {
-  owner = try @incident.items.get(id)?.owner
-  handover = @incident.handovers[@newcomer]
-  if owner == handover.from { "going to {handover.owners[id]}" } else { "staying with {owner}" }
-}
-
-// An outlook, to be put into words one item at a time.
-pub data OutlookList { view: View, outlook: Outlook, next: Size = 0 }
+// What a confirm would do with each open item, to be put into words one item at a time.
+pub data OutlookList { view: View, newcomer: Name, next: Size = 0 }
 
 pub fn OutlookList.next_line(edit self) -> Text? {
   while @next < @view.incident.items.size {
     id = @view.incident.items.key_at(@next)
     @next += 1
-    if @outlook.fate(id) is some(fate) { return @view.open_item(id, fate) }
+    return @view.open_item(id, match briefing.fate(@view.incident, @newcomer, id) else continue {
+      :going_to(owner) => "going to {owner}"
+      :staying_with(owner) => "staying with {owner}"
+    })
   }
 
   none
