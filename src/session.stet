@@ -5,13 +5,14 @@ import tasks
 import server/rules
 import server/saved_state
 import ./briefing { Briefing }
-import ./change { Change, EntryNumber }
+import ./change { Change, EntryNumber, ItemId }
+import ./listing { Alerts, Incidents }
 import ./output { Output }
 import ./prompt { Prompter }
 import ./protocol { Request }
 import ./rejection { Rejection }
 import ./state { database, State }
-import ./views { AlertList, IncidentList, Line, OutlookList, View }
+import ./views { View }
 import ./words { Name }
 
 const entries_per_page = 100
@@ -34,18 +35,17 @@ pub fn Session.new(name: Name) -> Session {
 
   current = database.state()
   var session = Session { name, next_alert: current.alert_count(name) }
-  session.output.add_incidents(IncidentList(current, name, :live))
-  session.output.add_line("ok signed in as {name}")
+  session.output.add(:detail, :incidents(Incidents { state: current, reader: name, scope: :live }))
+  session.output.add_line(:ok, "signed in as {name}")
   session
 }
 
 pub fn Session.next_output(edit self) -> Text? { @output.next_chunk() }
 
-// A reply is any number of indented lines, and then one that begins with "ok" or "error".
 pub fn Session.respond(edit self, line: [u8]) {
   @run(protocol.parse(line)) catch e {
-    @output.add_line(match e {
-      Rejection(reason) => "error {reason.code()}: {reason.message}"
+    @output.add_line(:error, match e {
+      Rejection(reason) => "{reason.code()}: {reason.message}"
       error.Error(failure) => describe_failed_save(failure)
       tasks.StopReport(report) => describe_stopped_save(report)
     })
@@ -67,22 +67,27 @@ fn describe_stopped_save(report: tasks.StopReport) -> Text {
 
 fn describe_unconfirmed(may_be_saved: Bool, lacks_room: Bool) -> Text {
   if may_be_saved {
-    return "error maybe_saved: that may have been saved; check before you repeat it"
+    return "maybe_saved: that may have been saved; check before you repeat it"
   }
 
-  if not lacks_room { return "error not_saved: nothing changed; try again" }
-  "error server_full: nothing changed; whoever runs the server must give it more memory or disk"
+  if not lacks_room { return "not_saved: nothing changed; try again" }
+  "server_full: nothing changed; whoever runs the server must give it more memory or disk"
 }
 
-fn Session.show(edit self, view: View, take lines: List<Line>) {
-  @output.add_listing("  ", view, lines)
+fn Session.show_items(edit self, view: View, take ids: List<ItemId>) {
+  @output.add(:detail, :items(view, ids))
+}
+
+fn Session.show_status(edit self, view: View) {
+  @output.add(:detail, :texts(view.status_heading()))
+  @show_items(view, view.open_items())
 }
 
 // Unless it fails, it writes the whole reply.
 fn Session.run(edit self, request: Request) {
   summary: Text = match request {
     :help => {
-      for line in protocol.help.lines() { @output.add_line("  {line}") }
+      @output.add(:detail, :texts(protocol.help.lines().map(line => "{line}")))
       "help"
     }
     :quit => {
@@ -91,25 +96,25 @@ fn Session.run(edit self, request: Request) {
     }
     :incidents => {
       current = database.state()
-      @output.add_incidents(IncidentList(current, @name, :all))
+      @output.add(:detail, :incidents(Incidents { state: current, reader: @name, scope: :all }))
       current.incidents.size().with_noun("incident", "incidents")
     }
     :open(incident, title) => {
       number = @save(incident, :open(title))
       @point_at(incident, number)
-      return @output.add_event(@view().event("ok ", number))
+      return @output.add(:ok, :event(@view(), number))
     }
     :join(incident) => @join(incident)
     :status => {
       view = @view()
-      @show(view, view.status())
+      @show_status(view)
       "status as of #{view.incident.latest}"
     }
     :findings => {
       view = @view()
-      lines = view.findings()
-      count = lines.size
-      @show(view, lines)
+      ids = view.findings()
+      count = ids.size
+      @show_items(view, ids)
       count.with_noun("finding", "findings")
     }
     :brief => @brief(@view())
@@ -122,7 +127,7 @@ fn Session.run(edit self, request: Request) {
     :change(change) => return @change(change)
   }
 
-  @output.add_line("ok {summary}")
+  @output.add_line(:ok, summary)
 }
 
 fn Session.view(self) -> View {
@@ -155,7 +160,7 @@ fn Session.change(edit self, change: Change) {
   @prompter.repeat()  // A read-back says what comes next, whether or not this works.
   number = @save(@incident else fail Rejection.not_joined, change) catch Rejection(reason) {
     current = @view()
-    @show(current, current.obstacles(@name, reason))
+    @show_items(current, current.obstacles(@name, reason))
     fail reason
   }
 
@@ -164,13 +169,13 @@ fn Session.change(edit self, change: Change) {
   // Others' changes may have been saved first, and the console shows them all in order.
   @announce_through(view, number - 1)
   @announced = number
-  if change is :close { @show(view, view.open_items()) }  // These are left as follow-ups.
+  if change is :close { @show_items(view, view.open_items()) }  // These are left as follow-ups.
   if change is :leave {
     @announce_alerts(view.state)  // Or else what was just announced would come again as alerts.
     @incident = none
   }
 
-  @output.add_event(view.event("ok ", number))
+  @output.add(:ok, :event(view, number))
 }
 
 // Somebody who reconnects is on the incident already, and gets back in even if nothing can be
@@ -182,8 +187,8 @@ fn Session.join(edit self, incident: Name) -> Text {
 
   view = View(database.state(), incident)
   @point_at(incident, view.incident.latest)
-  @show(view, view.status())
-  @show(view, view.unread_retractions(@name))
+  @show_status(view)
+  @show_items(view, view.unread_retractions(@name))
   unread = briefing.next_page(view.incident, @name).unread
   if unread == 0 { "joined {incident}" } else { "joined {incident}, {unread} unread: brief" }
 }
@@ -191,7 +196,7 @@ fn Session.join(edit self, incident: Name) -> Text {
 fn Session.show_record(edit self, after: EntryNumber) -> Text {
   view = @view()
   last = min(after + entries_per_page, view.incident.latest)
-  @output.add_entries("  ", view, after, last)
+  @output.add(:detail, :entries(view, after, last))
   if last < view.incident.latest { "there's more: log {last}" } else { "end of the record" }
 }
 
@@ -205,7 +210,7 @@ fn Session.brief(edit self, view: View) -> Text {
   }
 
   page = @turn_page(view)
-  @show(view, views.briefing_lines(page))
+  @show_items(view, page.items)
   page.instruction()
 }
 
@@ -258,35 +263,41 @@ pub fn Session.announce(edit self) {
 }
 
 fn Session.announce_alerts(edit self, state: Frozen<State>) {
-  @output.add_alerts(AlertList {
+  alerts = Alerts {
     state,
     reader: @name,
-    next: @next_alert,
+    first: @next_alert,
     own: @incident,
     announced: @announced,
-  })
+  }
 
+  @output.add(:news, :alerts(alerts))
   @next_alert = state.alert_count(@name)
 }
 
 fn Session.announce_through(edit self, view: View, last: EntryNumber) {
-  @output.add_entries("* ", view, @announced, last)
+  @output.add(:news, :entries(view, @announced, last))
   @announced = last
 }
 
 fn Session.prompt(edit self, view: View) {
   due = @prompter.next(view.incident, @name) else return
-  @output.add_line("> read-back of {due.role} from {due.from}")
-  match due.question {
+  @output.add_line(:prompt, "read-back of {due.role} from {due.from}")
+  instruction: Text = match due.question {
     :read_briefing => {
       page = @turn_page(view)
-      @output.add_listing("> ", view, views.briefing_lines(page))
-      @output.add_line("> {page.instruction()}")
+      @output.add(:prompt, :items(view, page.items))
+      page.instruction()
     }
-    :decide(id, left) => @output.add_listing("> ", view, views.ask_to_decide(id, left))
+    :decide(id, left) => {
+      @output.add(:prompt, :items(view, [id]))
+      "{left.with_noun("item", "items")} left to decide: accept {id}, or reassign {id} OWNER"
+    }
     :confirm(_) => {
-      @output.add_outlook(OutlookList { view, newcomer: @name })
-      @output.add_line("> nothing else is open: confirm {due.role}, or cancel {due.role}")
+      @output.add(:prompt, :fates(view, @name, view.open_items()))
+      "nothing else is open: confirm {due.role}, or cancel {due.role}"
     }
   }
+
+  @output.add_line(:prompt, instruction)
 }

@@ -1,6 +1,6 @@
-// Puts the state into words. Lines have no marks or endings.
+// Puts the state into words. Lines have no marks or endings, which src/output.stet adds.
 import time
-import ./briefing { Briefing }
+import ./briefing
 import ./change { Entry, EntryNumber, ItemId }
 import ./incident { commander, Incident }
 import ./item { Item }
@@ -10,36 +10,19 @@ import ./words { Name, Note }
 
 const max_named_items = 10  // In a retraction's entry.
 
-// With `live`, a closed incident is left out unless it still needs the reader.
-pub type Scope = all | live
+// A line's words. A confirm can name every item, so a line that tells of one has it in `rest`, to
+// be put into words a part at a time.
+pub data Line { words: Text, rest: Confirm? = none }
 
-// The incidents as they stood at one moment, to be put into words one at a time.
-pub type IncidentList {
-  state: Frozen<State>,
-  reader: Name,
-  scope: Scope,
-  last_listed: Name? = none,
-}
+// ## Incidents
 
-pub fn IncidentList.new(take state: Frozen<State>, reader: Name, scope: Scope) -> IncidentList {
-  IncidentList { state, reader, scope }
-}
-
-pub fn IncidentList.next_line(edit self) -> Text? {
-  for row in @state.incidents.all().after(@last_listed) {
-    incident = row.value()
-    if @scope is :all or not incident.is_closed or not reminders(incident, @reader).is_empty() {
-      @last_listed = row.key()
-      return summary(row.key(), incident, @reader)
-    }
-  }
-
-  none
-}
-
-fn summary(name: Name, incident: Incident, reader: Name) -> Text {
+pub fn summary(name: Name, incident: Incident, reader: Name) -> Text {
   facts: List<Text> = [phase(incident), "commander {incident.roles[commander]}"]
   "{name} ({(facts + reminders(incident, reader)).join(", ")}): {incident.title}"
+}
+
+pub fn has_reminders(incident: Incident, reader: Name) -> Bool {
+  not reminders(incident, reader).is_empty()
 }
 
 fn reminders(incident: Incident, reader: Name) -> List<Text> {
@@ -72,27 +55,6 @@ fn phase(incident: Incident) -> Str {
   if incident.is_closed { "closed" } else { "open" }
 }
 
-// A reader's alerts as they stood at one moment, to be put into words one at a time.
-pub data AlertList {
-  state: Frozen<State>,
-  reader: Name,
-  next: Int,
-  own: Name?,              // The console's own incident.
-  announced: EntryNumber,  // That one needs no alerts up to this entry.
-}
-
-pub fn AlertList.next_line(edit self) -> EntryLine? {
-  while @state.alert(@reader, @next) is some(alert) {
-    @next += 1
-    if alert.incident != @own or alert.number > @announced {
-      view = View(@state, alert.incident) catch _ { panic("an incident is never removed") }
-      return view.entry("* {alert.incident} ", alert.number)
-    }
-  }
-
-  none
-}
-
 // One incident, as it stood at one moment.
 pub type View {
   pub readonly state: Frozen<State>,
@@ -105,17 +67,8 @@ pub fn View.new(take state: Frozen<State>, name: Name) -> View {
   View { state, name, incident }
 }
 
-// A line of a listing, which is small until it's put into words.
-pub type Line = text(Text) | item(ItemId)
-
-pub fn View.words_for(self, line: Line) -> Text {
-  match line {
-    :text(text) => text
-    :item(id) => @item(id)
-  }
-}
-
-pub fn View.status(self) -> List<Line> {
+// The status goes on to list the open items.
+pub fn View.status_heading(self) -> List<Text> {
   var lines: List<Text> = [
     "{@name} ({phase(@incident)}): {@incident.title}",
     "responders: {@incident.responders.keys().sorted().join(", ")}",
@@ -127,38 +80,32 @@ pub fn View.status(self) -> List<Line> {
     lines.push("handover of {handover.role}: {handover.from} to {newcomer}, {left} undecided")
   }
 
-  lines.map(line => Line.text(line)) + @open_items()
+  lines
 }
 
 // ## Items
 
-pub fn View.open_items(self) -> List<Line> { @items_where(item => item.status.is_open) }
+pub fn View.open_items(self) -> List<ItemId> { @incident.items_where(item => item.status.is_open) }
 
-pub fn View.findings(self) -> List<Line> {
-  @items_where(item => item.status is :finding | :retracted)
+pub fn View.findings(self) -> List<ItemId> {
+  @incident.items_where(item => item.status is :finding | :retracted)
 }
 
-pub fn View.unread_retractions(self, reader: Name) -> List<Line> {
-  @items_where(item => is_unread_retraction(@incident, reader, item))
+pub fn View.unread_retractions(self, reader: Name) -> List<ItemId> {
+  @incident.items_where(item => is_unread_retraction(@incident, reader, item))
 }
-
-pub fn briefing_lines(page: Briefing) -> List<Line> { page.items.map(id => Line.item(id)) }
 
 // Returns the items that a responder has to deal with, to get past a rejection.
-pub fn View.obstacles(self, responder: Name, reason: Rejection) -> List<Line> {
+pub fn View.obstacles(self, responder: Name, reason: Rejection) -> List<ItemId> {
   match reason {
-    :fixes_remain => @items_where(item => item.status is :temporary_fix)
-    :owns_items => @items_where(item => item.owner == responder)
+    :fixes_remain => @incident.items_where(item => item.status is :temporary_fix)
+    :owns_items => @incident.items_where(item => item.owner == responder)
     else => []
   }
 }
 
-fn View.items_where(self, is_wanted: fn(Item) -> Bool) -> List<Line> {
-  @incident.items_where(is_wanted).map(id => Line.item(id))
-}
-
 // An open item is shown with its owner, and any other with whoever changed it last.
-fn View.item(self, id: ItemId) -> Text {
+pub fn View.item(self, id: ItemId) -> Text {
   item = @incident.items[id]
   if item.owner is some(owner) { return @open_item(id, "owner {owner}") }
 
@@ -170,6 +117,14 @@ fn View.item(self, id: ItemId) -> Text {
   }
 
   "#{id} {item.status.label}, by {last.by}{aside(note)}: {@text(id)}"
+}
+
+// Shows an open item with what would become of it if the newcomer confirmed now.
+pub fn View.fate(self, newcomer: Name, id: ItemId) -> Text {
+  @open_item(id, match briefing.fate(@incident, newcomer, id) else panic("the item is open") {
+    :going_to(owner) => "going to {owner}"
+    :staying_with(owner) => "staying with {owner}"
+  })
 }
 
 // Every listing puts an open item into words here, so that none can leave out its doubt.
@@ -200,52 +155,20 @@ fn aside(note: Note?) -> Text {
   if note is some(text) { " ({text})" } else { "" }
 }
 
-// ## Read-backs
-
-pub fn ask_to_decide(id: ItemId, left: Size) -> List<Line> {
-  count = left.with_noun("item", "items")
-  [:item(id), :text("{count} left to decide: accept {id}, or reassign {id} OWNER")]
-}
-
-// What a confirm would do with each open item, to be put into words one item at a time.
-pub data OutlookList { view: View, newcomer: Name, next: Size = 0 }
-
-pub fn OutlookList.next_line(edit self) -> Text? {
-  while @next < @view.incident.items.size {
-    id = @view.incident.items.key_at(@next)
-    @next += 1
-    return @view.open_item(id, match briefing.fate(@view.incident, @newcomer, id) else continue {
-      :going_to(owner) => "going to {owner}"
-      :staying_with(owner) => "staying with {owner}"
-    })
-  }
-
-  none
-}
-
 // ## The record
 
-// An entry's line, to be put into words a piece at a time, since a confirm can name every item.
-pub type EntryLine {
-  view: View,
-  number: EntryNumber,
-  start: Text?,
-  moved: List<ItemId>,
-  next: Size = 0,
+pub fn View.entry(self, number: EntryNumber) -> Line { @tell(@stamp(number), number) }
+
+// For a console that isn't on this incident.
+pub fn View.entry_elsewhere(self, number: EntryNumber) -> Line {
+  @tell("{@name} {@stamp(number)}", number)
 }
 
-pub fn EntryLine.next_words(edit self) -> Text? {
-  if @start.take() is some(start) { return start }
+// Says who did what in an entry, without its time.
+pub fn View.event(self, number: EntryNumber) -> Line { @tell("#{number}", number) }
 
-  id = try @moved.get(@next)
-  separator = if @next == 0 { "" } else { ", " }
-  @next += 1
-  @view.state.read_entry(@view.name, @number, entry => "{separator}{describe_move(entry, id)}")
-}
-
-pub fn View.entry(self, mark: Str, number: EntryNumber) -> EntryLine {
-  at = @state.read_entry(@name, number, entry => entry.at)
-  @event_line("{mark}#{number} {to_the_second(at)} ", number)
+fn View.stamp(self, number: EntryNumber) -> Text {
+  "#{number} {to_the_second(@state.read_entry(@name, number, entry => entry.at))}"
 }
 
 fn to_the_second(at: Moment) -> Text { "{time.format(at).cut('.').0}Z" }
@@ -253,23 +176,13 @@ fn to_the_second(at: Moment) -> Text { "{time.format(at).cut('.').0}Z" }
 expect to_the_second(Moment.from_ms(61_999)) == "1970-01-01T00:01:01Z"
 expect to_the_second(Moment.epoch()) == "1970-01-01T00:00:00Z"
 
-// Says who did what in an entry, without its time.
-pub fn View.event(self, mark: Str, number: EntryNumber) -> EntryLine {
-  @event_line("{mark}#{number} ", number)
+fn View.tell(self, heading: Str, number: EntryNumber) -> Line {
+  @state.read_entry(@name, number, entry => @sentence("{heading} {entry.by} ", number, entry))
 }
 
-fn View.event_line(self, prefix: Str, number: EntryNumber) -> EntryLine {
-  @state.read_entry(@name, number, entry => EntryLine {
-    view: self,
-    number,
-    start: "{prefix}{entry.by} {@deed(number, entry)}",
-    moved: if entry.completed is some(handover) { handover.owners.keys().sorted() } else { [] },
-  })
-}
-
-// This stops short of the items that a confirm moved.
-fn View.deed(self, number: EntryNumber, entry: Entry) -> Text {
-  match entry.change {
+// `subject` is the start of the line, which ends with who made the change.
+fn View.sentence(self, subject: Str, number: EntryNumber, entry: Entry) -> Line {
+  deed: Text = match entry.change {
     :open(title) => "opened {@name} as commander: {title}"
     :close => "closed {@name}"
     :join => "joined"
@@ -311,13 +224,11 @@ fn View.deed(self, number: EntryNumber, entry: Entry) -> Text {
     :take_over(role) => "began to take over {role}, without an offer"
     :decide(id, owner) if owner == entry.by => "will accept #{id}: {@text(id)}"
     :decide(id, owner) => "will reassign #{id} to {owner}: {@text(id)}"
-    :confirm(_) => {
-      handover = entry.completed else panic("a confirm records its handover")
-      outcome = if handover.owners.is_empty() { "no open items" } else { "" }
-      "took over {handover.role} from {handover.from}: {outcome}"
-    }
+    :confirm(_) => return Line { words: subject, rest: Confirm(self, number, entry) }
     :cancel(role) => "canceled the handover of {role}, and nothing changed hands"
   }
+
+  Line { words: "{subject}{deed}" }
 }
 
 fn describe_doubted(ids: [ItemId]) -> Text {
@@ -336,7 +247,26 @@ fn given(entry: Entry, id: ItemId) -> Text {
   if entry.given_in_doubt.get(at) == id { "#{id} (IN DOUBT)" } else { "#{id}" }
 }
 
-fn describe_move(entry: Entry, id: ItemId) -> Text {
-  handover = entry.completed else panic("only a confirm moves items")
-  "{given(entry, id)} to {handover.owners[id]}"
+// What a confirm did, as in "took over ops from ann: #4 to bob, #5 to cy".
+pub type Confirm { view: View, number: EntryNumber, moved: List<ItemId> }
+
+fn Confirm.new(view: View, number: EntryNumber, entry: Entry) -> Confirm {
+  handover = entry.completed else panic("a confirm records its handover")
+  Confirm { view, number, moved: handover.owners.keys().sorted() }
+}
+
+// Part 0 says what was taken over, and each later one names an item. Returns none after the last.
+pub fn Confirm.part(self, at: Size) -> Text? {
+  if at > @moved.size { return none }
+
+  @view.state.read_entry(@view.name, @number, entry => {
+    handover = entry.completed else panic("a confirm records its handover")
+    if at == 0 {
+      outcome = if @moved.is_empty() { "no open items" } else { "" }
+      return "took over {handover.role} from {handover.from}: {outcome}"
+    }
+
+    id = @moved[at - 1]
+    "{if at == 1 { "" } else { ", " }}{given(entry, id)} to {handover.owners[id]}"
+  })
 }
