@@ -124,6 +124,8 @@ fn Session.run(edit self, request: Request) {
     }
     :log(after) => @show_record(after)
     :accept(id) => return @change(:decide(id, @name))
+    :change(:close) => return @close()
+    :change(:leave) => return @leave()
     :change(change) => return @change(change)
   }
 
@@ -154,7 +156,9 @@ fn Session.save(self, incident: Name, change: Change) -> EntryNumber {
   })
 }
 
-fn Session.change(edit self, change: Change) {
+// Saves a change to this console's incident. Returns the incident after it and its entry's number.
+// The caller has to reply with that entry.
+fn Session.carry_out(edit self, change: Change) -> (View, EntryNumber) {
   claim if succeeds { Session.save(_, _, change) returned _ }
 
   @prompter.repeat()  // A read-back says what comes next, whether or not this works.
@@ -169,12 +173,33 @@ fn Session.change(edit self, change: Change) {
   // Others' changes may have been saved first, and the console shows them all in order.
   @announce_through(view, number - 1)
   @announced = number
-  if change is :close { @show_items(view, view.open_items()) }  // These are left as follow-ups.
-  if change is :leave {
-    @announce_alerts(view.state)  // Or else what was just announced would come again as alerts.
-    @incident = none
-  }
+  (view, number)
+}
 
+fn Session.change(edit self, change: Change) {
+  claim if succeeds { Session.save(_, _, change) returned _ }
+
+  (view, number) = @carry_out(change)
+  @output.add(:ok, :event(view, number))
+}
+
+// The reply lists the actions that are left as follow-ups.
+fn Session.close(edit self) {
+  claim if succeeds { Session.save(_, _, Change.close) returned _ }
+
+  (view, number) = @carry_out(:close)
+  @show_items(view, view.open_items())
+  @output.add(:ok, :event(view, number))
+}
+
+fn Session.leave(edit self) {
+  claim if succeeds { Session.save(_, _, Change.leave) returned _ }
+
+  (view, number) = @carry_out(:leave)
+
+  // This comes before the console moves, or what was just announced would come again as alerts.
+  @announce_alerts(view.state)
+  @incident = none
   @output.add(:ok, :event(view, number))
 }
 
