@@ -12,7 +12,7 @@ const max_line_size = 4_096
 
 pub const options: listener.Options = listener.Options {
   files_per_connection: 0,
-  memory_per_connection: 512 << 10,  // The longest listing's lines, and a chunk of its text.
+  memory_per_connection: 512 << 10,  // The longest listing's ids, and a chunk of its text.
   shutdown_timeout: 4s,
 }
 
@@ -29,25 +29,34 @@ pub fn handle_connection(edit connection: listener.Connection, tokens: config.To
 
   // A responder may only watch for hours, even in mid-line. TCP keepalive drops a dead connection.
   connection.idle_timeout = forever
-  var is_too_long = false
+  var reader = LineReader {}
   loop {
     session.announce()
     while session.next_output() is some(chunk) { connection.send(chunk) }
     if session.has_quit { return }
 
     news = session.watch() catch _ { fail listener.EndReason.aborted }
-    line = read_command(edit connection, edit is_too_long, news) else continue
-    session.respond(line)
+    match reader.next(edit connection, news) {
+      :command(line) => session.respond(line)
+      :too_long =>
+        connection.send("error too_long: a line is at most {max_line_size.with_commas()} bytes\n")
+      :blank_line | :news => {}
+    }
   }
 }
 
-// Returns none if there's news first, or the line is blank or too long. A line that's too long is
-// thrown away as it arrives, and `is_too_long` is true until it ends, so news can interrupt it too.
-fn read_command(
+// What ended a console's wait.
+type Input = command(List<u8>) | blank_line | too_long | news
+
+// A line that's too long is thrown away as it arrives, so that news can interrupt it too.
+type LineReader { is_discarding: Bool = false }
+
+// Waits until a line ends, or until there's news.
+fn LineReader.next(
+  edit self,
   edit connection: listener.Connection,
-  edit is_too_long: Bool,
   news: saved_state.Watch,
-) -> List<u8>? {
+) -> Input {
   loop {
     connection.mark_idle()  // A shutdown doesn't wait for a connection that is between requests.
     received = connection.read_line_or(
@@ -56,19 +65,14 @@ fn read_command(
       () => news.is_due(),
     ) catch :too_long {
       connection.skip(max_line_size)
-      is_too_long = true
-      if news.is_due() { return none }
+      @is_discarding = true
+      if news.is_due() { return :news }
       continue
     }
 
-    line = try received
-    if not is_too_long {
-      return if line.trim().is_empty() { none } else { line }
-    }
-
-    is_too_long = false
-    connection.send("error too_long: a line is at most {max_line_size.with_commas()} bytes\n")
-    return none
+    line = received else return :news
+    if replace(edit @is_discarding, false) { return :too_long }
+    return if line.trim().is_empty() { :blank_line } else { :command(line) }
   }
 }
 
