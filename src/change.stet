@@ -1,5 +1,5 @@
 // The changes that a responder can make to an incident, and how the record keeps them.
-import ./words { Name, Note }
+import ./words { FreeText, Name }
 
 // An entry's place in its incident's record, counting from 1.
 pub type EntryNumber = Size
@@ -8,24 +8,24 @@ pub type EntryNumber = Size
 pub type ItemId = EntryNumber
 
 pub type Change =
-  | open(title: Note)
+  | open(title: FreeText)
   | close
   | join
   | leave
   | take_role(role: Name)
   | release_role(role: Name)
-  | add_finding(text: Note)
-  | retract(item: ItemId, reason: Note)
-  | add_action(owner: Name, text: Note)
-  | add_fix(text: Note)
+  | add_finding(text: FreeText)
+  | retract(item: ItemId, reason: FreeText)
+  | add_action(owner: Name, text: FreeText)
+  | add_fix(text: FreeText)
   | assign(item: ItemId, owner: Name)
   | link(item: ItemId, finding: ItemId)
-  | unlink(item: ItemId, finding: ItemId, reason: Note)
-  | finish_action(item: ItemId, note: Note?)
-  | drop_action(item: ItemId, reason: Note)
-  | remove_fix(item: ItemId, note: Note?)
-  | adopt_fix(item: ItemId, note: Note)
-  | reopen(item: ItemId, reason: Note)
+  | unlink(item: ItemId, finding: ItemId, reason: FreeText)
+  | finish_action(item: ItemId, note: FreeText?)
+  | drop_action(item: ItemId, reason: FreeText)
+  | remove_fix(item: ItemId, note: FreeText?)
+  | adopt_fix(item: ItemId, note: FreeText)
+  | reopen(item: ItemId, reason: FreeText)
   | offer(role: Name, newcomer: Name)
   | take_over(role: Name)  // The newcomer starts it, as when the holder can't be reached.
   | decide(item: ItemId, owner: Name)  // The newcomer accepts an item by naming themselves.

@@ -102,7 +102,7 @@ pub fn with_work(scenario: fn()) {
   })
 }
 
-// Sends a line, and returns its reply without the notices and prompts that came with it.
+// Sends a line, and returns its reply without the news and prompts that came with it.
 pub fn ask(connection: Str, line: Str) -> Text {
   send(connection, line)
     .lines()

@@ -19,14 +19,14 @@ pub data Desk {
 }
 
 // The output has to tell of each entry that's owed, and of nothing else on another incident.
-pub fn Desk.read_alerts(edit self, output: Str) {
-  alerts = output.lines().filter_map(line => {
+pub fn Desk.read_notices(edit self, output: Str) {
+  notices = output.lines().filter_map(line => {
     words = (try line.strip_prefix("* ")).words().list()
     number = try words[1].strip_prefix("#")
     "{words[0]} {number}"
   })
 
-  expect (@connection, alerts) == (@connection, @owed.map(entry => "{entry.0} {entry.1}"))
+  expect (@connection, notices) == (@connection, @owed.map(entry => "{entry.0} {entry.1}"))
   @owed.clear()
 }
 

@@ -5,7 +5,7 @@ import server/store
 import ./change { Change, EntryNumber, Handover, ItemId }
 import ./item { Ending, Item, reopened, Status }
 import ./rejection { Rejection }
-import ./words { Name, Note }
+import ./words { FreeText, Name }
 
 pub const commander: Name = "commander"
 pub const max_roles = 100
@@ -13,7 +13,7 @@ pub const max_items = 5_000
 pub const max_links = 5
 
 pub type Incident {
-  pub readonly title: Note,
+  pub readonly title: FreeText,
   pub readonly is_closed: Bool = false,
   pub readonly latest: EntryNumber = 1,  // Each change adds one entry to the record.
   pub readonly responders: Set<Name>,    // Those who have joined, and haven't left.
@@ -53,7 +53,7 @@ pub type Incident {
 
 pub Incident is store.Row
 
-pub fn Incident.new(title: Note, opener: Name) -> Incident {
+pub fn Incident.new(title: FreeText, opener: Name) -> Incident {
   claim result.roles.get(commander) == opener and result.latest == 1 and not result.is_closed
   claim result.items.is_empty() and result.handovers.is_empty()
   claim every reader: Name { result.read_through(reader) == 0 }

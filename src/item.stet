@@ -21,7 +21,8 @@ pub table reopened(status: Status) -> Status? {
   else                            => none
 }
 
-// What an action or a fix had when it ended, and gets back if it's reopened.
+// What an action or a fix had when it ended. If it's reopened, it gets back these links, and this
+// owner too if they're on the incident then.
 pub data Ending { owner: Name, rests_on: List<ItemId> }
 
 pub data Item {

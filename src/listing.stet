@@ -5,7 +5,7 @@ import ./state { State }
 import ./views { Line, View }
 import ./words { Name }
 
-// An incident's items are limited, so a listing can hold their ids. Entries, alerts and incidents
+// An incident's items are limited, so a listing can hold their ids. Entries, notices and incidents
 // aren't, so theirs only say where to look.
 pub type Listing =
   | texts(List<Text>)
@@ -13,7 +13,7 @@ pub type Listing =
   | fates(view: View, newcomer: Name, ids: List<ItemId>)
   | event(view: View, number: EntryNumber)
   | entries(view: View, after: EntryNumber, last: EntryNumber)
-  | alerts(Alerts)
+  | notices(Notices)
   | incidents(Incidents)
 
 // How far a listing has got.
@@ -43,25 +43,25 @@ pub fn Listing.next_line(self, edit place: Place) -> Line? {
       previous = after + place.next_row()
       if previous < last { view.entry(previous + 1) } else { none }
     }
-    :alerts(alerts) => alerts.next_line(edit place)
+    :notices(notices) => notices.next_line(edit place)
     :incidents(incidents) => incidents.next_line(edit place)
   }
 }
 
-// A reader's alerts, from the one that's numbered `first`.
-pub data Alerts {
+// A reader's notices, from the one that's numbered `first`.
+pub data Notices {
   state: Frozen<State>,
   reader: Name,
   first: Int,
   own: Name?,              // The console's own incident.
-  announced: EntryNumber,  // That one needs no alerts up to this entry.
+  announced: EntryNumber,  // That one needs no notices up to this entry.
 }
 
-fn Alerts.next_line(self, edit place: Place) -> Line? {
-  while @state.alert(@reader, @first + place.next_row()) is some(alert) {
-    if alert.incident != @own or alert.number > @announced {
-      view = View(@state, alert.incident) catch _ { panic("an incident is never removed") }
-      return view.entry_elsewhere(alert.number)
+fn Notices.next_line(self, edit place: Place) -> Line? {
+  while @state.notice(@reader, @first + place.next_row()) is some(notice) {
+    if notice.incident != @own or notice.number > @announced {
+      view = View(@state, notice.incident) catch _ { panic("an incident is never removed") }
+      return view.entry_elsewhere(notice.number)
     }
   }
 

@@ -1,13 +1,13 @@
 // Parses a line into a request.
 import ./change { Change, EntryNumber, ItemId }
 import ./rejection { Rejection }
-import ./words { Name, Note }
+import ./words { FreeText, Name }
 
 pub type Request =
   | help
   | quit
   | incidents
-  | open(incident: Name, title: Note)
+  | open(incident: Name, title: FreeText)
   | join(incident: Name)
   | status
   | findings
@@ -59,7 +59,7 @@ pub fn parse_login(line: [u8]) -> Text? {
 
 pub fn parse(line: [u8]) -> Request {
   // Numbers alone never count as a note or a reason.
-  claim if succeeds and result is :change(change) and reason_in(change) is some(reason) {
+  claim if succeeds and result is :change(change) and note_or_reason_in(change) is some(reason) {
     any c in reason.bytes { c is not '0'..='9' | '#' | ',' | ' ' }
   }
 
@@ -68,7 +68,7 @@ pub fn parse(line: [u8]) -> Request {
     "help" => :help
     "quit" => :quit
     "incidents" => :incidents
-    "open" => :open(arguments.name(), arguments.note())
+    "open" => :open(arguments.name(), arguments.text())
     "join" => :join(arguments.name())
     "close" => :change(:close)
     "leave" => :change(:leave)
@@ -76,21 +76,21 @@ pub fn parse(line: [u8]) -> Request {
     "log" => :log(if arguments.rest.is_empty() { 0 } else { arguments.number() })
     "take" => :change(:take_role(arguments.name()))
     "release" => :change(:release_role(arguments.name()))
-    "finding" => :change(:add_finding(arguments.note()))
-    "retract" => :change(:retract(arguments.number(), arguments.reason()))
+    "finding" => :change(:add_finding(arguments.text()))
+    "retract" => :change(:retract(arguments.number(), arguments.note_or_reason()))
     "brief" => :brief
     "ack" => :acknowledge(arguments.number())
     "findings" => :findings
-    "action" => :change(:add_action(arguments.name(), arguments.note()))
-    "fix" => :change(:add_fix(arguments.note()))
+    "action" => :change(:add_action(arguments.name(), arguments.text()))
+    "fix" => :change(:add_fix(arguments.text()))
     "assign" => :change(:assign(arguments.number(), arguments.name()))
     "link" => :change(:link(arguments.number(), arguments.number()))
-    "unlink" => :change(:unlink(arguments.number(), arguments.number(), arguments.reason()))
-    "done" => :change(:finish_action(arguments.number(), arguments.optional_reason()))
-    "drop" => :change(:drop_action(arguments.number(), arguments.reason()))
-    "remove" => :change(:remove_fix(arguments.number(), arguments.optional_reason()))
-    "adopt" => :change(:adopt_fix(arguments.number(), arguments.reason()))
-    "reopen" => :change(:reopen(arguments.number(), arguments.reason()))
+    "unlink" => :change(:unlink(arguments.number(), arguments.number(), arguments.note_or_reason()))
+    "done" => :change(:finish_action(arguments.number(), arguments.optional_note()))
+    "drop" => :change(:drop_action(arguments.number(), arguments.note_or_reason()))
+    "remove" => :change(:remove_fix(arguments.number(), arguments.optional_note()))
+    "adopt" => :change(:adopt_fix(arguments.number(), arguments.note_or_reason()))
+    "reopen" => :change(:reopen(arguments.number(), arguments.note_or_reason()))
     "handover" => :change(:offer(arguments.name(), arguments.name()))
     "takeover" => :change(:take_over(arguments.name()))
     "accept" => :accept(arguments.number())
@@ -105,7 +105,7 @@ pub fn parse(line: [u8]) -> Request {
 }
 
 // This has no `else`, so a new kind of change has to say whether it has one.
-spec fn reason_in(change: Change) -> Note? {
+spec fn note_or_reason_in(change: Change) -> FreeText? {
   match change {
     :finish_action(_, note) | :remove_fix(_, note) => note
     :retract(_, reason) | :unlink(_, _, reason) | :drop_action(_, reason) => reason
@@ -138,19 +138,20 @@ fn Arguments.number(edit self) -> EntryNumber {
   EntryNumber.of(number) else fail Rejection.bad_arguments
 }
 
-// Takes the rest of the line.
-fn Arguments.note(edit self) -> Note {
+// Takes the rest of the line, as what help calls TEXT or TITLE.
+fn Arguments.text(edit self) -> FreeText {
   if @rest.is_empty() { fail Rejection.bad_arguments }
-  Note.of(replace(edit @rest, "")) else fail Rejection.bad_text
+  FreeText.of(replace(edit @rest, "")) else fail Rejection.bad_text
 }
 
-// Takes the rest of a line that names an item. Numbers alone were probably meant as more items.
-fn Arguments.reason(edit self) -> Note {
+// Takes the rest of the line, as what help calls NOTE or REASON. That follows an item's number, so
+// numbers alone were probably meant as more items.
+fn Arguments.note_or_reason(edit self) -> FreeText {
   if @rest.is_empty() { fail Rejection.bad_arguments }
   if @rest.bytes.all(c => c is '0'..='9' | '#' | ',' | ' ') { fail Rejection.only_numbers }
-  @note()
+  @text()
 }
 
-fn Arguments.optional_reason(edit self) -> Note? {
-  if @rest.is_empty() { none } else { @reason() }
+fn Arguments.optional_note(edit self) -> FreeText? {
+  if @rest.is_empty() { none } else { @note_or_reason() }
 }

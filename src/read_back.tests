@@ -106,7 +106,7 @@ test "a confirm whose line is cut off isn't carried out" {
   })
 }
 
-test "the prompt is repeated when it's asked for, but not for every look or notice" {
+test "the prompt is repeated when it's asked for, but not for every look or piece of news" {
   with_unread_briefing(() => {
     first = prompt(receive("bob"))
     expect prompt(send("bob", "brief")) == first
@@ -175,7 +175,7 @@ test "when a newcomer changes a decision, no console still offers to confirm the
   })
 }
 
-test "the last step isn't repeated for a notice or a decision that leaves it the same" {
+test "the last step isn't repeated for news or a decision that leaves it the same" {
   with_unread_briefing(() => {
     run("bob", ["ack 8", "accept 5", "accept 6"])
     join_db("bob-phone")

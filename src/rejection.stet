@@ -42,6 +42,8 @@ pub table Rejection | message: Str {
   role_vacant       | "nobody holds that role, so just take it"
 }
 
+// Clients know `only_numbers` as `bad_arguments`. It's a case of its own just so that its message
+// can say what was wrong.
 pub fn Rejection.code(self) -> Str {
   if self is :only_numbers { Rejection.bad_arguments.name } else { @name }
 }

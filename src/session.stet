@@ -6,7 +6,7 @@ import server/rules
 import server/saved_state
 import ./briefing { Briefing }
 import ./change { Change, EntryNumber, ItemId }
-import ./listing { Alerts, Incidents }
+import ./listing { Incidents, Notices }
 import ./output { Output }
 import ./prompt { Prompter }
 import ./protocol { Request }
@@ -24,7 +24,7 @@ pub type Session {
   announced: EntryNumber = 0,  // The console has been told of its entries up to this one.
   briefed: EntryNumber = 0,  // Its briefings have gone this far, so that much can be acknowledged.
   prompter: Prompter = Prompter(),
-  next_alert: Int,  // The first of its responder's alerts that it hasn't dealt with.
+  next_notice: Int,  // The first of its responder's notices that it hasn't dealt with.
   output: Output = Output(),
   pub readonly has_quit: Bool = false,
 }
@@ -34,7 +34,7 @@ pub fn Session.new(name: Name) -> Session {
   claim result.name == name
 
   current = database.state()
-  var session = Session { name, next_alert: current.alert_count(name) }
+  var session = Session { name, next_notice: current.notice_count(name) }
   session.output.add(:detail, :incidents(Incidents { state: current, reader: name, scope: :live }))
   session.output.add_line(:ok, "signed in as {name}")
   session
@@ -197,8 +197,8 @@ fn Session.leave(edit self) {
 
   (view, number) = @carry_out(:leave)
 
-  // This comes before the console moves, or what was just announced would come again as alerts.
-  @announce_alerts(view.state)
+  // This comes before the console moves, or what was just announced would come again as notices.
+  @announce_notices(view.state)
   @incident = none
   @output.add(:ok, :event(view, number))
 }
@@ -261,12 +261,12 @@ fn Session.acknowledge(self, through: EntryNumber) {
   })
 }
 
-// ## Notices
+// ## News and prompts
 
 // Returns a watch that's due once `announce` has something to say.
 pub fn Session.watch(self) -> saved_state.Watch {
   database.watch(state => {
-    if state.alert(@name, @next_alert) is not none { return true }
+    if state.notice(@name, @next_notice) is not none { return true }
 
     incident = @incident else return false
     if state.has_entry(incident, @announced + 1) { return true }
@@ -277,27 +277,27 @@ pub fn Session.watch(self) -> saved_state.Watch {
   })
 }
 
-// Notices come from the record and aren't queued, so a slow client holds up nobody and misses none.
-// Call this after every reply. It catches up with one state, so if the console then moves, an alert
+// News comes from the record and isn't queued, so a slow client holds up nobody and misses none.
+// Call this after every reply. It catches up with one state, so if the console then moves, a notice
 // that's left over is one that it hasn't been told of.
 pub fn Session.announce(edit self) {
-  view = @view() catch _ { return @announce_alerts(database.state()) }  // It isn't on an incident.
+  view = @view() catch _ { return @announce_notices(database.state()) }  // It isn't on an incident.
   @announce_through(view, view.incident.latest)
-  @announce_alerts(view.state)
+  @announce_notices(view.state)
   @prompt(view)
 }
 
-fn Session.announce_alerts(edit self, state: Frozen<State>) {
-  alerts = Alerts {
+fn Session.announce_notices(edit self, state: Frozen<State>) {
+  notices = Notices {
     state,
     reader: @name,
-    first: @next_alert,
+    first: @next_notice,
     own: @incident,
     announced: @announced,
   }
 
-  @output.add(:news, :alerts(alerts))
-  @next_alert = state.alert_count(@name)
+  @output.add(:news, :notices(notices))
+  @next_notice = state.notice_count(@name)
 }
 
 fn Session.announce_through(edit self, view: View, last: EntryNumber) {

@@ -27,11 +27,11 @@ type Sight =
   | retraction_of_read
   | confirm
   | resumed_read_back
-  | alert
-  | alert_before_joining
-  | alert_of_link
-  | alert_of_reopen
-  | alert_of_ending
+  | notice
+  | notice_before_joining
+  | notice_of_link
+  | notice_of_reopen
+  | notice_of_ending
   | doubt_at_sign_in
 
 type Room {
@@ -44,7 +44,7 @@ type Room {
 // Types a line, checks what's printed, and returns whether the line was accepted.
 fn Room.type_line(edit self, at: Int, line: Str) -> Bool {
   output = send(@desks[at].connection, line)
-  @desks[at].read_alerts(output)
+  @desks[at].read_notices(output)
   if copy @desks[at].incident is some(incident) {
     @desks[at].read(edit @models[incident], output)
     @expect_up_to_date(at, incident)
@@ -62,7 +62,7 @@ fn Room.expect_up_to_date(self, at: Int, incident: Name) {
 
 fn Room.listen(edit self, at: Int) {
   output = receive(@desks[at].connection)
-  @desks[at].read_alerts(output)
+  @desks[at].read_notices(output)
   incident = copy @desks[at].incident else {
     expect output.lines().all(line => line.starts_with("* ") and not line.starts_with("* #"))
     return
@@ -72,7 +72,7 @@ fn Room.listen(edit self, at: Int) {
   @expect_up_to_date(at, incident)
 }
 
-// A prompt has to be read before the next change. Notices can wait.
+// A prompt has to be read before the next change. News can wait.
 fn Room.listen_to_newcomers(edit self) {
   for at in 0..@desks.size {
     incident = copy @desks[at].incident else continue
@@ -89,7 +89,7 @@ fn Room.change(edit self, at: Int, change: Change) {
       @sights.push(:retraction_of_read)
     }
 
-    @owe_alerts(incident, person, change)
+    @owe_notices(incident, person, change)
     @models[incident].record(person, change)
   }
 
@@ -99,15 +99,15 @@ fn Room.change(edit self, at: Int, change: Change) {
   @listen_to_newcomers()
 }
 
-fn Room.owe_alerts(edit self, incident: Name, by: Name, change: Change) {
+fn Room.owe_notices(edit self, incident: Name, by: Name, change: Change) {
   model = @models[incident]
   for edit desk in @desks {
     if desk.incident != incident and model.concerns(desk.person, by, change) {
       desk.owed.push((incident, model.latest + 1))
-      @sights.push(if desk.incident is none { :alert_before_joining } else { :alert })
-      if change is :link(_, _) { @sights.push(:alert_of_link) }
-      if change is :reopen(_, _) { @sights.push(:alert_of_reopen) }
-      if change is :drop_action(_, _) | :remove_fix(_, _) { @sights.push(:alert_of_ending) }
+      @sights.push(if desk.incident is none { :notice_before_joining } else { :notice })
+      if change is :link(_, _) { @sights.push(:notice_of_link) }
+      if change is :reopen(_, _) { @sights.push(:notice_of_reopen) }
+      if change is :drop_action(_, _) | :remove_fix(_, _) { @sights.push(:notice_of_ending) }
     }
   }
 }

@@ -1,9 +1,9 @@
 // The stored data, and the rules that every change to it has to follow.
 import server/saved_state
 import server/store
-import ./alerts { Alert, concerned }
 import ./change { Change, Entry, EntryNumber, Handover, ItemId }
 import ./incident { Incident }
+import ./notices { concerned, Notice }
 import ./rejection { Rejection }
 import ./words { Name }
 
@@ -12,9 +12,9 @@ pub type State {
   pub readonly incidents: store.Table<Name, Frozen<Incident>> = store.Table(),
   record: store.Table<(Name, EntryNumber), Entry> = store.Table(),
 
-  // Each person's alerts, numbered from 0. They aren't saved, since a console is told only of those
-  // that are made while it's signed in.
-  alerts: store.Table<(Name, Int), Alert, store.Unsaved> = store.Table(),
+  // Each person's notices, numbered from 0. They aren't saved, since a console is told only of
+  // those that are made while it's signed in.
+  notices: store.Table<(Name, Int), Notice, store.Unsaved> = store.Table(),
 }
 
 pub State is store.Tables
@@ -153,7 +153,7 @@ pub fn State.apply(edit self, name: Name, by: Name, change: Change, at: Moment) 
   var incident = before.into_owned()
   completed = incident.apply(by, change)
   people = concerned(before, by, change, completed)
-  @add_alerts(people, Alert { incident: name, number: incident.latest })
+  @add_notices(people, Notice { incident: name, number: incident.latest })
   given_in_doubt = incident.given_in_doubt(change, completed)
   @save(name, incident, Entry {
     at,
@@ -182,15 +182,15 @@ pub fn State.read_entry<T: Owned>(self, name: Name, number: EntryNumber, f: fn(E
   @record.read((name, number), f) else panic("the record has every entry up to the latest")
 }
 
-// ## Alerts
+// ## Notices
 
-fn State.add_alerts(edit self, people: Set<Name>, alert: Alert) {
-  for person in people { @alerts.insert((person, @alert_count(person)), alert) }
+fn State.add_notices(edit self, people: Set<Name>, notice: Notice) {
+  for person in people { @notices.insert((person, @notice_count(person)), notice) }
 }
 
-pub fn State.alert_count(self, person: Name) -> Int { @alerts.count_under(person) }
+pub fn State.notice_count(self, person: Name) -> Int { @notices.count_under(person) }
 
-pub fn State.alert(self, person: Name, index: Int) -> Alert? { @alerts.get((person, index)) }
+pub fn State.notice(self, person: Name, index: Int) -> Notice? { @notices.get((person, index)) }
 
 // ## Terms for the claims
 

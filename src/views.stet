@@ -6,7 +6,7 @@ import ./incident { commander, Incident }
 import ./item { Item }
 import ./rejection { Rejection }
 import ./state { State }
-import ./words { Name, Note }
+import ./words { FreeText, Name }
 
 const max_named_items = 10  // In a retraction's entry.
 
@@ -110,7 +110,7 @@ pub fn View.item(self, id: ItemId) -> Text {
   if item.owner is some(owner) { return @open_item(id, "owner {owner}") }
 
   last = @state.entry(@name, item.changed)
-  note: Note? = match last.change {
+  note: FreeText? = match last.change {
     :finish_action(_, optional) | :remove_fix(_, optional) => optional
     :retract(_, reason) | :drop_action(_, reason) | :adopt_fix(_, reason) => reason
     else => none
@@ -144,14 +144,14 @@ fn View.describe_links(self, item: Item) -> Text {
   " (rests on {findings.join(", ")})"
 }
 
-fn View.text(self, id: ItemId) -> Note {
+fn View.text(self, id: ItemId) -> FreeText {
   match @state.entry(@name, id).change {
     :add_finding(text) | :add_action(_, text) | :add_fix(text) => text
     else => panic("an item's id is the number of the entry that recorded it")
   }
 }
 
-fn aside(note: Note?) -> Text {
+fn aside(note: FreeText?) -> Text {
   if note is some(text) { " ({text})" } else { "" }
 }
 

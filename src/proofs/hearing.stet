@@ -1,9 +1,9 @@
-// A proof that no alert is left out, judged by the incident before and after a change, whatever
+// A proof that no notice is left out, judged by the incident before and after a change, whatever
 // the command was. The server never calls this code.
-part of alerts
+part of notices
 
 // Each responder whom a change affects is told of it, apart from the one who made it.
-pub fn alerts_reach_the_affected(
+pub fn notices_reach_the_affected(
   edit incident: Incident,
   by: Name,
   change: Change,

@@ -1,11 +1,13 @@
-// An alert tells somebody of an entry that concerns them, wherever their console is.
+// News is any entry that a console is told of without asking, and a console gets all the news of
+// its own incident. A notice is news that also reaches a person's consoles that are elsewhere,
+// because it concerns them. This chooses who gets one.
 part proofs/hearing
 
 import ./change { Change, EntryNumber, Handover, ItemId }
 import ./incident { Incident }
 import ./words { Name }
 
-pub data Alert { incident: Name, number: EntryNumber }
+pub data Notice { incident: Name, number: EntryNumber }
 
 // Returns who has to hear of a change. `before` is the incident that accepted it, and `completed`
 // is what that returned.
