@@ -2,7 +2,7 @@
 // ones that they have yet to decide.
 part proofs/late_ack, proofs/pages, proofs/read_back
 
-import ./change { Change, EntryNumber, Handover, ItemId }
+import ./change { Change, Effects, EntryNumber, Handover, ItemId }
 import ./incident { Incident }
 import ./item { Item }
 import ./words { Name }

@@ -38,12 +38,21 @@ pub data Handover {
   owners: Map<ItemId, Name> = Map(),  // The newcomer's choice of owner for each item.
 }
 
-pub data Entry {
-  at: Moment,
-  by: Name,
-  change: Change,
+// What a change did, beyond what it says itself. Each list has the lowest item first.
+pub data Effects {
   completed: Handover? = none,        // What changed hands, if the change confirmed a handover.
   doubted: List<ItemId> = [],         // What rested on the finding, if the change was a retraction.
   reopened_for: Name? = none,         // Who got the item, if the change reopened one.
   given_in_doubt: List<ItemId> = [],  // Those that it gave to somebody while they were in doubt.
+}
+
+// The last four fields are the change's `Effects`, which are saved one by one.
+pub data Entry {
+  at: Moment,
+  by: Name,
+  change: Change,
+  completed: Handover? = none,
+  doubted: List<ItemId> = [],
+  reopened_for: Name? = none,
+  given_in_doubt: List<ItemId> = [],
 }

@@ -2,7 +2,7 @@
 part handover, proofs/doubt, proofs/reopening
 
 import server/store
-import ./change { Change, EntryNumber, Handover, ItemId }
+import ./change { Change, Effects, EntryNumber, Handover, ItemId }
 import ./item { Ending, Item, reopened, Status }
 import ./rejection { Rejection }
 import ./words { FreeText, Name }
@@ -66,8 +66,7 @@ pub fn Incident.new(title: FreeText, opener: Name) -> Incident {
   }
 }
 
-// Returns what changed hands, if the change confirms a handover.
-pub fn Incident.apply(edit self, by: Name, change: Change) -> Handover? {
+pub fn Incident.apply(edit self, by: Name, change: Change) -> Effects {
   // A change that's refused changes nothing.
   claim if fails { identical(self, old self) }
   claim if succeeds { @latest == old @latest + 1 }
@@ -98,7 +97,7 @@ pub fn Incident.apply(edit self, by: Name, change: Change) -> Handover? {
   // whole, as it's recorded.
   claim if change is :confirm(role) { succeeds == (old self).is_ready(by, role) }
   claim if succeeds and change is :confirm(role) {
-    result is some(completed) and is_handed_over(old self, self, by, role, completed)
+    result.completed is some(completed) and is_handed_over(old self, self, by, role, completed)
   }
 
   // Each decision in a handover is its newcomer's own.
@@ -227,6 +226,27 @@ pub fn Incident.apply(edit self, by: Name, change: Change) -> Handover? {
 
   claim @is_closed == (old @is_closed or (succeeds and change is :close))
 
+  // The result says just what was put in doubt, who got a reopened item and what was given in
+  // doubt.
+  claim if succeeds {
+    every id, item in old @items {
+      result.doubted.has(id) == (change is :retract(finding, _) and item.rests_on.has(finding))
+    }
+  }
+
+  claim if succeeds {
+    result.reopened_for == if change is :reopen(id, _) { @items.get(id)?.owner } else { none }
+  }
+
+  claim if succeeds {
+    every id: ItemId {
+      result.given_in_doubt.has(id)
+        == (is_given(id, change, result.completed)
+          and @items.get(id) is some(item)
+          and @is_in_doubt(item))
+    }
+  }
+
   if change is not :open(_) | :join {
     @check_joined(by)
     if @handovers.has(by) and change is not :decide(_, _) | :confirm(_) | :cancel(_) {
@@ -242,10 +262,10 @@ pub fn Incident.apply(edit self, by: Name, change: Change) -> Handover? {
     :take_role(role) => @take_role(by, role)
     :release_role(role) => @release_role(by, role)
     :add_finding(_) => @add_item(by, :finding, none)
-    :retract(id, _) => @retract(by, id)
+    :retract(id, _) => return @retract(by, id)
     :add_action(owner, _) => @add_item(by, :open_action, owner)
     :add_fix(_) => @add_item(by, :temporary_fix, by)
-    :assign(id, owner) => @assign(by, id, owner)
+    :assign(id, owner) => return @assign(by, id, owner)
     :link(id, finding) => @link(by, id, finding)
     :unlink(id, finding, _) => @unlink(by, id, finding)
     :finish_action(id, note) => {
@@ -258,15 +278,21 @@ pub fn Incident.apply(edit self, by: Name, change: Change) -> Handover? {
       @check_no_doubt(id, :temporary_fix)
       @end_item(by, id, :temporary_fix, :adopted_fix, :not_a_fix)
     }
-    :reopen(id, _) => @reopen(by, id)
+    :reopen(id, _) => return @reopen(by, id)
     :offer(role, newcomer) => @offer(by, role, newcomer)
     :take_over(role) => @begin_handover(role, by)
     :decide(id, owner) => @decide(by, id, owner)
-    :confirm(role) => return @confirm(by, role)
+    :confirm(role) => {
+      completed = @confirm(by, role)
+      return Effects {
+        given_in_doubt: @those_in_doubt(completed.owners.keys().sorted()),
+        completed,
+      }
+    }
     :cancel(role) => @cancel(role)
   }
 
-  none
+  Effects {}
 }
 
 spec fn is_named(id: ItemId, change: Change) -> Bool {
@@ -439,11 +465,12 @@ fn Incident.open_item(self, id: ItemId) -> Item {
   item
 }
 
-fn Incident.assign(edit self, by: Name, id: ItemId, owner: Name) {
+fn Incident.assign(edit self, by: Name, id: ItemId, owner: Name) -> Effects {
   item = @open_item(id)
   if item.owner == owner { fail Rejection.already_owner }
   @check_responder(owner)
   @items[id] = Item { ..item, owner, changed: @next_entry(), changed_by: by }
+  Effects { given_in_doubt: @those_in_doubt([id]) }
 }
 
 fn Incident.end_item(
@@ -467,7 +494,7 @@ fn Incident.end_item(
   }
 }
 
-fn Incident.reopen(edit self, by: Name, id: ItemId) {
+fn Incident.reopen(edit self, by: Name, id: ItemId) -> Effects {
   proved require @responders.has(by)
 
   item = @items.get(id) else fail Rejection.not_ended
@@ -476,25 +503,19 @@ fn Incident.reopen(edit self, by: Name, id: ItemId) {
 
   // A closed incident has no temporary fix.
   if @is_closed and status is :temporary_fix { fail Rejection.closed }
+
+  // An open item's owner has to be on the incident.
+  owner = if @responders.has(ending.owner) { ending.owner } else { by }
   @items[id] = Item {
     status,
-    owner: @next_owner(by, ending),
+    owner,
     changed: @next_entry(),
     changed_by: by,
     rests_on: ending.rests_on,
     ending: none,
   }
-}
 
-// An open item's owner has to be on the incident.
-fn Incident.next_owner(self, reopener: Name, ending: Ending) -> Name {
-  if @responders.has(ending.owner) { ending.owner } else { reopener }
-}
-
-// Returns who gets the item, if this incident accepts a change that reopens one.
-pub fn Incident.reopens_for(self, by: Name, change: Change) -> Name? {
-  :reopen(id, _) = change else return none
-  @next_owner(by, try @items.get(id)?.ending)
+  Effects { reopened_for: owner, given_in_doubt: @those_in_doubt([id]) }
 }
 
 // Returns the ids in the order that their items were recorded.
@@ -521,7 +542,7 @@ fn Incident.unlink(edit self, by: Name, id: ItemId, finding: ItemId) {
 }
 
 // The work that rests on the finding changes in the same entry, so a page never splits it.
-fn Incident.retract(edit self, by: Name, finding: ItemId) {
+fn Incident.retract(edit self, by: Name, finding: ItemId) -> Effects {
   claim if succeeds {
     every _, item in @items {
       if item.rests_on.has(finding) { item.changed == @latest and item.changed_by is none }
@@ -533,36 +554,21 @@ fn Incident.retract(edit self, by: Name, finding: ItemId) {
   }
 
   @end_item(by, finding, :finding, :retracted, :not_a_finding)
+  doubted = @items_where(item => item.rests_on.has(finding))
   changed = @latest
   for _, edit item in @items {
     if item.rests_on.has(finding) { item = Item { ..item, changed, changed_by: none } }
   }
+
+  Effects { doubted }
 }
 
-// Returns the items that rest on the finding that this change retracts, lowest first.
-pub fn Incident.doubted_by(self, change: Change) -> List<ItemId> {
-  claim every id, item in @items {
-    result.has(id) == (change is :retract(finding, _) and item.rests_on.has(finding))
-  }
-
-  :retract(finding, _) = change else return []
-  @items_where(item => item.rests_on.has(finding))
-}
-
-// Returns the items in doubt that a change gave to somebody, lowest first. This is the incident
-// after that change, and `completed` is what it returned.
-pub fn Incident.given_in_doubt(self, change: Change, completed: Handover?) -> List<ItemId> {
+fn Incident.those_in_doubt(self, ids: [ItemId]) -> List<ItemId> {
   claim every id: ItemId {
-    result.has(id)
-      == (is_given(id, change, completed) and @items.get(id) is some(item) and @is_in_doubt(item))
+    result.has(id) == (ids.has(id) and @items.get(id) is some(item) and @is_in_doubt(item))
   }
 
-  given: List<ItemId> = match change {
-    :assign(id, _) | :reopen(id, _) => [id]
-    else => (completed else return []).owners.keys().sorted()
-  }
-
-  given.filter(id => @is_in_doubt(@items[id]))
+  ids.filter(id => @is_in_doubt(@items[id]))
 }
 
 pub fn Incident.is_retracted(self, finding: ItemId) -> Bool {

@@ -45,21 +45,20 @@ fn run_against_model(seed: u64) -> Int {
       }
       else => {
         change = random_change(edit rng, model, by)
-        completed = incident.apply(by, change) catch reason {
+        effects = incident.apply(by, change) catch reason {
           expect not model.allows(by, change)
           expect model.is_obstacle(by, change, reason)
           continue
         }
 
         expect model.allows(by, change)
-        expect incident.given_in_doubt(change, completed).map(id => Int(id))
-          == model.gives_in_doubt(by, change)
+        expect effects.given_in_doubt.map(id => Int(id)) == model.gives_in_doubt(by, change)
         model.record(by, change)
         if change is :retract(id, _) {
-          expect incident.doubted_by(change).map(work => Int(work)) == model.work_on(id)
+          expect effects.doubted.map(work => Int(work)) == model.work_on(id)
         }
 
-        handed_over += completed?.owners.size else 0
+        handed_over += effects.completed?.owners.size else 0
       }
     }
 

@@ -3,16 +3,16 @@
 // because it concerns them. This chooses who gets one.
 part proofs/hearing
 
-import ./change { Change, EntryNumber, Handover, ItemId }
+import ./change { Change, Effects, EntryNumber, ItemId }
 import ./incident { Incident }
 import ./words { Name }
 
 pub data Notice { incident: Name, number: EntryNumber }
 
-// Returns who has to hear of a change. `before` is the incident that accepted it, and `completed`
-// is what that returned.
-pub fn concerned(before: Incident, by: Name, change: Change, completed: Handover?) -> Set<Name> {
-  claim if change is :confirm(_) and completed is some(handover) {
+// Returns who has to hear of a change. `before` is the incident that accepted it, and `effects` are
+// what that returned.
+pub fn concerned(before: Incident, by: Name, change: Change, effects: Effects) -> Set<Name> {
+  claim if change is :confirm(_) and effects.completed is some(handover) {
     every _, owner in handover.owners { owner == by or result.has(owner) }
   }
 
@@ -23,12 +23,12 @@ pub fn concerned(before: Incident, by: Name, change: Change, completed: Handover
     :finish_action(id, _) | :drop_action(id, _) | :remove_fix(id, _) | :adopt_fix(id, _) => [
       owner_of(before, id),
     ]
-    :reopen(_, _) => [before.reopens_for(by, change) else panic("a reopened item has an owner")]
+    :reopen(_, _) => [effects.reopened_for else panic("a reopened item has an owner")]
     :link(id, finding) if before.is_retracted(finding) => [owner_of(before, id)]
     :offer(_, newcomer) => [newcomer]
     :take_over(role) => [before.roles[role]]
     :confirm(_) => {
-      handover = completed else panic("a confirm returns its handover")
+      handover = effects.completed else panic("a confirm returns its handover")
       handover.owners.values() + [handover.from]
     }
     :cancel(role) => {

@@ -1,7 +1,7 @@
 // The stored data, and the rules that every change to it has to follow.
 import server/saved_state
 import server/store
-import ./change { Change, Entry, EntryNumber, Handover, ItemId }
+import ./change { Change, Effects, Entry, EntryNumber }
 import ./incident { Incident }
 import ./notices { concerned, Notice }
 import ./rejection { Rejection }
@@ -129,10 +129,10 @@ pub fn State.apply(edit self, name: Name, by: Name, change: Change, at: Moment) 
           at,
           by,
           change,
-          completed: outcome.completed,
-          doubted: outcome.doubted,
+          completed: outcome.effects.completed,
+          doubted: outcome.effects.doubted,
           reopened_for: if change is :reopen(id, _) { now.items.get(id)?.owner } else { none },
-          given_in_doubt: outcome.incident.given_in_doubt(change, outcome.completed),
+          given_in_doubt: outcome.effects.given_in_doubt,
         }),
       )
   }
@@ -151,19 +151,12 @@ pub fn State.apply(edit self, name: Name, by: Name, change: Change, at: Moment) 
 
   before = @incident(name)
   var incident = before.into_owned()
-  completed = incident.apply(by, change)
-  people = concerned(before, by, change, completed)
+  effects = incident.apply(by, change)
+  people = concerned(before, by, change, effects)
   @add_notices(people, Notice { incident: name, number: incident.latest })
-  given_in_doubt = incident.given_in_doubt(change, completed)
-  @save(name, incident, Entry {
-    at,
-    by,
-    change,
-    completed,
-    doubted: before.doubted_by(change),
-    reopened_for: before.reopens_for(by, change),
-    given_in_doubt,
-  })
+
+  Effects { completed, doubted, reopened_for, given_in_doubt } = take effects
+  @save(name, incident, Entry { at, by, change, completed, doubted, reopened_for, given_in_doubt })
 }
 
 fn State.save(edit self, name: Name, take incident: Incident, take entry: Entry) -> EntryNumber {
@@ -194,7 +187,7 @@ pub fn State.notice(self, person: Name, index: Int) -> Notice? { @notices.get((p
 
 // ## Terms for the claims
 
-data Outcome { incident: Incident, completed: Handover? = none, doubted: List<ItemId> = [] }
+data Outcome { incident: Incident, effects: Effects = Effects {} }
 
 // Returns none if the change is refused.
 fn outcome_of(row: Frozen<Incident>?, by: Name, change: Change) -> Outcome? {
@@ -204,8 +197,8 @@ fn outcome_of(row: Frozen<Incident>?, by: Name, change: Change) -> Outcome? {
   }
 
   var incident = copy was.value
-  completed = incident.apply(by, change) catch _ { return none }
-  Outcome { incident, completed, doubted: was.doubted_by(change) }
+  effects = incident.apply(by, change) catch _ { return none }
+  Outcome { incident, effects }
 }
 
 fn acknowledged(was: Incident, reader: Name, through: EntryNumber) -> Incident {

@@ -19,7 +19,7 @@ pub fn doubt_lasts(
   claim if incident.items.get(id)?.status == :done_action { change is :finish_action(_, some(_)) }
 
   // Unless it has ended, or that link was taken away with a reason, it's still in doubt.
-  _ = incident.apply(by, change) catch _ { none }
+  _ = incident.apply(by, change) catch _ { Effects {} }
   now = incident.items[id]
   is_unlinked = change is :unlink(named, other, _) and named == id and other == finding
   proof_only(incident.is_in_doubt(now) or not now.status.is_open or is_unlinked)
@@ -36,8 +36,8 @@ pub fn doubt_is_told(
   claim succeeds and result
 
   before = copy incident
-  completed = incident.apply(by, change) catch _ { return proof_only(true) }
-  is_marked = incident.given_in_doubt(change, completed).has(id)
+  effects = incident.apply(by, change) catch _ { return proof_only(true) }
+  is_marked = effects.given_in_doubt.has(id)
   now = incident.items.get(id) else return proof_only(not is_marked)
   is_given = now.owner is not none and now.owner != before.items.get(id)?.owner
   is_doubted = now.rests_on.any(finding => incident.items.get(finding)?.status == :retracted)

@@ -12,8 +12,8 @@ pub fn notices_reach_the_affected(
   claim succeeds and result
 
   before = copy incident
-  completed = incident.apply(by, change) catch _ { return proof_only(true) }
-  is_told = concerned(before, by, change, completed).has(person)
+  effects = incident.apply(by, change) catch _ { return proof_only(true) }
+  is_told = concerned(before, by, change, effects).has(person)
   if person == by { return proof_only(not is_told) }
   if not incident.responders.has(person) { return proof_only(true) }
 

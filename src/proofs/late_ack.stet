@@ -27,7 +27,7 @@ pub fn late_ack_hides_nothing(
     }
 
     match event {
-      :change(by, change) => _ = incident.apply(by, change) catch _ { none }
+      :change(by, change) => _ = incident.apply(by, change) catch _ { Effects {} }
       :acknowledge(other, last) => incident.acknowledge(other, last) catch _ {}
     }
   }

@@ -22,7 +22,7 @@ pub fn reopening_clears_no_doubt(
     invariant incident.is_retracted(finding) or not was_retracted
 
     if deed.change is :unlink(named, other, _) and named == id and other == finding { continue }
-    _ = incident.apply(deed.by, deed.change) catch _ { none }
+    _ = incident.apply(deed.by, deed.change) catch _ { Effects {} }
   }
 
   now = incident.items[id]
