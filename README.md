@@ -91,7 +91,7 @@ Each command takes one item at a time. A note or reason that's only digits, `#`,
 `help` explains each command. A reply is any number of indented lines, and then `ok …` or `error CODE: …`. Lines that begin with `*` are news, and those with `>` are a read-back's prompt. Either can come at any time, even while you're partway through a line. News of another incident that you're on has its name first, as in `* db #5 …`. You get that for retractions, items that you're given, items of yours that somebody else ends or assigns, links from your items to retracted findings and your own handovers, and `join` takes you there. If you get no reply, or `error maybe_saved`, look at `log` before you repeat a command.
 
 ## What's proved
-These hold for the rules in src/incident.stet, src/handover.stet, src/briefing.stet and src/notices.stet, whatever commands they're given. Where the rules accept a change or an `ack`, a full server or a failing disk can still refuse it. An item counts as read once you've acknowledged its last change, or if you made that change yourself, unless it was a retraction that put the item in doubt.
+These hold for the rules in src/incident.stet, src/incident/, src/briefing.stet and src/notices.stet, whatever commands they're given. Where the rules accept a change or an `ack`, a full server or a failing disk can still refuse it. An item counts as read once you've acknowledged its last change, or if you made that change yourself, unless it was a retraction that put the item in doubt.
 - **Owners.** Every open action and temporary fix has exactly one owner, who is on the incident. No item is lost. Its status, owner and links change only when a command names it or a handover is confirmed. Each command ends only its own kind of item, so an action has an owner until it's done or dropped. A refused change leaves the incident as it was.
 - **Handovers.** A handover can be confirmed exactly when the newcomer has nothing unread, and has chosen a current responder for each of the outgoing person's open items. The role and those items then move together, as chosen, and nobody else's items do. Only `confirm` or `cancel` ends a handover, and only its newcomer can change its decisions.
 - **Read-backs.** The next step is the briefing while anything is unread, then an item that still needs an owner, and a confirm exactly when one would work. From any point, a newcomer who follows those steps ends up with the role, if nobody else acts meanwhile.

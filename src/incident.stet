@@ -1,5 +1,7 @@
-// One incident, and the rules for changing it. Other modules can't write its fields.
-part handover, proofs/doubt, proofs/reopening
+// One incident, and the rules for changing it, which incident/ has by subject. Other modules can't
+// write its fields.
+part incident/roles, incident/items, incident/reopening, incident/doubt, incident/reading
+part incident/handover, proofs/doubt, proofs/reopening
 
 import server/store
 import ./change { Change, Effects, EntryNumber, Handover, ItemId }
@@ -295,103 +297,6 @@ pub fn Incident.apply(edit self, by: Name, change: Change) -> Effects {
   Effects {}
 }
 
-spec fn is_named(id: ItemId, change: Change) -> Bool {
-  change is :retract(named, _)
-      | :assign(named, _)
-      | :link(named, _)
-      | :unlink(named, _, _)
-      | :finish_action(named, _)
-      | :drop_action(named, _)
-      | :remove_fix(named, _)
-      | :adopt_fix(named, _)
-      | :reopen(named, _)
-    and named == id
-}
-
-spec fn is_status_as_asked(id: ItemId, was: Status, now: Status, change: Change) -> Bool {
-  if not is_named(id, change) { return now == was }
-  match change {
-    :retract(_, _) => was is :finding and now is :retracted
-    :finish_action(_, _) => was is :open_action and now is :done_action
-    :drop_action(_, _) => was is :open_action and now is :dropped_action
-    :remove_fix(_, _) => was is :temporary_fix and now is :removed_fix
-    :adopt_fix(_, _) => was is :temporary_fix and now is :adopted_fix
-    :reopen(_, _) => (was is :done_action | :dropped_action and now is :open_action)
-      or (was is :removed_fix | :adopted_fix and now is :temporary_fix)
-    else => was is :open_action | :temporary_fix and now == was
-  }
-}
-
-// Nothing about the item changes, apart from who has read it.
-spec fn is_put_in_doubt(was: Item, now: Item, finding: ItemId) -> Bool {
-  was.rests_on.has(finding)
-    and now.status == was.status
-    and now.owner == was.owner
-    and now.rests_on == was.rests_on
-}
-
-spec fn are_links_as_asked(id: ItemId, was: Item, now: Item, change: Change) -> Bool {
-  match change {
-    :link(named, finding) if named == id => now.rests_on == was.rests_on + [finding]
-    :unlink(named, finding, _) if named == id => every other: ItemId {
-      now.rests_on.has(other) == (was.rests_on.has(other) and other != finding)
-    }
-    :reopen(named, _) if named == id =>
-      was.ending is some(ending) and now.rests_on == ending.rests_on
-    else => now.rests_on == was.rests_on or not now.status.is_open
-  }
-}
-
-spec fn is_given(id: ItemId, change: Change, completed: Handover?) -> Bool {
-  match change {
-    :assign(named, _) | :reopen(named, _) => named == id
-    else => completed is some(handover) and handover.owners.has(id)
-  }
-}
-
-spec fn has_ended(item: Item) -> Bool {
-  item.status is :done_action | :dropped_action | :removed_fix | :adopted_fix
-}
-
-spec fn keeps_ending(id: ItemId, was: Item, now: Item, change: Change) -> Bool {
-  if was.status.is_open and not now.status.is_open {
-    now.ending is some(ending) and was.owner == ending.owner and was.rests_on == ending.rests_on
-  } else if has_ended(was) and now != was {
-    change is :reopen(named, _) and named == id
-  } else {
-    true
-  }
-}
-
-spec fn Incident.can_reopen(self, by: Name, id: ItemId) -> Bool {
-  @is_free_to_act(by)
-    and @items.get(id) is some(item)
-    and has_ended(item)
-    and item.ending is not none
-    and (not @is_closed or item.status is :done_action | :dropped_action)
-}
-
-// The change would adopt an item in doubt, or finish one without saying why.
-spec fn Incident.ignores_doubt(self, change: Change) -> Bool {
-  change is :adopt_fix(id, _) | :finish_action(id, none)
-    and @items.get(id) is some(item)
-    and any finding in item.rests_on { @items.get(finding)?.status == :retracted }
-}
-
-spec fn Incident.is_free_to_act(self, name: Name) -> Bool {
-  @responders.has(name) and not @handovers.has(name)
-}
-
-// The change would end an item, and that item is of the kind that the change is for.
-spec fn Incident.names_its_own_kind(self, change: Change) -> Bool {
-  match change {
-    :retract(id, _) => @items.get(id)?.status == :finding
-    :finish_action(id, _) | :drop_action(id, _) => @items.get(id)?.status == :open_action
-    :remove_fix(id, _) | :adopt_fix(id, _) => @items.get(id)?.status == :temporary_fix
-    else => false
-  }
-}
-
 // Each change calls this once, after all of its checks have passed.
 fn Incident.next_entry(edit self) -> EntryNumber {
   @latest += 1
@@ -404,227 +309,4 @@ fn Incident.close(edit self, by: Name) {
   if @items.any((_, item) => item.status is :temporary_fix) { fail Rejection.fixes_remain }
   _ = @next_entry()
   @is_closed = true
-}
-
-// ## Responders and roles
-
-fn Incident.check_joined(self, name: Name) {
-  if not @responders.has(name) { fail Rejection.not_joined }
-}
-
-fn Incident.join(edit self, by: Name) {
-  if @responders.has(by) { fail Rejection.already_joined }
-  _ = @next_entry()
-  @responders.add(by)
-  if not @was_ever_on(by) { @acknowledged[by] = 0 }
-}
-
-fn Incident.leave(edit self, by: Name) {
-  proved require not @handovers.has(by)
-
-  if @roles.any((_, holder) => holder == by) { fail Rejection.holds_role }
-  if @items.any((_, item) => item.owner == by) { fail Rejection.owns_items }
-  _ = @next_entry()
-  @responders.swap_remove(by)
-}
-
-fn Incident.take_role(edit self, by: Name, role: Name) {
-  proved require @responders.has(by)
-
-  if @roles.has(role) { fail Rejection.role_held }
-  if @roles.size >= max_roles { fail Rejection.too_many_roles }
-  _ = @next_entry()
-  @roles[role] = by
-}
-
-fn Incident.release_role(edit self, by: Name, role: Name) {
-  if @roles.get(role) != by { fail Rejection.not_holder }
-  if role == commander { fail Rejection.needs_commander }
-  if @is_being_handed_over(role) { fail Rejection.in_handover }
-  _ = @next_entry()
-  @roles.swap_remove(role)
-}
-
-// ## Items
-
-fn Incident.check_responder(self, name: Name) {
-  if not @responders.has(name) { fail Rejection.not_a_responder }
-}
-
-fn Incident.add_item(edit self, by: Name, status: Status, owner: Name?) {
-  if @is_closed { fail Rejection.closed }
-  if owner is some(name) { @check_responder(name) }
-  if @items.size >= max_items { fail Rejection.too_many_items }
-  id = @next_entry()
-  @items[id] = Item { status, owner, changed: id, changed_by: by }
-}
-
-fn Incident.open_item(self, id: ItemId) -> Item {
-  item = @items.get(id) else fail Rejection.not_open
-  if not item.status.is_open { fail Rejection.not_open }
-  item
-}
-
-fn Incident.assign(edit self, by: Name, id: ItemId, owner: Name) -> Effects {
-  item = @open_item(id)
-  if item.owner == owner { fail Rejection.already_owner }
-  @check_responder(owner)
-  @items[id] = Item { ..item, owner, changed: @next_entry(), changed_by: by }
-  Effects { given_in_doubt: @those_in_doubt([id]) }
-}
-
-fn Incident.end_item(
-  edit self,
-  by: Name,
-  id: ItemId,
-  from: Status,
-  to: Status,
-  otherwise: Rejection,
-) {
-  item = @items.get(id) else fail otherwise
-  if item.status != from { fail otherwise }
-  ending = item.owner.map(owner => Ending { owner, rests_on: copy item.rests_on })
-  @items[id] = Item {
-    status: to,
-    owner: none,
-    changed: @next_entry(),
-    changed_by: by,
-    rests_on: [],
-    ending,
-  }
-}
-
-fn Incident.reopen(edit self, by: Name, id: ItemId) -> Effects {
-  proved require @responders.has(by)
-
-  item = @items.get(id) else fail Rejection.not_ended
-  status = reopened(item.status) else fail Rejection.not_ended
-  ending = copy item.ending else fail Rejection.too_old
-
-  // A closed incident has no temporary fix.
-  if @is_closed and status is :temporary_fix { fail Rejection.closed }
-
-  // An open item's owner has to be on the incident.
-  owner = if @responders.has(ending.owner) { ending.owner } else { by }
-  @items[id] = Item {
-    status,
-    owner,
-    changed: @next_entry(),
-    changed_by: by,
-    rests_on: ending.rests_on,
-    ending: none,
-  }
-
-  Effects { reopened_for: owner, given_in_doubt: @those_in_doubt([id]) }
-}
-
-// Returns the ids in the order that their items were recorded.
-pub fn Incident.items_where(self, is_wanted: fn(Item) -> Bool) -> List<ItemId> {
-  @items.filter_map((id, item) => if is_wanted(item) { id } else { none })
-}
-
-// ## Links and doubt
-
-fn Incident.link(edit self, by: Name, id: ItemId, finding: ItemId) {
-  item = @open_item(id)
-  if @items.get(finding)?.status is not some(:finding | :retracted) { fail Rejection.not_a_finding }
-  if item.rests_on.has(finding) { fail Rejection.already_linked }
-  if item.rests_on.size >= max_links { fail Rejection.too_many_links }
-  rests_on = item.rests_on + [finding]
-  @items[id] = Item { ..item, rests_on, changed: @next_entry(), changed_by: by }
-}
-
-fn Incident.unlink(edit self, by: Name, id: ItemId, finding: ItemId) {
-  item = @open_item(id)
-  if not item.rests_on.has(finding) { fail Rejection.not_linked }
-  rests_on = item.rests_on.filter(other => other != finding)
-  @items[id] = Item { ..item, rests_on, changed: @next_entry(), changed_by: by }
-}
-
-// The work that rests on the finding changes in the same entry, so a page never splits it.
-fn Incident.retract(edit self, by: Name, finding: ItemId) -> Effects {
-  claim if succeeds {
-    every _, item in @items {
-      if item.rests_on.has(finding) { item.changed == @latest and item.changed_by is none }
-    }
-  }
-
-  claim every id, was in old @items {
-    id == finding or was.rests_on.has(finding) or identical(@items.get(id), some(was))
-  }
-
-  @end_item(by, finding, :finding, :retracted, :not_a_finding)
-  doubted = @items_where(item => item.rests_on.has(finding))
-  changed = @latest
-  for _, edit item in @items {
-    if item.rests_on.has(finding) { item = Item { ..item, changed, changed_by: none } }
-  }
-
-  Effects { doubted }
-}
-
-fn Incident.those_in_doubt(self, ids: [ItemId]) -> List<ItemId> {
-  claim every id: ItemId {
-    result.has(id) == (ids.has(id) and @items.get(id) is some(item) and @is_in_doubt(item))
-  }
-
-  ids.filter(id => @is_in_doubt(@items[id]))
-}
-
-pub fn Incident.is_retracted(self, finding: ItemId) -> Bool {
-  @items.get(finding)?.status == :retracted
-}
-
-// This isn't stored, so it can't fall behind a retraction, a link or an unlink.
-pub fn Incident.is_in_doubt(self, item: Item) -> Bool {
-  item.rests_on.any(finding => @is_retracted(finding))
-}
-
-// An item with any other status is left for `end_item` to refuse, as the wrong kind.
-fn Incident.check_no_doubt(self, id: ItemId, status: Status) {
-  item = @items.get(id) else return
-  if item.status == status and @is_in_doubt(item) { fail Rejection.in_doubt }
-}
-
-// ## Reading
-
-pub fn Incident.was_ever_on(self, name: Name) -> Bool { @acknowledged.has(name) }
-
-// Returns everyone who was ever on the incident.
-pub fn Incident.readers(self) -> List<Name> { @acknowledged.keys() }
-
-pub fn Incident.read_through(self, reader: Name) -> EntryNumber { @acknowledged.get(reader) else 0 }
-
-// Any change to an item makes it unread again, for everyone but the person who made the change. A
-// retraction that puts it in doubt makes no such exception.
-pub fn Incident.is_unread(self, reader: Name, item: Item) -> Bool {
-  item.changed > @read_through(reader) and item.changed_by != reader
-}
-
-pub fn Incident.acknowledge(edit self, reader: Name, through: EntryNumber) {
-  // It affects one reader, and only the items that were last changed by that entry or before it.
-  claim identical(self, Incident { ..old self, acknowledged: @acknowledged })
-  claim every other: Name, item: Item {
-    if (old self).is_unread(other, item) and (other != reader or item.changed > through) {
-      @is_unread(other, item)
-    }
-  }
-
-  claim every other: Name {
-    @read_through(other)
-      == if succeeds and other == reader {
-        max(through, (old self).read_through(reader))
-      } else {
-        (old self).read_through(other)
-      }
-  }
-
-  // It's refused only for an entry that doesn't exist yet, and otherwise those items are now read.
-  claim succeeds == (through <= @latest)
-  claim if succeeds {
-    every item: Item { item.changed > through or not @is_unread(reader, item) }
-  }
-
-  if through > @latest { fail Rejection.not_shown }
-  @acknowledged[reader] = max(through, @read_through(reader))
 }
