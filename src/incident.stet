@@ -68,185 +68,56 @@ pub fn Incident.new(title: FreeText, opener: Name) -> Incident {
   }
 }
 
+// Makes any change. Each subject's file ends with the terms for its claims here.
 pub fn Incident.apply(edit self, by: Name, change: Change) -> Effects {
-  // A change that's refused changes nothing.
+  // A change that's refused changes nothing, and any other adds one entry.
   claim if fails { identical(self, old self) }
   claim if succeeds { @latest == old @latest + 1 }
 
-  // No item is lost, and one changes only when a change names it, a handover is confirmed or a
-  // finding that it rests on is retracted. So starting, deciding and canceling move nothing.
-  claim every id, was in old @items {
-    @items.get(id) is some(now)
-      and (now == was
-        or is_named(id, change)
-        or change is :confirm(_)
-        or (change is :retract(finding, _) and is_put_in_doubt(was, now, finding)))
-  }
+  // Closing.
+  claim if change is :close { succeeds == (old self).can_close(by) }
+  claim @is_closed == (old @is_closed or (succeeds and change is :close))
 
-  claim every role, holder in old @roles {
-    @roles.get(role) == holder
-      or change == :confirm(role)
-      or (change == :release_role(role) and by == holder)
-  }
+  // Roles.
+  claim keeps_roles(old self, self, by, change)
+  claim gives_only_asked_roles(old self, self, by, change)
 
-  // Nobody is given a role without asking for it.
-  claim every role, holder in @roles {
-    (old @roles).get(role) == holder
-      or (holder == by and (change == :confirm(role) or change == :take_role(role)))
-  }
-
-  // **Handovers.** One is confirmed exactly when its newcomer is ready, and then it's carried out
-  // whole, as it's recorded.
-  claim if change is :confirm(role) { succeeds == (old self).is_ready(by, role) }
-  claim if succeeds and change is :confirm(role) {
-    result.completed is some(completed) and is_handed_over(old self, self, by, role, completed)
-  }
-
-  // Each decision in a handover is its newcomer's own.
-  claim has_only_own_decisions(old self, self, by, change)
-
-  // Whatever anybody does, a handover and its decisions last until that role is confirmed or
-  // canceled. One begins only when its holder offers it or its newcomer asks for it.
-  claim if succeeds { keeps_handovers(old self, self, by, change) }
-  claim begins_only_asked_handovers(old self, self, by, change)
-
-  // The newcomer can give any of the holder's items that they've read to any responder, and that
-  // changes nothing outside the handover.
-  claim if change is :decide(id, owner) { succeeds == (old self).can_decide(by, id, owner) }
-  claim if change is :decide(_, _) {
-    identical(self, Incident { ..old self, latest: @latest, handovers: @handovers })
-  }
-
-  // **Items.** Each command ends only its own kind of item, and can always end that kind,
-  // unless doubt forbids it.
-  claim if succeeds {
-    every id, was in old @items {
-      @items.get(id) is some(now) and is_status_as_asked(id, was.status, now.status, change)
-    }
-  }
-
+  // Items. A command can always end its own kind of item, unless doubt forbids it.
+  claim keeps_other_items(old self, self, change)
+  claim if succeeds { are_statuses_as_asked(old self, self, change) }
+  claim loses_no_open_work(old self, self, change)
+  claim adds_only_asked_items(old self, self, change)
+  claim if succeeds { is_tracked_as_asked(self, by, change) }
   claim if (old self).is_free_to_act(by) and (old self).names_its_own_kind(change) {
     succeeds == not (old self).ignores_doubt(change)
   }
 
-  // An action has an owner until somebody says that it's done, or drops it.
-  claim every id, was in old @items {
-    if was.status is :open_action and @items.get(id)?.owner is none {
-      change is :finish_action(ended, _) | :drop_action(ended, _) and ended == id
-    }
-  }
-
-  // A temporary fix stays one until it's removed or adopted.
-  claim every id, was in old @items {
-    if was.status is :temporary_fix and @items.get(id)?.status != :temporary_fix {
-      change is :remove_fix(_, _) | :adopt_fix(_, _)
-    }
-  }
-
-  // What's added is tracked, under the owner that it was given, and nothing else appears.
-  claim every id, _ in @items {
-    (old @items).has(id)
-      or (id == @latest and change is :add_finding(_) | :add_action(_, _) | :add_fix(_))
-  }
-
-  claim if succeeds and change is :add_finding(_) { @items.get(@latest)?.status == :finding }
-
-  claim if succeeds and change is :add_action(owner, _) {
-    @items.get(@latest) is some(item) and item.status is :open_action and item.owner == owner
-  }
-
-  claim if succeeds and change is :add_fix(_) {
-    @items.get(@latest) is some(item) and item.status is :temporary_fix and item.owner == by
-  }
-
-  claim if succeeds and change is :assign(id, owner) { @items.get(id)?.owner == owner }
-
-  // Whatever is added or changed is unread for everyone else, so no briefing can leave it out.
-  claim every id, now in @items {
-    (old @items).get(id) == now or every reader: Name { reader == by or @is_unread(reader, now) }
-  }
-
-  // It also gets a number that no earlier page can have reached.
-  claim every id, now in @items { (old @items).get(id) == now or now.changed == @latest }
-
-  // **Retractions.** Whoever else had read the finding has to read it again.
-  claim if succeeds and change is :retract(id, _) {
-    @items.get(id) is some(item)
-      and item.status is :retracted
-      and every reader: Name { reader == by or @is_unread(reader, item) }
-  }
-
-  // No change takes a retraction back, or marks it as read.
-  claim every id, was in old @items {
-    if was.status is :retracted { @items.get(id) == was }
-  }
-
-  // **Doubt.** An item's findings change only by a link or an unlink, or when it ends or is
-  // reopened.
-  claim if succeeds {
-    every id, was in old @items {
-      @items.get(id) is some(now) and are_links_as_asked(id, was, now, change)
-    }
-  }
-
-  claim every id, item in @items { (old @items).has(id) or item.rests_on.is_empty() }
-
-  // All the work that rests on a retracted finding has to be read again, even by whoever did that.
-  claim if succeeds and change is :retract(finding, _) {
-    every _, item in @items {
-      if item.rests_on.has(finding) {
-        item.changed == @latest and every reader: Name { @is_unread(reader, item) }
-      }
-    }
-  }
-
-  // **Reopening.** Work that ends keeps its owner and its findings, and nothing touches it until
-  // it's reopened, when it gets them back. If that owner has left, it goes to whoever reopens it.
-  claim every id, was in old @items {
-    @items.get(id) is some(now) and keeps_ending(id, was, now, change)
-  }
-
-  claim if succeeds and change is :reopen(id, _) {
-    (old @items).get(id)?.ending is some(ending)
-      and @items.get(id)?.owner == if @responders.has(ending.owner) { ending.owner } else { by }
-  }
-
-  // Whether it can be reopened doesn't depend on who else is still there.
+  // Reopening.
   claim if change is :reopen(id, _) { succeeds == (old self).can_reopen(by, id) }
+  claim keeps_endings(old self, self, change)
+  claim if succeeds { goes_back_to_owner(old self, self, by, change, result) }
 
-  claim every reader: Name { @read_through(reader) == (old self).read_through(reader) }
-  claim every reader, _ in old @acknowledged { @was_ever_on(reader) }
+  // Retractions and doubt.
+  claim if succeeds { keeps_links(old self, self, change) }
+  claim adds_items_without_links(old self, self)
+  claim keeps_retractions(old self, self)
+  claim if succeeds and change is :retract(finding, _) { is_retraction_unread(self, by, finding) }
+  claim if succeeds { reports_doubted(old self, change, result) }
+  claim if succeeds { reports_given_in_doubt(self, change, result) }
 
-  // The commander can close the incident as soon as its last temporary fix is dealt with.
-  claim if change is :close {
-    succeeds
-      == (old @roles.get(commander) == by
-        and not old @is_closed
-        and not old @handovers.has(by)
-        and every _, item in old @items { item.status is not :temporary_fix })
-  }
+  // Reading.
+  claim keeps_acknowledgments(old self, self)
+  claim leaves_changes_unread(old self, self, by)
 
-  claim @is_closed == (old @is_closed or (succeeds and change is :close))
-
-  // The result says just what was put in doubt, who got a reopened item and what was given in
-  // doubt.
-  claim if succeeds {
-    every id, item in old @items {
-      result.doubted.has(id) == (change is :retract(finding, _) and item.rests_on.has(finding))
-    }
-  }
-
-  claim if succeeds {
-    result.reopened_for == if change is :reopen(id, _) { @items.get(id)?.owner } else { none }
-  }
-
-  claim if succeeds {
-    every id: ItemId {
-      result.given_in_doubt.has(id)
-        == (is_given(id, change, result.completed)
-          and @items.get(id) is some(item)
-          and @is_in_doubt(item))
-    }
+  // Handovers.
+  claim begins_only_asked_handovers(old self, self, by, change)
+  claim if succeeds { keeps_handovers(old self, self, by, change) }
+  claim has_only_own_decisions(old self, self, by, change)
+  claim if change is :decide(id, owner) { succeeds == (old self).can_decide(by, id, owner) }
+  claim if change is :decide(_, _) { changes_only_handovers(old self, self) }
+  claim if change is :confirm(role) { succeeds == (old self).is_ready(by, role) }
+  claim if succeeds and change is :confirm(role) {
+    result.completed is some(completed) and is_handed_over(old self, self, by, role, completed)
   }
 
   if change is not :open(_) | :join {
@@ -286,10 +157,7 @@ pub fn Incident.apply(edit self, by: Name, change: Change) -> Effects {
     :decide(id, owner) => @decide(by, id, owner)
     :confirm(role) => {
       completed = @confirm(by, role)
-      return Effects {
-        given_in_doubt: @those_in_doubt(completed.owners.keys().sorted()),
-        completed,
-      }
+      return Effects { given_in_doubt: @moved_in_doubt(completed), completed }
     }
     :cancel(role) => @cancel(role)
   }
@@ -309,4 +177,14 @@ fn Incident.close(edit self, by: Name) {
   if @items.any((_, item) => item.status is :temporary_fix) { fail Rejection.fixes_remain }
   _ = @next_entry()
   @is_closed = true
+}
+
+// ## Terms for the claims
+
+// The commander can close the incident as soon as its last temporary fix is dealt with.
+spec fn Incident.can_close(self, by: Name) -> Bool {
+  @roles.get(commander) == by
+    and not @is_closed
+    and not @handovers.has(by)
+    and every _, item in @items { item.status is not :temporary_fix }
 }

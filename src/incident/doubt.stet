@@ -64,6 +64,52 @@ fn Incident.check_no_doubt(self, id: ItemId, status: Status) {
 
 // ## Terms for the claims
 
+// An item's findings change only by a link or an unlink, or when it ends or is reopened.
+spec fn keeps_links(before: Incident, after: Incident, change: Change) -> Bool {
+  every id, was in before.items {
+    after.items.get(id) is some(now) and are_links_as_asked(id, was, now, change)
+  }
+}
+
+spec fn adds_items_without_links(before: Incident, after: Incident) -> Bool {
+  every id, item in after.items { before.items.has(id) or item.rests_on.is_empty() }
+}
+
+// No change takes a retraction back, or marks it as read.
+spec fn keeps_retractions(before: Incident, after: Incident) -> Bool {
+  every id, was in before.items {
+    if was.status is :retracted { after.items.get(id) == was }
+  }
+}
+
+// Whoever else had read the finding has to read it again. All the work that rests on it has to be
+// read again too, even by whoever retracted it.
+spec fn is_retraction_unread(after: Incident, by: Name, finding: ItemId) -> Bool {
+  after.items.get(finding) is some(retracted)
+    and retracted.status is :retracted
+    and (every reader: Name { reader == by or after.is_unread(reader, retracted) })
+    and every _, item in after.items {
+      if item.rests_on.has(finding) {
+        item.changed == after.latest and every reader: Name { after.is_unread(reader, item) }
+      }
+    }
+}
+
+spec fn reports_doubted(before: Incident, change: Change, effects: Effects) -> Bool {
+  every id, item in before.items {
+    effects.doubted.has(id) == (change is :retract(finding, _) and item.rests_on.has(finding))
+  }
+}
+
+spec fn reports_given_in_doubt(after: Incident, change: Change, effects: Effects) -> Bool {
+  every id: ItemId {
+    effects.given_in_doubt.has(id)
+      == (is_given(id, change, effects.completed)
+        and after.items.get(id) is some(item)
+        and after.is_in_doubt(item))
+  }
+}
+
 // Nothing about the item changes, apart from who has read it.
 spec fn is_put_in_doubt(was: Item, now: Item, finding: ItemId) -> Bool {
   was.rests_on.has(finding)

@@ -92,6 +92,15 @@ fn Incident.confirm(edit self, by: Name, role: Name) -> Handover {
   completed
 }
 
+fn Incident.moved_in_doubt(self, completed: Handover) -> List<ItemId> {
+  claim every id: ItemId {
+    result.has(id)
+      == (completed.owners.has(id) and @items.get(id) is some(item) and @is_in_doubt(item))
+  }
+
+  @those_in_doubt(completed.owners.keys().sorted())
+}
+
 // Any responder may cancel, since both of the people in a handover may have gone.
 fn Incident.cancel(edit self, role: Name) {
   if not @is_being_handed_over(role) { fail Rejection.no_handover }
@@ -146,6 +155,7 @@ spec fn is_handed_over(
     }
 }
 
+// Each decision in a handover is its newcomer's own.
 spec fn has_only_own_decisions(
   before: Incident,
   after: Incident,
@@ -162,6 +172,8 @@ spec fn has_only_own_decisions(
   }
 }
 
+// Whatever anybody does, a handover and its decisions last until that role is confirmed or
+// canceled.
 spec fn keeps_handovers(before: Incident, after: Incident, by: Name, change: Change) -> Bool {
   every newcomer, was in before.handovers {
     if change == :cancel(was.role) or change == :confirm(was.role) {
@@ -181,6 +193,7 @@ spec fn keeps_handovers(before: Incident, after: Incident, by: Name, change: Cha
   }
 }
 
+// One begins only when its holder offers it or its newcomer asks for it.
 spec fn begins_only_asked_handovers(
   before: Incident,
   after: Incident,
@@ -194,10 +207,15 @@ spec fn begins_only_asked_handovers(
   }
 }
 
+// The newcomer can give any of the holder's items that they've read to any responder.
 pub spec fn Incident.can_decide(self, newcomer: Name, id: ItemId, owner: Name) -> Bool {
   @handovers.get(newcomer) is some(handover)
     and @items.get(id) is some(item)
     and item.owner == handover.from
     and not @is_unread(newcomer, item)
     and @responders.has(owner)
+}
+
+spec fn changes_only_handovers(before: Incident, after: Incident) -> Bool {
+  identical(after, Incident { ..before, latest: after.latest, handovers: after.handovers })
 }

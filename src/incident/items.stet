@@ -51,6 +51,64 @@ pub fn Incident.items_where(self, is_wanted: fn(Item) -> Bool) -> List<ItemId> {
 
 // ## Terms for the claims
 
+// No item is lost, and one changes only when a change names it, a handover is confirmed or a
+// finding that it rests on is retracted. So starting, deciding and canceling move nothing.
+spec fn keeps_other_items(before: Incident, after: Incident, change: Change) -> Bool {
+  every id, was in before.items {
+    after.items.get(id) is some(now)
+      and (now == was
+        or is_named(id, change)
+        or change is :confirm(_)
+        or (change is :retract(finding, _) and is_put_in_doubt(was, now, finding)))
+  }
+}
+
+// Each command ends only its own kind of item.
+spec fn are_statuses_as_asked(before: Incident, after: Incident, change: Change) -> Bool {
+  every id, was in before.items {
+    after.items.get(id) is some(now) and is_status_as_asked(id, was.status, now.status, change)
+  }
+}
+
+// An action has an owner until somebody says that it's done or drops it, and a fix stays temporary
+// until it's removed or adopted.
+//
+// Both follow from `is_status_as_asked` as it stands. They stay because that gains a case with each
+// new command, and a slip there mustn't loosen these two promises of SPEC.md unnoticed.
+spec fn loses_no_open_work(before: Incident, after: Incident, change: Change) -> Bool {
+  every id, was in before.items {
+    match was.status {
+      :open_action => after.items.get(id)?.owner is not none
+        or (change is :finish_action(ended, _) | :drop_action(ended, _) and ended == id)
+      :temporary_fix => after.items.get(id)?.status == :temporary_fix
+        or change is :remove_fix(_, _) | :adopt_fix(_, _)
+      else => true
+    }
+  }
+}
+
+spec fn adds_only_asked_items(before: Incident, after: Incident, change: Change) -> Bool {
+  every id, _ in after.items {
+    before.items.has(id)
+      or (id == after.latest and change is :add_finding(_) | :add_action(_, _) | :add_fix(_))
+  }
+}
+
+// What's added or assigned is tracked, under the owner that it was given.
+spec fn is_tracked_as_asked(after: Incident, by: Name, change: Change) -> Bool {
+  match change {
+    :add_finding(_) => after.items.get(after.latest)?.status == :finding
+    :add_action(owner, _) => after.items.get(after.latest) is some(item)
+      and item.status is :open_action
+      and item.owner == owner
+    :add_fix(_) => after.items.get(after.latest) is some(item)
+      and item.status is :temporary_fix
+      and item.owner == by
+    :assign(id, owner) => after.items.get(id)?.owner == owner
+    else => true
+  }
+}
+
 spec fn is_named(id: ItemId, change: Change) -> Bool {
   change is :retract(named, _)
       | :assign(named, _)

@@ -41,3 +41,21 @@ pub fn Incident.acknowledge(edit self, reader: Name, through: EntryNumber) {
   if through > @latest { fail Rejection.not_shown }
   @acknowledged[reader] = max(through, @read_through(reader))
 }
+
+// ## Terms for the claims
+
+// A change acknowledges nothing, and forgets nobody who was ever on the incident.
+spec fn keeps_acknowledgments(before: Incident, after: Incident) -> Bool {
+  (every reader: Name { after.read_through(reader) == before.read_through(reader) })
+    and every reader, _ in before.acknowledged { after.was_ever_on(reader) }
+}
+
+// Whatever is added or changed is unread for everyone else, so no briefing can leave it out. It
+// also gets a number that no earlier page can have reached.
+spec fn leaves_changes_unread(before: Incident, after: Incident, by: Name) -> Bool {
+  every id, now in after.items {
+    before.items.get(id) == now
+      or (now.changed == after.latest
+        and every reader: Name { reader == by or after.is_unread(reader, now) })
+  }
+}

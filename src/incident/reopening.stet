@@ -27,6 +27,30 @@ fn Incident.reopen(edit self, by: Name, id: ItemId) -> Effects {
 
 // ## Terms for the claims
 
+// Work that ends keeps its owner and its findings, and nothing touches it until it's reopened.
+spec fn keeps_endings(before: Incident, after: Incident, change: Change) -> Bool {
+  every id, was in before.items {
+    after.items.get(id) is some(now) and keeps_ending(id, was, now, change)
+  }
+}
+
+// If its last owner has left, a reopened item goes to whoever reopens it. `effects` says who got
+// it.
+spec fn goes_back_to_owner(
+  before: Incident,
+  after: Incident,
+  by: Name,
+  change: Change,
+  effects: Effects,
+) -> Bool {
+  :reopen(id, _) = change else return effects.reopened_for is none
+  before.items.get(id)?.ending is some(ending)
+    and after.items.get(id)?.owner
+      == (if after.responders.has(ending.owner) { ending.owner } else { by })
+    and effects.reopened_for == after.items.get(id)?.owner
+}
+
+// This doesn't depend on who else is still there.
 spec fn Incident.can_reopen(self, by: Name, id: ItemId) -> Bool {
   @is_free_to_act(by)
     and @items.get(id) is some(item)

@@ -44,6 +44,27 @@ fn Incident.release_role(edit self, by: Name, role: Name) {
 
 // ## Terms for the claims
 
+// A holder keeps their role until it's handed over, or they release it.
+spec fn keeps_roles(before: Incident, after: Incident, by: Name, change: Change) -> Bool {
+  every role, holder in before.roles {
+    after.roles.get(role) == holder
+      or change == :confirm(role)
+      or (change == :release_role(role) and by == holder)
+  }
+}
+
+spec fn gives_only_asked_roles(
+  before: Incident,
+  after: Incident,
+  by: Name,
+  change: Change,
+) -> Bool {
+  every role, holder in after.roles {
+    before.roles.get(role) == holder
+      or (holder == by and (change == :confirm(role) or change == :take_role(role)))
+  }
+}
+
 spec fn Incident.is_free_to_act(self, name: Name) -> Bool {
   @responders.has(name) and not @handovers.has(name)
 }

@@ -23,7 +23,11 @@ pub fn notices_reach_the_affected(
   prove if has_lost_item(before, incident, person) { is_told }
   prove if has_new_doubt(before, incident, person) { is_told }
   prove if has_other_handover(incident, before, person) { is_told }
-  prove if has_other_handover(before, incident, person) { is_told }
+  prove if has_other_handover(before, incident, person) { is_told } by {
+    prove change is :confirm(_) | :cancel(_)  // Nothing else ends a handover.
+    cases change is :confirm(_)
+  }
+
   proof_only(is_told or not is_affected(before, incident, person))
 }
 
