@@ -157,28 +157,26 @@ fn aside(note: FreeText?) -> Text {
 
 // ## The record
 
-pub fn View.entry(self, number: EntryNumber) -> Line { @tell(@stamp(number), number) }
+pub fn View.entry(self, number: EntryNumber) -> Line { @timed_line("", number) }
 
 // For a console that isn't on this incident.
-pub fn View.entry_elsewhere(self, number: EntryNumber) -> Line {
-  @tell("{@name} {@stamp(number)}", number)
-}
+pub fn View.entry_elsewhere(self, number: EntryNumber) -> Line { @timed_line("{@name} ", number) }
 
 // Says who did what in an entry, without its time.
-pub fn View.event(self, number: EntryNumber) -> Line { @tell("#{number}", number) }
+pub fn View.event(self, number: EntryNumber) -> Line {
+  @state.read_entry(@name, number, entry => @sentence("#{number} {entry.by}", number, entry))
+}
 
-fn View.stamp(self, number: EntryNumber) -> Text {
-  "#{number} {to_the_second(@state.read_entry(@name, number, entry => entry.at))}"
+fn View.timed_line(self, incident: Str, number: EntryNumber) -> Line {
+  @state.read_entry(@name, number, entry => {
+    @sentence("{incident}#{number} {to_the_second(entry.at)} {entry.by}", number, entry)
+  })
 }
 
 fn to_the_second(at: Moment) -> Text { "{time.format(at).cut('.').0}Z" }
 
 expect to_the_second(Moment.from_ms(61_999)) == "1970-01-01T00:01:01Z"
 expect to_the_second(Moment.epoch()) == "1970-01-01T00:00:00Z"
-
-fn View.tell(self, heading: Str, number: EntryNumber) -> Line {
-  @state.read_entry(@name, number, entry => @sentence("{heading} {entry.by} ", number, entry))
-}
 
 // `subject` is the start of the line, which ends with who made the change.
 fn View.sentence(self, subject: Str, number: EntryNumber, entry: Entry) -> Line {
@@ -224,11 +222,11 @@ fn View.sentence(self, subject: Str, number: EntryNumber, entry: Entry) -> Line 
     :take_over(role) => "began to take over {role}, without an offer"
     :decide(id, owner) if owner == entry.by => "will accept #{id}: {@text(id)}"
     :decide(id, owner) => "will reassign #{id} to {owner}: {@text(id)}"
-    :confirm(_) => return Line { words: subject, rest: Confirm(self, number, entry) }
+    :confirm(_) => return Line { words: "{subject} ", rest: Confirm(self, number, entry) }
     :cancel(role) => "canceled the handover of {role}, and nothing changed hands"
   }
 
-  Line { words: "{subject}{deed}" }
+  Line { words: "{subject} {deed}" }
 }
 
 fn describe_doubted(ids: [ItemId]) -> Text {
