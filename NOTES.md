@@ -8,10 +8,10 @@
    with the person who had them.
 3. **Retractions.** If a finding that I've read is retracted, I'm shown it again, until I say that
    I've read that.
-4. **Doubt.** Open work that rests on a retracted finding is marked as in doubt wherever it's listed,
-   and in each entry that gives it to somebody. That lasts until somebody ends the work or gives a
-   reason for unlinking it, and comes back if the work is reopened. No fix is adopted while it's in
-   doubt.
+4. **Doubt.** Open work that rests on a retracted finding is marked as in doubt wherever it's
+   listed, and in each entry that gives it to somebody. That lasts until somebody ends the work or
+   gives a reason for unlinking it, and comes back if the work is reopened. No fix is adopted while
+   it's in doubt.
 5. **Closing.** An incident can't close while a temporary fix has neither been removed nor adopted,
    and a closed one can't gain such a fix.
 6. **The record.** Whatever the console has confirmed stays in the record, and the record is never
@@ -29,8 +29,8 @@
    typed. But joining an incident stands in for its notices that haven't been sent yet. Hearing of
    something never counts as having read it.
 8. **Notes and reasons.** Numbers alone never count as a note or a reason.
-9. **A full server.** People can still sign in and read the incidents that they're on, and each reply
-   and prompt is sent whole.
+9. **A full server.** People can still sign in and read the incidents that they're on, and each
+   reply and prompt is sent whole.
 
 ## Other rules
 
@@ -71,8 +71,8 @@
 - A retraction's entry names the lowest ten of the open items that rest on the finding, and counts
   the rest, including any that were in doubt already.
 - An ended item's links aren't shown, and a retraction neither names it nor makes it unread.
-- An entry's marks of doubt, and the RETRACTED in a link's entry, say how things stood when the entry
-  was made.
+- An entry's marks of doubt, and the RETRACTED in a link's entry, say how things stood when the
+  entry was made.
 - An item can be linked to a finding that's already retracted.
 - Neither doubt nor an open action stops an incident from closing, and doubt doesn't stop a confirm.
 - A closed incident can't be reopened, and takes no new findings, actions or fixes. Other commands
@@ -91,8 +91,8 @@
   that has that many can't record a fix either.
 - A change that may have been saved gets `maybe_saved`. Any other failure to save gets `not_saved`,
   unless the server is full.
-- An `ack` and a first `join` are changes, so a full server can refuse them. Somebody whose `join` is
-  refused can list the incidents, but can't look inside that one.
+- An `ack` and a first `join` are changes, so a full server can refuse them. Somebody whose `join`
+  is refused can list the incidents, but can't look inside that one.
 - A change takes about as long with 10,000 other incidents as with none.
 - A wrong token, or any other line before `login`, closes the connection. Once signed in, a console
   may stay silent for any length of time, but it's closed if its output is stuck for a minute.
